@@ -1,0 +1,28 @@
+const monday = Booking { start: 0, labor: 8 }
+const tuesday = Booking { start: 8, labor: 8 }
+const friday = Booking { start: 32, labor: 8 }
+
+test "moving the wool past the wallboard leaves the wallboard and the inspection where they were" {
+  var plan = Plan(0)
+  house = plan.add_house("A")
+  wool = plan.add_layer(house, :wall, :batts, monday)
+  board = plan.add_layer(house, :wall, :wallboard, tuesday)
+  plan.set_inspection(wool, tuesday)
+
+  plan.rebook(Job { layer: wool, part: :work }, friday)
+  expect plan.booking(Job { layer: wool, part: :work }) == friday
+  expect plan.booking(Job { layer: wool, part: :inspection }) == tuesday
+  expect plan.booking(Job { layer: board, part: :work }) == tuesday
+}
+
+test "a saved plan reads back, unless two of its layers have the same id" {
+  var plan = Plan(0)
+  house = plan.add_house("A")
+  _ = plan.add_layer(house, :wall, :batts, monday)
+  _ = plan.add_layer(house, :wall, :wallboard, tuesday)
+  plan.set_wait(:foam, Wait { drying: 1 })
+
+  saved = json.encode(plan)
+  expect json.try_decode<Plan>(saved) == plan
+  expect json.try_decode<Plan>(saved.replace(`"id":3`, `"id":2`)) is none
+}
