@@ -28,9 +28,11 @@ pub type Plan {
 }
   claim every house in @houses { house.id < @next_id }
   claim every layer in @layers { layer.id < @next_id }
+  // allow(slow-guard): A plan has a handful of houses.
   claim every i, a in @houses {
     every j, b in @houses { i == j or a.id != b.id }
   }
+  // allow(slow-guard): A house has about a dozen layers.
   claim every i, a in @layers {
     every j, b in @layers { i == j or a.id != b.id }
   }

@@ -1,0 +1,172 @@
+// What's wrong with a job. Each function takes the position of the job's layer in the plan, and a
+// booking to judge, which is either the job's own or one that it might be moved to.
+import ./hours { Booking, Hour }
+import ./layers { Layer, Stage, is_fit_to_cover }
+import ./plan { Part, Plan }
+
+// A clash names the other layer by its position in the plan.
+pub type Clash =
+  | buries(Size, Stage)
+  | too_soon_to_inspect
+  | crew_taken(Size)
+  | blower_taken(Size)
+  | inspector_taken(Size)
+  | residents_home
+
+spec fn are_apart(a: Booking, b: Booking) -> Bool {
+  a.start + a.labor <= b.start or b.start + b.labor <= a.start
+}
+
+pub spec fn lies_beneath(plan: Plan, lower: Int, upper: Int) -> Bool {
+  0 <= lower < upper < plan.layers.size
+    and plan.layers[lower].house == plan.layers[upper].house
+    and plan.layers[lower].zone == plan.layers[upper].zone
+}
+
+spec fn is_all_beneath_fit(plan: Plan, at: Size, booking: Booking) -> Bool {
+  every i, other in plan.layers {
+    if lies_beneath(plan, i, at) { is_fit_to_cover(other, plan.waits, booking.begins()) }
+  }
+}
+
+spec fn has_crew_and_machine(plan: Plan, at: Size, booking: Booking) -> Bool {
+  require at < plan.layers.size
+
+  layer = plan.layers[at]
+  every i, other in plan.layers {
+    both_blow = layer.material.needs_blower() and other.material.needs_blower()
+    if i != at and (other.crew == layer.crew or both_blow) { are_apart(booking, other.work) }
+  }
+}
+
+spec fn is_house_empty(plan: Plan, layer: Layer, booking: Booking) -> Bool {
+  reentry = plan.waits.after(layer.material).reentry else return true
+  house = plan.house(layer.house) else return false
+  every hour in booking.begins()..booking.ends() + reentry { house.is_empty_at(hour) }
+}
+
+spec fn is_inspection_clear(plan: Plan, at: Size, booking: Booking) -> Bool {
+  require at < plan.layers.size
+
+  layer = plan.layers[at]
+  has_inspector = every i, other in plan.layers {
+    if i != at and other.inspection is some(visit) { are_apart(booking, visit) }
+  }
+
+  has_inspector and booking.begins() - layer.work.ends() >= plan.waits.after(layer.material).drying
+}
+
+pub spec fn is_clear(plan: Plan, at: Size, part: Part, booking: Booking) -> Bool {
+  require at < plan.layers.size
+
+  match part {
+    :work => is_all_beneath_fit(plan, at, booking)
+      and has_crew_and_machine(plan, at, booking)
+      and is_house_empty(plan, plan.layers[at], booking)
+    :inspection => is_inspection_clear(plan, at, booking)
+  }
+}
+
+pub fn find(plan: Plan, at: Size, part: Part, booking: Booking) -> List<Clash> {
+  require at < plan.layers.size
+  claim result.is_empty() == is_clear(plan, at, part, booking)
+
+  if part == :inspection { return inspection_clashes(plan, at, booking) }
+  var found = burials(plan, at, booking) + double_bookings(plan, at, booking)
+  if are_residents_home(plan, plan.layers[at], booking) { found.push(:residents_home) }
+  found
+}
+
+pub fn would_bury(plan: Plan, at: Size, booking: Booking, lower: Size) -> Bool {
+  require at < plan.layers.size
+  claim result
+    == (lies_beneath(plan, lower, at)
+      and not is_fit_to_cover(plan.layers[lower], plan.waits, booking.begins()))
+
+  lower < at
+    and plan.layers[lower].shares_lane(plan.layers[at])
+    and plan.layers[lower].stage_at(plan.waits, booking.begins()) != :done
+}
+
+fn burials(plan: Plan, at: Size, booking: Booking) -> List<Clash> {
+  require at < plan.layers.size
+  claim result.is_empty() == is_all_beneath_fit(plan, at, booking)
+
+  // The layers that are named are exactly those that would be buried.
+  claim every i, other in plan.layers {
+    stage = other.stage_at(plan.waits, booking.begins())
+    result.has(:buries(i, stage)) == would_bury(plan, at, booking, i)
+  }
+
+  var found = List<Clash>()
+  for i, other in plan.layers {
+    if would_bury(plan, at, booking, i) {
+      found.push(:buries(i, other.stage_at(plan.waits, booking.begins())))
+    }
+  }
+
+  found
+}
+
+fn double_bookings(plan: Plan, at: Size, booking: Booking) -> List<Clash> {
+  require at < plan.layers.size
+  claim result.is_empty() == has_crew_and_machine(plan, at, booking)
+
+  layer = plan.layers[at]
+  var found = List<Clash>()
+  for i, other in plan.layers {
+    if i == at or booking.shared_with(other.work) is none { continue }
+    if other.crew == layer.crew { found.push(:crew_taken(i)) }
+    if other.material.needs_blower() and layer.material.needs_blower() {
+      found.push(:blower_taken(i))
+    }
+  }
+
+  found
+}
+
+fn are_residents_home(plan: Plan, layer: Layer, booking: Booking) -> Bool {
+  claim result == not is_house_empty(plan, layer, booking)
+
+  needed = Layer { ..layer, work: booking }.keeps_out(plan.waits) else return false
+  house = plan.house(layer.house) else return true
+  for hour in needed.from..needed.to {
+    if not house.is_empty_at(hour) { return true }
+  }
+
+  false
+}
+
+fn inspection_clashes(plan: Plan, at: Size, booking: Booking) -> List<Clash> {
+  var found = List<Clash>()
+  if booking.begins() < plan.layers[at].dry_at(plan.waits) { found.push(:too_soon_to_inspect) }
+  for i, other in plan.layers {
+    if i != at and other.inspection is some(visit) and booking.shared_with(visit) is not none {
+      found.push(:inspector_taken(i))
+    }
+  }
+
+  found
+}
+
+// The harm that the rules are there to prevent, stated for any hour at which a clear job's crew is
+// at work.
+pub proof fn a_clear_job_does_no_harm(plan: Plan, at: Size, other_at: Size, hour: Hour) {
+  require at < plan.layers.size and other_at < plan.layers.size and at != other_at
+
+  spec layer = plan.layers[at]
+  spec other = plan.layers[other_at]
+
+  require find(plan, at, :work, layer.work).is_empty() and layer.work.is_at_work(hour)
+
+  // Nobody has to get back to a layer that's underneath, to work on it or to look at it.
+  claim if lies_beneath(plan, other_at, at) {
+    other.work.labor_done_by(hour) == other.work.labor and other.stage_at(plan.waits, hour) == :done
+  }
+
+  // No crew is in two places, and nor is the blowing machine.
+  claim if other.work.is_at_work(hour) {
+    other.crew != layer.crew
+      and not (other.material.needs_blower() and layer.material.needs_blower())
+  }
+}
