@@ -1,0 +1,55 @@
+import ./materials { Material, Zone }
+import ./review { damage, review_job }
+
+fn one_lane(zone: Zone, jobs: [(Material, Int, Int)]) -> Plan {
+  var plan = Plan(0)
+  house = plan.add_house("A")
+  for (material, start, labor) in jobs {
+    _ = plan.add_layer(house, zone, material, Booking { start, labor })
+  }
+
+  plan
+}
+
+test "cellulose that dries on Sunday can be covered first thing on Monday" {
+  plan = one_lane(:wall, [(:cellulose, 34, 6), (:wallboard, 36, 8)])
+  offer = offer_for(plan, review.review(plan)[1], 0)
+  expect offer == Offer { booking: Booking { start: 40, labor: 8 }, upsets: [] }
+}
+
+test "an offer names the later job that it would upset" {
+  plan = one_lane(:wall, [(:batts, 0, 8), (:wallboard, 4, 8), (:compound, 12, 4), (:paint, 40, 4)])
+  offer = offer_for(plan, review.review(plan)[1], 0) else panic("no offer")
+
+  // The wool is in by slot 8, but the finishing crew is booked for the compound until 16.
+  expect offer.booking.start == 16
+  expect offer.upsets.map(it => it.layer.material) == [:compound]
+}
+
+test "foam has no clear slot while the residents never leave" {
+  plan = one_lane(:crawl, [(:foam, 0, 4)])
+  expect offer_for(plan, review.review(plan)[0], 0) is none
+}
+
+test "only what goes on too soon is torn out, from the outside in" {
+  plan = one_lane(:wall, [
+    (:borate, 16, 4), (:batts, 32, 4), (:wallboard, 0, 8), (:compound, 8, 4), (:paint, 40, 4),
+  ])
+  expect damage(plan, review.review(plan)[2]).map(it => it.material) == [:compound, :wallboard]
+}
+
+type Start = Int where 0 <= it < 80
+
+test "taking an offer clears the job" (jobs: [(Material, Start, Labor, Start?); 5]) {
+  var plan = one_lane(:wall, jobs.map(it => (it.0, Int(it.1), Int(it.2))))
+  for at, job in jobs {
+    plan.set_inspection(plan.layers[at].id, job.3.map(start => Booking { start, labor: 2 }))
+  }
+
+  for reviewed in review.review(plan) {
+    offer = offer_for(plan, reviewed, 0) else continue
+    var after = copy plan
+    after.rebook(reviewed.job, offer.booking)
+    expect review_job(after, reviewed.at, reviewed.job.part)?.is_clear() == true
+  }
+}

@@ -1,0 +1,69 @@
+// Goes over a whole plan, to say which jobs clash and what the damage would be.
+import ./clashes { Clash, is_clear, lies_beneath, would_bury }
+import ./hours { Booking }
+import ./layers { Layer, is_fit_to_cover }
+import ./plan { Job, Part, Plan, booking_of }
+
+// A job with the verdict on it. `at` is the position of its layer in the plan.
+pub data Reviewed { key job: Job, at: Size, layer: Layer, booking: Booking, clashes: List<Clash> }
+
+pub fn Reviewed.is_clear(self) -> Bool { @clashes.is_empty() }
+
+pub fn review_job(plan: Plan, at: Size, part: Part) -> Reviewed? {
+  require at < plan.layers.size
+  claim (result is none) == (booking_of(plan.layers[at], part) is none)
+  claim if result is some(reviewed) {
+    reviewed.booking == booking_of(plan.layers[at], part)
+      and reviewed.is_clear() == is_clear(plan, at, part, reviewed.booking)
+  }
+
+  layer = plan.layers[at]
+  booking = try booking_of(layer, part)
+  job = Job { layer: layer.id, part }
+  Reviewed { job, at, layer, booking, clashes: clashes.find(plan, at, part, booking) }
+}
+
+// Every job, in the order of the layers.
+pub fn review(plan: Plan) -> List<Reviewed> {
+  var jobs = List<Reviewed>()
+  for at in 0..plan.layers.size {
+    for part in Part.all {
+      if review_job(plan, at, part) is some(reviewed) { jobs.push(reviewed) }
+    }
+  }
+
+  jobs
+}
+
+// The positions of the layers that would have to come out to get back to this one, outermost first.
+pub fn tear_out(plan: Plan, buried: Size) -> List<Size> {
+  claim every at, cover in plan.layers {
+    result.has(at)
+      == (lies_beneath(plan, buried, at)
+        and not is_fit_to_cover(plan.layers[buried], plan.waits, cover.work.begins()))
+  }
+
+  var covers = List<Size>()
+  for at, cover in reverse plan.layers {
+    if would_bury(plan, at, cover.work, buried) { covers.push(at) }
+  }
+
+  covers
+}
+
+// All that would have to come out to reach the layers that this job buries, outermost first.
+pub fn damage(plan: Plan, reviewed: Reviewed) -> List<Layer> {
+  var covers = List<Size>()
+  for clash in reviewed.clashes {
+    :buries(buried, _) = clash else continue
+    covers.append(tear_out(plan, buried).filter(at => not covers.has(at)))
+  }
+
+  covers.sorted().reversed().map(at => plan.layers[at])
+}
+
+// The jobs that were clear before a change, and clash after it.
+pub fn newly_clashing(before: Plan, after: Plan) -> List<Reviewed> {
+  were_clear = Set.of(review(before).filter(it => it.is_clear()).map(it => it.job))
+  review(after).filter(it => not it.is_clear() and were_clear.has(it.job))
+}
