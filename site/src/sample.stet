@@ -1,0 +1,118 @@
+// The three houses that a first visit begins with. They have three mistakes to find: wallboard over
+// wet cellulose, foam with the residents at home, and the blowing machine in two attics at once.
+import ./rules/hours { Booking, Span, Week, hours_per_week, slots_per_week }
+import ./rules/materials { Crew, Material, Zone }
+import ./rules/plan { Plan }
+import ./rules/review { review }
+
+// `start` and `inspected` count slots from the first Monday, at eight to a day.
+data Step { material: Material, start: Int, labor: Int, inspected: Int?, crew: Crew? }
+
+fn step(
+  material: Material,
+  start: Int,
+  labor: Int,
+  inspected: Int? = none,
+  crew: Crew? = none,
+) -> Step {
+  Step { material, start, labor, inspected, crew }
+}
+
+pub fn plan(week: Week) -> Plan {
+  var sample = Plan(week)
+  add_alder_street(edit sample)
+  add_birch_lane(edit sample)
+  add_cedar_court(edit sample)
+  sample
+}
+
+fn add_alder_street(edit sample: Plan) {
+  house = sample.add_house("14 Alder Street")
+  add_absence(edit sample, house, 8 * 24 + 8, 9 * 24 + 18)
+  add_lane(edit sample, house, :attic, [
+    step(:air_sealing, 0, 6, inspected: 8),
+    step(:baffles, 10, 4),
+    step(:loose_fill, 17, 5),
+  ])
+  add_lane(edit sample, house, :wall, [
+    step(:air_sealing, 14, 4),
+    step(:cellulose, 24, 6, inspected: 44),
+    step(:wallboard, 34, 8),
+    step(:compound, 56, 4),
+    step(:paint, 72, 4),
+  ])
+  add_lane(edit sample, house, :crawl, [
+    step(:borate, 20, 4),
+    step(:membrane, 32, 4),
+    step(:foam, 48, 4, inspected: 60),
+    step(:fire_coat, 66, 4),
+  ])
+}
+
+fn add_birch_lane(edit sample: Plan) {
+  house = sample.add_house("8 Birch Lane")
+  add_absence(edit sample, house, 7 * 24 + 8, 9 * 24 + 12)
+  add_lane(edit sample, house, :attic, [
+    step(:air_sealing, 24, 6, inspected: 34),
+    step(:baffles, 36, 4),
+    step(:loose_fill, 56, 6),
+  ])
+  add_lane(edit sample, house, :wall, [
+    step(:batts, 0, 8),
+    step(:membrane, 8, 4, inspected: 18, crew: :insulators),
+    step(:wallboard, 20, 8),
+    step(:compound, 28, 4),
+    step(:paint, 60, 4),
+  ])
+  add_lane(edit sample, house, :crawl, [
+    step(:membrane, 6, 4),
+    step(:foam, 32, 4, inspected: 56),
+    step(:fire_coat, 76, 4),
+  ])
+}
+
+fn add_cedar_court(edit sample: Plan) {
+  house = sample.add_house("230 Cedar Court")
+  add_lane(edit sample, house, :attic, [
+    step(:air_sealing, 40, 4, inspected: 49),
+    step(:baffles, 52, 4),
+    step(:loose_fill, 60, 5, crew: :sealers),
+  ])
+  add_lane(edit sample, house, :wall, [
+    step(:air_sealing, 44, 4),
+    step(:batts, 64, 6, inspected: 72),
+    step(:wallboard, 74, 6, crew: :insulators),
+  ])
+  add_lane(edit sample, house, :crawl, [
+    step(:borate, 56, 4),
+    step(:membrane, 68, 4),
+    step(:batts, 72, 5, crew: :sealers),
+  ])
+}
+
+fn add_lane(edit sample: Plan, house: Int, zone: Zone, steps: [Step]) {
+  monday = sample.first_week * slots_per_week
+  for each in steps {
+    id = sample.add_layer(house, zone, each.material, Booking {
+      start: monday + each.start,
+      labor: each.labor,
+    })
+
+    sample.assign(id, each.crew else each.material.crew)
+    sample.set_inspection(id, each.inspected.map(start => Booking {
+      start: monday + start,
+      labor: 2,
+    }))
+  }
+}
+
+fn add_absence(edit sample: Plan, house: Int, from: Int, to: Int) {
+  monday = sample.first_week * hours_per_week
+  sample.add_absence(house, Span { from: monday + from, to: monday + to })
+}
+
+test "the sample has only the mistakes that it's meant to" {
+  clashing = review(plan(0)).filter(it => not it.is_clear())
+  expect clashing.map(it => (it.layer.material, it.clashes.size))
+    == [(:wallboard, 1), (:loose_fill, 1), (:foam, 1), (:loose_fill, 1)]
+}

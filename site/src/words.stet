@@ -1,0 +1,72 @@
+// The sentences in which the page explains its verdicts.
+import ./calendar
+import ./rules/clashes { Clash }
+import ./rules/hours { Booking }
+import ./rules/layers { Layer, Stage }
+import ./rules/materials { Waits }
+import ./rules/plan { Plan }
+import ./rules/review { Reviewed, damage }
+
+pub fn list(items: [Text]) -> Text {
+  last = items.last() else return ""
+  if items.size == 1 { last } else { "{items[..items.size - 1].join(", ")} and {last}" }
+}
+
+pub fn title(job: Reviewed) -> Text {
+  material = job.layer.material.label
+  if job.job.part == :work { material } else { "{material} inspection" }
+}
+
+pub fn titles(jobs: [Reviewed]) -> Text { list(jobs.map(job => title(job).lower_ascii())) }
+
+pub fn house_name(plan: Plan, layer: Layer) -> Text { plan.house(layer.house)?.name else "" }
+
+pub fn place(plan: Plan, layer: Layer) -> Text { "{house_name(plan, layer)} {layer.zone.noun}" }
+
+pub fn explain(plan: Plan, job: Reviewed, clash: Clash) -> Text {
+  match clash {
+    :buries(at, stage) => {
+      buried = plan.layers[at]
+      "Buries the {buried.material.noun()}, {unfitness(buried, stage, plan.waits)}."
+    }
+    :too_soon_to_inspect => {
+      dry = calendar.day_and_time(job.layer.dry_at(plan.waits))
+      "Too soon to count: the {job.layer.material.noun()} isn't finished and dry until {dry}."
+    }
+    :crew_taken(at) => taken(plan, job.layer.crew.label.lower_ascii(), at, plan.layers[at].work)
+    :blower_taken(at) => taken(plan, "blowing machine", at, plan.layers[at].work)
+    :inspector_taken(at) => {
+      visit = plan.layers[at].inspection else panic("only an inspection takes the inspector")
+      taken(plan, "inspector", at, visit)
+    }
+    :residents_home => {
+      needed = job.layer.keeps_out(plan.waits) else panic("this job keeps nobody out")
+      "Residents must be away {calendar.span(needed)}, and haven't agreed to all of that."
+    }
+  }
+}
+
+fn unfitness(layer: Layer, stage: Stage, waits: Waits) -> Text {
+  match stage {
+    :planned => "which doesn't start until {calendar.day_and_time(layer.work.begins())}"
+    :under_way => "which isn't finished until {calendar.day_and_time(layer.work.ends())}"
+    :drying => "which isn't dry until {calendar.day_and_time(layer.dry_at(waits))}"
+    else => if layer.inspection is some(visit) and not layer.is_inspected_too_soon(waits) {
+      "which isn't inspected until {calendar.day_and_time(visit.ends())}"
+    } else {
+      "whose inspection is booked too soon to count"
+    }
+  }
+}
+
+fn taken(plan: Plan, who: Str, at: Size, booking: Booking) -> Text {
+  "The {who} is also booked for the {place(plan, plan.layers[at])}, {calendar.span(booking.span())}."
+}
+
+// It's none unless the job buries something.
+pub fn tear_out(plan: Plan, job: Reviewed) -> Text? {
+  lost = damage(plan, job)
+  if lost.is_empty() { return none }
+  labor = lost.sum(layer => Int(layer.work.labor))
+  "Tear out the {list(lost.map(layer => layer.material.noun()))}: {labor.with_noun("hour", "hours")} of work lost."
+}
