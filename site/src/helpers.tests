@@ -1,0 +1,12 @@
+// A test's clock starts on Monday, March 1, 2027, so the sample's two weeks begin on March 8.
+import test_tabs { BrowserTab, css }
+
+pub const alder_board = "Wallboard, 14 Alder Street wall"
+
+pub fn bar(label: Str) -> Text { css(`.bar[aria-label="` + label + `"]`) }
+
+// When a job is booked, according to its bar.
+pub fn booked(tab: BrowserTab, label: Str) -> Text {
+  tip = tab.attribute(bar(label), "data-tip") else panic("every bar has a tip")
+  tip.cut_text(": ").1 else panic("a tip has a title and then a time")
+}

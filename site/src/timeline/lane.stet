@@ -1,0 +1,71 @@
+// One lane of the timeline, with a bar for each job and a tail for each drying period.
+import icons { Icon }
+import ../calendar
+import ../desk
+import ../rules/hours { Span }
+import ../rules/layers { Layer }
+import ../rules/materials { Zone }
+import ../rules/review { Reviewed }
+import ../words
+import ./axis { stack }
+import ./stretch { Line, Stretch }
+
+const row_pixels = 26
+
+pub view Lane(house: Int, zone: Zone) {
+  live jobs = desk.jobs.filter(it => it.layer.house == house and it.layer.zone == zone)
+  live rows = stack(@jobs.map(it => it.booking.span()))
+
+  <Line class="lane" style.height="{((@rows.max() else 0) + 1) * row_pixels}px">
+    view name() { {zone.label} }
+    for i, job in @jobs {
+      <div class="tier" style.top="{@rows[i] * row_pixels}px" style.height="{row_pixels}px">
+        if job.job.part == :work { <Drying layer={job.layer}/> }
+        <Stretch span={job.booking.span()}><Bar job={job}/></Stretch>
+      </div>
+    }
+  </Line>
+}
+
+view Drying(layer: Layer) {
+  span = Span { from: layer.work.ends(), to: layer.dry_at(desk.shown.waits) }
+
+  <Stretch
+    class="drying"
+    span={span}
+    data-tip="{layer.material.label} dries {calendar.span(span)}"
+  ></Stretch>
+}
+
+view Bar(job: Reviewed) {
+  live shifts = job.booking.shifts().filter(shift => shift.overlaps(desk.fortnight.span()))
+  live longest = @shifts.max_by(shift => shift.to - shift.from)
+
+  <button
+    class="plain bar material-{job.layer.material.name}"
+    class.inspection={job.job.part == :inspection}
+    class.clashing={not job.is_clear()}
+    aria-label="{words.title(job)}, {words.place(desk.shown, job.layer)}"
+    data-tip="{words.title(job)}: {calendar.span(job.booking.span())}"
+  >
+    whole = desk.fortnight.width(job.booking.span())
+    for shift in @shifts key shift.from {
+      lead = desk.fortnight.width(Span { from: job.booking.begins(), to: shift.from })
+      <span
+        class="shift"
+        style.left="{lead * 100.0 / whole}%"
+        style.width="{desk.fortnight.width(shift) * 100.0 / whole}%"
+      >
+        if shift == @longest { <BarLabel job={job}/> }
+      </span>
+    }
+    if not job.is_clear() { <span class="flag">"!"</span> }
+  </button>
+}
+
+view BarLabel(job: Reviewed) {
+  match job.job.part {
+    :work => "{job.layer.material.short}"
+    :inspection => <Icon name={icons.clipboard_check}/>
+  }
+}

@@ -1,0 +1,30 @@
+import test_tabs { BrowserTab, css, open_tab }
+import ../helpers { alder_board, bar, booked }
+
+with test_tabs
+
+// The edges of each match, in units of one hour of the night. A working hour is 8 of those, a
+// weekday 80, a day of the weekend 24, and the whole track 896.
+fn edges(tab: BrowserTab, target: Str) -> List<Text> {
+  track = tab.bounding_box(css(".ruler .track"))
+  tab.bounding_boxes(target).map(box => {
+    left = (box.x - track.x) * 896.0 / track.width
+    "{left.abs().to_fixed(0)}-{(left + box.width * 896.0 / track.width).to_fixed(0)}"
+  })
+}
+
+test "each house has three lanes, and only the jobs that clash are flagged" {
+  tab = open_tab("/")
+  expect tab.texts(css(".lane .name"))[..4] == ["Attic", "Wall", "Crawl space", "Attic"]
+  expect tab.count(css(".lane")) == 9 and tab.count(css(".bar")) == 40
+  expect tab.count(css(".bar.clashing")) == 4
+  expect booked(tab, alder_board) == "Fri Mar 12, 10 am to Mon Mar 15, 10 am"
+}
+
+test "a bar pauses for the weekend, while drying runs on into it" {
+  tab = open_tab("/")
+  expect edges(tab, css(".clashing.material-wallboard .shift")) == ["344-392", "456-472"]
+
+  tip = "Damp cellulose dries Thu Mar 11, 2 pm to Sat Mar 13, 2 pm"
+  expect edges(tab, css(".drying[data-tip='{tip}']")) == ["296-414"]
+}
