@@ -56,15 +56,16 @@ view Bar(job: Reviewed) {
         style.left="{lead * 100.0 / whole}%"
         style.width="{desk.fortnight.width(shift) * 100.0 / whole}%"
       >
-        if shift == @longest { <BarLabel job={job}/> }
+        if shift == @longest { <BarLabel job={job} hours={shift.to - shift.from}/> }
       </span>
     }
     if not job.is_clear() { <span class="flag">"!"</span> }
   </button>
 }
 
-view BarLabel(job: Reviewed) {
+view BarLabel(job: Reviewed, hours: Int) {
   match job.job.part {
+    :work if hours < 3 => "{job.layer.material.short.first_bytes(1)}"
     :work => "{job.layer.material.short}"
     :inspection => <Icon name={icons.clipboard_check}/>
   }

@@ -38,6 +38,7 @@
 
 .day small {
   color: var(--muted-foreground);
+  font-size: 11px;
   font-weight: 400;
 }
 
@@ -45,3 +46,5 @@
   position: relative;
   border-bottom: 1px solid var(--border);
 }
+
+.heading { height: 22px }

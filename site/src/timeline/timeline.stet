@@ -4,6 +4,7 @@ import ../desk
 import ../rules/hours { Span, day_starts, is_working_hour, slots_per_day }
 import ../rules/materials { Zone }
 import ../rules/plan { House }
+import ./alongside { Residents, Shared }
 import ./lane { Lane }
 import ./stretch { Line, Stretch }
 
@@ -13,6 +14,7 @@ pub view Timeline() {
       <Backdrop/>
       <Ruler/>
       for house in desk.shown.houses { <HouseLanes house={house}/> }
+      <Shared/>
     </div>
   </section>
 }
@@ -47,8 +49,9 @@ view Ruler() {
 
 view HouseLanes(house: House) {
   <div class="house" role="group" aria-label={house.name}>
-    <Line>
+    <Line class="heading">
       view name() { <strong>{house.name}</strong> }
+      <Residents house={house}/>
     </Line>
     for zone in Zone.all { <Lane house={house.id} zone={zone}/> }
   </div>

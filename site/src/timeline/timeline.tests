@@ -28,3 +28,16 @@ test "a bar pauses for the weekend, while drying runs on into it" {
   tip = "Damp cellulose dries Thu Mar 11, 2 pm to Sat Mar 13, 2 pm"
   expect edges(tab, css(".drying[data-tip='{tip}']")) == ["296-414"]
 }
+
+test "the hours that are booked twice are marked, and so are residents who are still home" {
+  tab = open_tab("/")
+  expect tab.attribute(css(".doubled"), "data-tip")
+    == "Blowing machine booked twice: Wed Mar 17, noon to 2 pm"
+  expect tab.attribute(css(".caught"), "data-tip")
+    == "Residents must be away, but are home Fri Mar 12, 8 am to Sat Mar 13, noon"
+  expect tab.attribute(css("[aria-label='14 Alder Street'] .agreed"), "data-tip")
+    == "Residents will be away Tue Mar 16, 8 am to Wed Mar 17, 6 pm"
+  expect tab.count(css(".busy[data-tip^='Blowing machine']")) == 5
+  expect tab.count(css(".busy[data-tip^='Finishing crew']")) == 10
+  expect tab.count(css(".busy[data-tip^='Inspector']")) == 8
+}
