@@ -1,10 +1,16 @@
 import widgets/tooltips
+import ./desk
+import ./house/panel { HousePanel }
 import ./timeline/timeline { Timeline }
+import ./toolbar { Toolbar }
 
 view Page() {
-  <main>
-    <h1>"Before It Gets Covered"</h1>
-    <Timeline/>
+  <div class="planner">
+    <Toolbar/>
+    <main>
+      if desk.house is some(house) { <HousePanel house={house}/> }
+      <Timeline/>
+    </main>
     <tooltips.Tooltips/>
-  </main>
+  </div>
 }

@@ -1,9 +1,58 @@
 // What the coordinator is looking at. None of this is saved.
-import ./rules/plan { Plan }
-import ./rules/review { review }
+import ./rules/hours { Hour, hour_of, is_working_hour }
+import ./rules/plan { House, Job, Plan }
+import ./rules/review { Reviewed, review }
 import ./store
 import ./timeline/axis { Axis }
 
+// These may name things that have since been removed, so the page reads the live values below.
+var chosen_house: Int? = none
+var chosen_job: Job? = none
+var chosen_hour: Int = store.now
+
+pub var is_playing = false
+
 pub live shown: Plan = store.saved
 pub live jobs = review(@shown)
+pub live clashing = @jobs.filter(it => not it.is_clear()).sorted_by(it => it.booking.start)
 pub live fortnight = Axis.from_week(@shown.first_week)
+pub live cursor: Hour = @chosen_hour.clamp(@fortnight.first_hour, @fortnight.last_hour())
+pub live selected: Reviewed? = @jobs.first_where(it => it.job == @chosen_job)
+
+pub live house: House? =
+  @shown.houses.first_where(it => it.id == @chosen_house) else @shown.houses.first()
+
+pub fn show_house(id: Int) { @chosen_house = id }
+
+pub fn move_cursor(hour: Int) {
+  @is_playing = false
+  @chosen_hour = hour
+}
+
+// Selects a job, and shows its house when the job is half done.
+pub fn select(job: Job) {
+  booking = @shown.booking(job) else return
+  @chosen_job = job
+  @chosen_house = @shown.layer(job.layer)?.house
+  move_cursor(hour_of(booking.start + (booking.labor - 1) / 2) + 1)
+}
+
+pub fn toggle_playing() {
+  if @cursor == @fortnight.last_hour() { @chosen_hour = @fortnight.first_hour }
+  @is_playing = not @is_playing
+}
+
+task play {
+  run while @is_playing
+
+  while @cursor < @fortnight.last_hour() {
+    await sleep(if is_working_hour(@cursor) { 200ms } else { 40ms })
+    @chosen_hour = @cursor + 1
+  }
+
+  @is_playing = false
+}
+
+task open_on_a_clash {
+  if @jobs.first_where(it => not it.is_clear()) is some(first) { select(first.job) }
+}

@@ -10,3 +10,6 @@ pub fn booked(tab: BrowserTab, label: Str) -> Text {
   tip = tab.attribute(bar(label), "data-tip") else panic("every bar has a tip")
   tip.cut_text(": ").1 else panic("a tip has a title and then a time")
 }
+
+// Puts the cursor on a day of the two weeks, counting from 0.
+pub fn go_to(tab: BrowserTab, day: Int, hour: Int) { tab.type("Time cursor", "{day * 24 + hour}") }

@@ -16,6 +16,8 @@ pub fn Axis.from_week(week: Week) -> Axis {
 
 pub fn Axis.span(self) -> Span { Span { from: @first_hour, to: @first_hour + hours_shown } }
 
+pub fn Axis.last_hour(self) -> Int { @first_hour + hours_shown - 1 }
+
 // The hour at which each day begins.
 pub fn Axis.days(self) -> List<Int> { List.filled_by(14, day => @first_hour + day * 24) }
 
@@ -27,6 +29,11 @@ pub fn Axis.percent(self, hour: Int) -> F64 {
 }
 
 pub fn Axis.width(self, span: Span) -> F64 { @percent(span.to) - @percent(span.from) }
+
+pub fn Axis.nearest_hour(self, percent: F64) -> Int {
+  hours = List.filled_by(hours_shown, since => @first_hour + since)
+  hours.min_by(hour => (@percent(hour) - percent).abs()) else panic("two weeks have hours")
+}
 
 // Gives each span the first row in which it hides no other.
 pub fn stack(spans: [Span]) -> List<Int> {

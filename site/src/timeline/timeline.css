@@ -1,5 +1,6 @@
 .timeline {
-  --names: 10rem;
+  --names: 9rem;
+  grid-column: 1 / -1;
   overflow: auto;
   background: var(--card);
   font-size: 12px;
@@ -11,11 +12,13 @@
   min-width: 70rem;
 }
 
-.backdrop {
+.backdrop, .overlay {
   position: absolute;
   inset: 0 0 0 var(--names);
-  background: var(--off-hours);
+  pointer-events: none;
 }
+
+.backdrop { background: var(--off-hours) }
 
 .workday { background: var(--card) }
 
@@ -25,14 +28,13 @@
   z-index: 5;
   border-bottom: 1px solid var(--border);
   background: var(--card);
-  display: grid;
-  height: 28px;
+  height: 34px;
 }
 
 .day {
   border-left: 1px solid var(--border);
   font-weight: 600;
-  line-height: 26px;
+  line-height: 22px;
   text-align: center;
 }
 
@@ -48,3 +50,47 @@
 }
 
 .heading { height: 22px }
+
+.heading button {
+  display: block;
+  min-height: 0;
+  overflow: hidden;
+  color: var(--foreground);
+  font-size: 12.5px;
+  font-weight: 700;
+  text-overflow: ellipsis;
+  white-space: nowrap;
+}
+
+.current { --name-background: var(--selected) }
+
+#days {
+  position: absolute;
+  inset: 0;
+  cursor: ew-resize;
+  touch-action: pan-y;
+}
+
+.handle {
+  position: absolute;
+  bottom: -1px;
+  width: 42px;
+  border-radius: 7px;
+  background: var(--primary);
+  color: var(--primary-foreground);
+  font-size: 10px;
+  font-weight: 600;
+  line-height: 14px;
+  text-align: center;
+  translate: -50%;
+}
+
+.cursor {
+  position: absolute;
+  inset-block: 0;
+  z-index: 3;
+  width: 2px;
+  margin-left: -1px;
+  background: var(--primary);
+  opacity: 0.6;
+}

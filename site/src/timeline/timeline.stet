@@ -15,6 +15,9 @@ pub view Timeline() {
       <Ruler/>
       for house in desk.shown.houses { <HouseLanes house={house}/> }
       <Shared/>
+      <div class="overlay">
+        <div class="cursor" style.left="{desk.fortnight.percent(desk.cursor)}%"></div>
+      </div>
     </div>
   </section>
 }
@@ -31,26 +34,57 @@ view Backdrop() {
 }
 
 view Ruler() {
-  <div class="ruler">
-    <Line>
-      view name() { "" }
-      for midnight in desk.fortnight.days() {
-        <Stretch class="day" span={Span { from: midnight, to: midnight + 24 }}>
-          if is_working_hour(midnight + day_starts) {
-            {calendar.short_day(midnight)}
-          } else {
-            <small>{calendar.weekday(midnight).first_bytes(2)}</small>
-          }
-        </Stretch>
+  var is_scrubbing = false
+
+  fn scrub(event: PointerEvent) {
+    if @is_scrubbing {
+      desk.move_cursor(desk.fortnight.nearest_hour(event.x * 100.0 / event.width))
+    }
+  }
+
+  <Line class="ruler">
+    view name() { "" }
+    <div
+      id="days"
+      on.pointerdown={
+        @is_scrubbing = event.button == 0
+        scrub(event)
       }
-    </Line>
-  </div>
+      on.pointermove={scrub(event)}
+      on.pointerup={@is_scrubbing = false}
+      on.pointercancel={@is_scrubbing = false}
+    >
+      for midnight in desk.fortnight.days() { <Day midnight={midnight}/> }
+      <div class="handle" style.left="{desk.fortnight.percent(desk.cursor).clamp(1.8, 97.6)}%">
+        {calendar.time_of_day(desk.cursor)}
+      </div>
+    </div>
+  </Line>
+}
+
+view Day(midnight: Int) {
+  <Stretch class="day" span={Span { from: midnight, to: midnight + 24 }}>
+    if is_working_hour(midnight + day_starts) {
+      {calendar.short_day(midnight)}
+    } else {
+      <small>{calendar.weekday(midnight).first_bytes(2)}</small>
+    }
+  </Stretch>
 }
 
 view HouseLanes(house: House) {
-  <div class="house" role="group" aria-label={house.name}>
+  <div
+    class="house"
+    class.current={desk.house?.id == house.id}
+    role="group"
+    aria-label={house.name}
+  >
     <Line class="heading">
-      view name() { <strong>{house.name}</strong> }
+      view name() {
+        <button class="plain" aria-label="Show {house.name}" on.click={desk.show_house(house.id)}>
+          {house.name}
+        </button>
+      }
       <Residents house={house}/>
     </Line>
     for zone in Zone.all { <Lane house={house.id} zone={zone}/> }

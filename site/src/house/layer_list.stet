@@ -1,0 +1,46 @@
+// The key to the cutaway. Its layers have the same numbers as the pins in the drawing.
+import ../calendar
+import ../desk
+import ../rules/materials { Waits, Zone }
+import ../rules/plan { Job }
+import ../rules/snapshot { Seen, Snapshot }
+
+pub view LayerList(snapshot: Snapshot) {
+  <div class="layers">
+    for zone in Zone.all {
+      lane = snapshot.lane(zone)
+      <h3>{zone.label}</h3>
+      if lane.is_empty() { <p class="muted">"No work is planned here."</p> }
+      <ol class="layers-{zone.name}">
+        for i, seen in lane key seen.layer.id { <li><LayerRow number={i + 1} seen={seen}/></li> }
+      </ol>
+    }
+  </div>
+}
+
+view LayerRow(number: Int, seen: Seen) {
+  <button
+    class="plain layer stage-{seen.stage.name} material-{seen.layer.material.name}"
+    class.buried={seen.gets_buried}
+    on.click={desk.select(Job { layer: seen.layer.id, part: :work })}
+  >
+    <span class="pin">"{number}"</span>
+    <span class="material">{seen.layer.material.label}</span>
+    if seen.gets_buried {
+      <span class="fate">"Gets buried"</span>
+    } else if seen.gets_torn_out {
+      <span class="fate torn">"Tear out"</span>
+    }
+    <span class="progress">{progress(seen, desk.shown.waits)}</span>
+  </button>
+}
+
+fn progress(seen: Seen, waits: Waits) -> Text {
+  match seen.stage {
+    :planned => "From {calendar.short_day(seen.layer.work.begins())}"
+    :under_way => "{seen.labor_done} of {seen.layer.work.labor} hours"
+    :drying => "Wet till {calendar.short_day(seen.layer.dry_at(waits))}"
+    :uninspected => "Not inspected"
+    :done => if seen.layer.inspection is none { "Done" } else { "Inspected" }
+  }
+}

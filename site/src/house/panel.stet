@@ -1,0 +1,58 @@
+// The selected house, as it will be at the cursor.
+import icons { Icon }
+import widgets/tabs
+import ../calendar
+import ../desk
+import ../rules/plan { House }
+import ../rules/snapshot { Snapshot }
+import ../timeline/axis { hours_shown }
+import ./layer_list { LayerList }
+
+pub view HousePanel(house: House) {
+  live snapshot = Snapshot(desk.shown, house, desk.cursor)
+
+  <section class="panel" aria-label="Cutaway">
+    <header>
+      <tabs.Tabs
+        id="houses"
+        class="houses"
+        aria-label="Houses"
+        items={desk.shown.houses.map(it => it.id)}
+        selected={house.id}
+        on.select={desk.show_house(value)}
+      >
+        view label(id) { {desk.shown.house(id)?.name else ""} }
+      </tabs.Tabs>
+    </header>
+    <tabs.Panel id="houses" class="body">
+      <div class="picture">
+        <Scrubber/>
+      </div>
+      <LayerList snapshot={@snapshot}/>
+    </tabs.Panel>
+  </section>
+}
+
+view Scrubber() {
+  live hours_in: Int = desk.cursor - desk.fortnight.first_hour
+
+  <div class="scrubber">
+    <button
+      class="icon small"
+      aria-label={if desk.is_playing { "Pause" } else { "Play the two weeks" }}
+      on.click={desk.toggle_playing()}
+    >
+      <Icon name={if desk.is_playing { icons.pause } else { icons.play }}/>
+    </button>
+    <strong class="when">{calendar.day_and_time(desk.cursor)}</strong>
+    <input
+      type="range"
+      aria-label="Time cursor"
+      aria-valuetext={calendar.day_and_time(desk.cursor)}
+      min="0"
+      max={hours_shown - 1}
+      value={@hours_in}
+      on.input={desk.move_cursor(desk.fortnight.first_hour + value)}
+    />
+  </div>
+}

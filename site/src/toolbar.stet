@@ -1,0 +1,7 @@
+import icons { Icon }
+
+pub view Toolbar() {
+  <header>
+    <h1><Icon name={icons.layers}/>"Before It Gets Covered"</h1>
+  </header>
+}
