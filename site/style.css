@@ -14,15 +14,15 @@
 }
 
 /* A material has the same color on the timeline and in the house. */
-.material-air_sealing { --material: #f7a457 }
-.material-baffles { --material: #b9d98a }
-.material-borate { --material: #93d3b7 }
-.material-membrane { --material: #b7c6f2 }
-.material-batts { --material: #cbbd78 }
-.material-loose_fill { --material: #f4b6c6 }
-.material-cellulose { --material: #bfb2a3 }
-.material-foam { --material: #f6de72 }
-.material-fire_coat { --material: #b9c2c9 }
-.material-wallboard { --material: #e0ddd3 }
-.material-compound { --material: #faf5e6 }
-.material-paint { --material: #9fd2d6 }
+.material-air_sealing { --material: #f7a457; --texture: url(#texture-air_sealing) }
+.material-baffles { --material: #b9d98a; --texture: url(#texture-baffles) }
+.material-borate { --material: #93d3b7; --texture: url(#texture-borate) }
+.material-membrane { --material: #b7c6f2; --texture: url(#texture-membrane) }
+.material-batts { --material: #cbbd78; --texture: url(#texture-batts) }
+.material-loose_fill { --material: #f4b6c6; --texture: url(#texture-loose_fill) }
+.material-cellulose { --material: #bfb2a3; --texture: url(#texture-cellulose) }
+.material-foam { --material: #f6de72; --texture: url(#texture-foam) }
+.material-fire_coat { --material: #b9c2c9; --texture: url(#texture-fire_coat) }
+.material-wallboard { --material: #e0ddd3; --texture: url(#texture-wallboard) }
+.material-compound { --material: #faf5e6; --texture: url(#texture-compound) }
+.material-paint { --material: #9fd2d6; --texture: url(#texture-paint) }

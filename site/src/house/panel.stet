@@ -6,6 +6,7 @@ import ../desk
 import ../rules/plan { House }
 import ../rules/snapshot { Snapshot }
 import ../timeline/axis { hours_shown }
+import ./cutaway { Cutaway }
 import ./layer_list { LayerList }
 
 pub view HousePanel(house: House) {
@@ -26,6 +27,10 @@ pub view HousePanel(house: House) {
     </header>
     <tabs.Panel id="houses" class="body">
       <div class="picture">
+        <Cutaway
+          snapshot={@snapshot}
+          label="A cutaway of {house.name}, whose layers are listed next"
+        />
         <Scrubber/>
       </div>
       <LayerList snapshot={@snapshot}/>
