@@ -2,7 +2,13 @@
   display: block;
   width: 100%;
   height: 100%;
+  background-image: linear-gradient(transparent, #fff5);
+  transition: background-color 0.4s;
 }
+
+.sky-day { background-color: #b9def0 }
+.sky-twilight { background-color: #e6b595 }
+.sky-night { background-color: #26345a }
 
 .roof {
   fill: none;

@@ -1,14 +1,15 @@
 // The house cut open, with each layer drawn as far as it has got.
 import ../rules/materials { Zone }
 import ../rules/snapshot { Seen, Snapshot }
+import ./scenery { Blower, Household, Inspector, Outdoors, Van, Worker, light_at }
 import ./shapes { Area, Peeled, frame, peel }
 import ./textures { Textures }
 
 const under_roof = "M162 146V118L350 24L538 118V146Z"
 
-pub view Cutaway(snapshot: Snapshot, label: Str) {
+pub view Cutaway(snapshot: Snapshot, hour_of_day: Int, label: Str) {
   <svg
-    class="cutaway"
+    class="cutaway sky-{light_at(hour_of_day).name}"
     viewBox="0 0 700 380"
     preserveAspectRatio="xMidYMax meet"
     role="img"
@@ -18,6 +19,9 @@ pub view Cutaway(snapshot: Snapshot, label: Str) {
       <Textures/>
       <clipPath id="indoors"><path d="{under_roof}M162 146H538V360H162Z"/></clipPath>
     </defs>
+    <Outdoors hour_of_day={hour_of_day}/>
+    <Household residents={snapshot.residents}/>
+    if snapshot.layers.any(seen => seen.has_crew) { <Van/> }
     <BareHouse/>
     for zone in Zone.all { <Layers zone={zone} lane={snapshot.lane(zone)}/> }
   </svg>
@@ -53,7 +57,11 @@ view Layers(zone: Zone, lane: [Seen]) {
       }
     </g>
     for depth, seen in lane key seen.layer.id {
-      <Pin seen={seen} number={depth + 1} strip={peel(zone, depth, lane.size).exposed}/>
+      strip = peel(zone, depth, lane.size).exposed
+      if seen.has_crew and seen.layer.material.needs_blower() { <Blower to={strip}/> }
+      if seen.has_crew { <Worker strip={strip}/> }
+      if seen.has_inspector { <Inspector strip={strip}/> }
+      <Pin seen={seen} number={depth + 1} strip={strip}/>
     }
   </g>
 }

@@ -32,3 +32,29 @@ test "a layer is drawn as far as it has got, and the one that it buries is marke
   expect wallboard_height(tab) == 108.0
   expect tab.texts(css(".material-cellulose .sign")) == ["?"]
 }
+
+fn visitors(tab: BrowserTab) -> List<Text> {
+  kinds: List<Text> = ["van", "worker", "blower", "inspector"]
+  kinds.filter(kind => tab.count(css(".{kind}")) > 0)
+}
+
+test "crews, the machine and the inspector are only there while they work" {
+  tab = open_tab("/")
+  go_to(tab, 2, 11)
+  expect visitors(tab) == ["van", "worker", "blower"]
+  go_to(tab, 5, 11)
+  expect visitors(tab) == []
+  go_to(tab, 7, 9)
+  expect visitors(tab) == ["van", "worker"]
+  go_to(tab, 7, 13)
+  expect visitors(tab) == ["inspector"]
+}
+
+test "the residents leave when they've agreed to, and are flagged when they should have" {
+  tab = open_tab("/")
+  expect tab.texts(css(".household")) == ["Residents home"] and tab.count(css(".family")) == 1
+  tab.click("Show 8 Birch Lane")
+  expect tab.texts(css(".household")) == ["Should be away!"]
+  go_to(tab, 8, 2)
+  expect tab.texts(css(".household")) == ["Residents away"] and tab.count(css(".family")) == 0
+}

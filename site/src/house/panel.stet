@@ -29,6 +29,7 @@ pub view HousePanel(house: House) {
       <div class="picture">
         <Cutaway
           snapshot={@snapshot}
+          hour_of_day={desk.cursor % 24}
           label="A cutaway of {house.name}, whose layers are listed next"
         />
         <Scrubber/>

@@ -5,7 +5,7 @@ import ../rules/materials { Material }
 data Tile { size: Int, opacity: F64 = 1.0, pen: F64 = 1.0, marks: Text }
 
 table tile(material: Material) -> Tile {
-  :air_sealing => Tile { size: 32, opacity: 0.25, pen: 4.0, marks: "M8 0q3 4 0 8t0 8t0 8t0 8M19 20q3-4 6 0" }
+  :air_sealing => Tile { size: 32, opacity: 0.25, pen: 3.5, marks: "M8 0q2 4 0 8t0 8t0 8t0 8" }
   :baffles     => Tile { size: 18, pen: 2.0, marks: "M0 0l18 18" }
   :borate      => Tile { size: 14, opacity: 0.7, marks: "M3 2v4M10 9v4" }
   :membrane    => Tile { size: 40, opacity: 0.8, marks: "M6 20l12-12M10 23l6-6M0 36h40" }
