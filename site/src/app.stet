@@ -1,16 +1,27 @@
+import widgets/shortcuts
+import widgets/toasts
 import widgets/tooltips
+import ./commands
 import ./desk
 import ./house/panel { HousePanel }
+import ./jobs/clash_list { ClashList }
 import ./timeline/timeline { Timeline }
 import ./toolbar { Toolbar }
 
 view Page() {
-  <div class="planner">
+  var listener = shortcuts.Listener()
+
+  <div
+    class="planner"
+    on.keydown={if @listener.press(event, commands.all) is some(id) { commands.run(id) }}
+  >
     <Toolbar/>
     <main>
       if desk.house is some(house) { <HousePanel house={house}/> }
+      <ClashList/>
       <Timeline/>
     </main>
+    <toasts.ToastList/>
     <tooltips.Tooltips/>
   </div>
 }

@@ -1,5 +1,6 @@
 // What the coordinator is looking at. None of this is saved.
 import ./rules/hours { Hour, hour_of, is_working_hour }
+import ./rules/offers { first_open_slot }
 import ./rules/plan { House, Job, Plan }
 import ./rules/review { Reviewed, review }
 import ./store
@@ -16,6 +17,7 @@ pub live shown: Plan = store.saved
 pub live jobs = review(@shown)
 pub live clashing = @jobs.filter(it => not it.is_clear()).sorted_by(it => it.booking.start)
 pub live fortnight = Axis.from_week(@shown.first_week)
+pub live first_open = first_open_slot(@shown, store.now)
 pub live cursor: Hour = @chosen_hour.clamp(@fortnight.first_hour, @fortnight.last_hour())
 pub live selected: Reviewed? = @jobs.first_where(it => it.job == @chosen_job)
 

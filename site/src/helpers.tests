@@ -13,3 +13,6 @@ pub fn booked(tab: BrowserTab, label: Str) -> Text {
 
 // Puts the cursor on a day of the two weeks, counting from 0.
 pub fn go_to(tab: BrowserTab, day: Int, hour: Int) { tab.type("Time cursor", "{day * 24 + hour}") }
+
+// Why the selected job clashes.
+pub fn reasons(tab: BrowserTab) -> List<Text> { tab.texts(css(".selected .reason")) }

@@ -1,6 +1,7 @@
-// The plan as it's saved in this browser, and the time of day.
+// The plan as it's saved in this browser, its earlier versions, and the time of day.
 import locale
 import storage
+import extra/undo
 import ./calendar
 import ./rules/hours { Hour }
 import ./rules/plan { Plan }
@@ -8,9 +9,34 @@ import ./sample
 
 pub var now = current_hour()
 
-live slot = storage.slot("plan", sample.plan(calendar.week_of(@now) + 1))
+var history = undo.History<Plan>.new(max_steps: 200)
+
+// Once another tab has changed the plan, an Undo here would erase its work.
+live slot =
+  storage.slot("plan", sample.plan(calendar.week_of(@now) + 1), on.outside_change: @history.clear())
 
 pub live saved: Plan = @slot.value
+pub live can_undo = @history.can_undo()
+pub live can_redo = @history.can_redo()
+
+pub fn change(make_change: fn(edit Plan)) {
+  update(newest => @history.change(edit newest, make_change))
+}
+
+pub fn undo_change() {
+  update(newest => { _ = @history.undo(edit newest) })
+}
+
+pub fn redo_change() {
+  update(newest => { _ = @history.redo(edit newest) })
+}
+
+fn update(step: fn(edit Plan)) {
+  @slot.read_again()
+  var newest = copy @slot.value
+  step(edit newest)
+  @slot.set(newest)
+}
 
 fn current_hour() -> Hour {
   moment = Clock.now()

@@ -15,3 +15,9 @@ h1 {
   color: var(--primary-text);
   font-size: 21px;
 }
+
+.tools {
+  display: flex;
+  flex-wrap: wrap;
+  margin-left: auto;
+}

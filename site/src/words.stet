@@ -4,6 +4,7 @@ import ./rules/clashes { Clash }
 import ./rules/hours { Booking }
 import ./rules/layers { Layer, Stage }
 import ./rules/materials { Waits }
+import ./rules/offers { weeks_searched }
 import ./rules/plan { Plan }
 import ./rules/review { Reviewed, damage }
 
@@ -17,7 +18,16 @@ pub fn title(job: Reviewed) -> Text {
   if job.job.part == :work { material } else { "{material} inspection" }
 }
 
-pub fn titles(jobs: [Reviewed]) -> Text { list(jobs.map(job => title(job).lower_ascii())) }
+// Names the first of some jobs, and counts the rest.
+pub fn jobs(plan: Plan, named: [Reviewed]) -> Text {
+  first = named.first() else return ""
+  name = "{title(first).lower_ascii()} in the {place(plan, first.layer)}"
+  if named.size == 1 {
+    name
+  } else {
+    "{name}, and {(named.size - 1).with_noun("other job", "other jobs")}"
+  }
+}
 
 pub fn house_name(plan: Plan, layer: Layer) -> Text { plan.house(layer.house)?.name else "" }
 
@@ -69,4 +79,18 @@ pub fn tear_out(plan: Plan, job: Reviewed) -> Text? {
   if lost.is_empty() { return none }
   labor = lost.sum(layer => Int(layer.work.labor))
   "Tear out the {list(lost.map(layer => layer.material.noun()))}: {labor.with_noun("hour", "hours")} of work lost."
+}
+
+pub fn why_no_slot(plan: Plan, job: Reviewed) -> Text {
+  for clash in job.clashes {
+    if clash is :buries(at, _) and plan.layers[at].is_inspected_too_soon(plan.waits) {
+      return "No slot is clear until the {plan.layers[at].material.noun()} inspection is moved later."
+    }
+  }
+
+  if job.job.part == :work and job.layer.keeps_out(plan.waits) is not none {
+    return "No clear slot fits the hours that the residents have agreed to be away."
+  }
+
+  "No slot is clear in the next {weeks_searched} weeks."
 }

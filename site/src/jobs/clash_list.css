@@ -1,0 +1,79 @@
+.clashes {
+  display: grid;
+  grid-template: auto minmax(0, 1fr) / minmax(0, 1fr);
+  background: var(--background);
+}
+
+h2 {
+  display: flex;
+  align-items: center;
+  gap: 7px;
+  margin: 0;
+  padding: 9px 14px 7px;
+  color: var(--destructive);
+  font: 700 15px/22px var(--font-sans);
+}
+
+.all-clear, .verdict { color: var(--success) }
+
+#cards {
+  display: grid;
+  align-content: start;
+  gap: 8px;
+  overflow: auto;
+  padding: 1px 12px 12px;
+  outline: none;
+  font-size: 13px;
+  line-height: 1.35;
+  overflow-wrap: anywhere;
+}
+
+p { margin: 0 }
+
+.job-card {
+  display: grid;
+  gap: 6px;
+  padding: 8px 12px 10px;
+  border: 1px solid var(--border);
+  border-radius: var(--radius);
+  outline: none;
+  background: var(--card);
+}
+
+.selected { border-color: var(--alarm) }
+.selected.clear { border-color: var(--success-mark) }
+
+.heading {
+  display: flex;
+  flex-wrap: wrap;
+  align-items: baseline;
+  justify-content: start;
+  gap: 0 8px;
+  font-size: inherit;
+  text-align: start;
+}
+
+.heading strong { font-size: 14.5px }
+.heading:hover strong { text-decoration: underline }
+
+.damage {
+  display: grid;
+  grid-template-columns: auto 1fr;
+  align-items: center;
+  gap: 7px;
+  padding: 5px 8px;
+  border-radius: 4px;
+  background: var(--destructive-soft);
+  color: var(--destructive);
+  font-weight: 600;
+}
+
+.offer {
+  display: flex;
+  flex-wrap: wrap;
+  align-items: center;
+  justify-content: space-between;
+  gap: 4px;
+}
+
+.caution { color: var(--warning) }

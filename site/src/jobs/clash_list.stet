@@ -1,0 +1,96 @@
+// The selected job, and then every job that clashes, each with its reasons and a way out.
+import icons { Icon }
+import ../calendar
+import ../desk
+import ../edits
+import ../rules/offers { Offer, offer_for }
+import ../rules/review { Reviewed }
+import ../words
+
+pub view ClashList() {
+  live selected_job = desk.selected?.job
+  live cards = desk.jobs.filter(it => it.job == @selected_job)
+    + desk.clashing.filter(it => it.job != @selected_job)
+
+  task show_the_selected_card {
+    restart on @selected_job
+
+    Window.scroll("cards", 0, 0)
+  }
+
+  <section class="clashes" aria-label="Clashes">
+    <h2 class.all-clear={desk.clashing.is_empty()} aria-live="polite">
+      if desk.clashing.is_empty() {
+        <Icon name={icons.circle_check}/>
+        "No clashes"
+      } else {
+        <Icon name={icons.triangle_alert}/>
+        "{desk.clashing.size.with_noun("job clashes", "jobs clash")}"
+      }
+    </h2>
+    <div id="cards" tabindex="-1">
+      for job in @cards { <Card job={job} is_selected={job.job == @selected_job}/> }
+      if desk.clashing.is_empty() and not desk.jobs.is_empty() {
+        <p class="muted">
+          "Nothing gets covered too soon. Drag a job earlier on the timeline to see what it would bury."
+        </p>
+      }
+    </div>
+  </section>
+}
+
+view Card(job: Reviewed, is_selected: Bool) {
+  <article class="job-card" class.selected={is_selected} class.clear={job.is_clear()} tabindex="-1">
+    <button class="plain heading" on.click={desk.select(job.job)}>
+      <strong>{words.title(job)}</strong>
+      <span class="muted">{words.place(desk.shown, job.layer)}</span>
+    </button>
+    for i, clash in job.clashes key i {
+      <p class="reason">{words.explain(desk.shown, job, clash)}</p>
+    }
+    if words.tear_out(desk.shown, job) is some(damage) {
+      <p class="damage"><Icon name={icons.hammer}/>{damage}</p>
+    }
+    if job.is_clear() {
+      <p class="verdict">"Clear: {calendar.span(job.booking.span())}."</p>
+    } else {
+      <WaysOut job={job}/>
+    }
+  </article>
+}
+
+// Taking a way out reorders the cards, so the second half of a double click could land on another
+// job's button. These buttons ignore it.
+view WaysOut(job: Reviewed) {
+  live offer = offer_for(desk.shown, job, desk.first_open)
+
+  fn record_absence() {
+    needed = job.layer.keeps_out(desk.shown.waits) else return
+    desk.select(job.job)
+    edits.make(plan => plan.add_absence(job.layer.house, needed))
+  }
+
+  if @offer is some(offer) {
+    <p class="offer">
+      <span class="muted">"Earliest clear slot"</span>
+      <button
+        class="small primary"
+        on.click={if event.click_count < 2 { edits.rebook(job.job, offer.booking) }}
+      >
+        "Move to {calendar.day_and_time(offer.booking.begins())}"
+      </button>
+    </p>
+    if not offer.upsets.is_empty() {
+      <p class="caution">
+        "That would make a clash for the {words.jobs(desk.shown, offer.upsets)}."
+      </p>
+    }
+  } else {
+    <p class="caution">{words.why_no_slot(desk.shown, job)}</p>
+  }
+  if job.clashes.has(:residents_home) {
+    <button class="small" on.click={if event.click_count < 2 { record_absence() }}>
+      "They've agreed to be away then"
+    </button>
+  }
+}

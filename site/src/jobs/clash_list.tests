@@ -1,0 +1,65 @@
+import test_tabs { css, open_tab, wait }
+import ../helpers { alder_board, booked, reasons }
+
+with test_tabs
+
+test "each clash has its reason and its earliest clear slot" {
+  tab = open_tab("/")
+  expect tab.texts(css("h2")) == ["4 jobs clash"]
+  expect tab.texts(css(".reason")) == [
+    "Buries the damp cellulose, which isn't dry until Sat Mar 13, 2 pm.",
+    "Residents must be away Fri Mar 12, 8 am to Sat Mar 13, noon, and haven't agreed to all of that.",
+    "The blowing machine is also booked for the 230 Cedar Court attic, Wed Mar 17, noon to Thu Mar 18, 9 am.",
+    "The blowing machine is also booked for the 8 Birch Lane attic, Wed Mar 17, 8 am to 2 pm.",
+  ]
+  expect tab.texts(css(".damage")) == ["Tear out the wallboard: 8 hours of work lost."]
+  expect tab.texts(css(".offer button")) == [
+    "Move to Mon Mar 15, 2 pm",
+    "Move to Mon Mar 15, 8 am",
+    "Move to Mon Mar 15, 8 am",
+    "Move to Wed Mar 17, 2 pm",
+  ]
+}
+
+test "three decisions clear the sample, and they last through a reload" {
+  tab = open_tab("/")
+  tab.click("Move to Mon Mar 15, 2 pm")
+  expect tab.texts(css(".verdict")) == ["Clear: Mon Mar 15, 2 pm to Tue Mar 16, 2 pm."]
+  tab.click("Move to Wed Mar 17, 2 pm")
+  expect tab.texts(css("h2")) == ["1 job clashes"]
+  tab.click("They've agreed to be away then")
+  tab.reload()
+  expect tab.texts(css("h2")) == ["No clashes"]
+  expect tab.count(css(".doubled, .caught, .clashing, .buried-part")) == 0
+  expect booked(tab, "Spray foam, 8 Birch Lane crawl space") == "Fri Mar 12, 8 am to noon"
+}
+
+test "a move can be undone and redone" {
+  tab = open_tab("/")
+  tab.click("Move to Mon Mar 15, 2 pm")
+  tab.press("ctrl+z")
+  expect booked(tab, alder_board) == "Fri Mar 12, 10 am to Mon Mar 15, 10 am"
+  expect tab.is_disabled("Undo")
+  tab.click("Redo")
+  expect reasons(tab) == [] and tab.is_disabled("Redo")
+}
+
+test "two tabs keep each other's changes, and neither can undo the other's" {
+  (first, second) = (open_tab("/"), open_tab("/"))
+  first.click("Move to Mon Mar 15, 2 pm")
+  second.click("Move to Wed Mar 17, 2 pm")
+  expect first.texts(css("h2")) == ["1 job clashes"] and first.is_disabled("Undo")
+  second.click("Undo")
+  expect first.texts(css("h2")) == ["3 jobs clash"]
+}
+
+test "no slot is offered in the past" {
+  tab = open_tab("/")
+  tab.click("They've agreed to be away then")
+  tab.close()
+
+  // This is half past two on the second Monday.
+  wait(24h * 14 + 5h + 30m)
+  later = open_tab("/")
+  expect later.texts(css(".selected .offer button")) == ["Move to Mon Mar 15, 3 pm"]
+}
