@@ -2,19 +2,23 @@
 import widgets/shortcuts { Command }
 import ./desk
 import ./store
+import ./timeline/moving
 
-pub type Action = undo | redo | play
+pub type Action = undo | redo | play | put_back
 
 pub const all: List<Command<Action>> = [
   Command { id: Action.undo, label: "Undo", keys: "mod+z" },
   Command { id: Action.redo, label: "Redo", keys: "mod+shift+z" },
   Command { id: Action.play, label: "Play or pause the two weeks", keys: "p" },
+  Command { id: Action.put_back, label: "Put back the job that you're dragging", keys: "escape" },
 ]
 
 pub fn run(chosen: Action) {
+  if desk.held is not none and chosen != :put_back { return }
   match chosen {
     :undo => store.undo_change()
     :redo => store.redo_change()
     :play => desk.toggle_playing()
+    :put_back => moving.put_back()
   }
 }

@@ -1,10 +1,13 @@
 // What the coordinator is looking at. None of this is saved.
-import ./rules/hours { Hour, hour_of, is_working_hour }
+import ./rules/hours { Booking, Hour, hour_of, is_working_hour }
 import ./rules/offers { first_open_slot }
 import ./rules/plan { House, Job, Plan }
 import ./rules/review { Reviewed, review }
 import ./store
 import ./timeline/axis { Axis }
+
+// A job that's being dragged, and where it would land.
+pub data Held { job: Job, booking: Booking }
 
 // These may name things that have since been removed, so the page reads the live values below.
 var chosen_house: Int? = none
@@ -12,8 +15,9 @@ var chosen_job: Job? = none
 var chosen_hour: Int = store.now
 
 pub var is_playing = false
+pub var held: Held? = none
 
-pub live shown: Plan = store.saved
+pub live shown: Plan = as_if_dropped(store.saved, @held)
 pub live jobs = review(@shown)
 pub live clashing = @jobs.filter(it => not it.is_clear()).sorted_by(it => it.booking.start)
 pub live fortnight = Axis.from_week(@shown.first_week)
@@ -23,6 +27,20 @@ pub live selected: Reviewed? = @jobs.first_where(it => it.job == @chosen_job)
 
 pub live house: House? =
   @shown.houses.first_where(it => it.id == @chosen_house) else @shown.houses.first()
+
+fn as_if_dropped(take saved: Plan, carried: Held?) -> Plan {
+  if carried is some(move) { saved.rebook(move.job, move.booking) }
+  saved
+}
+
+pub fn hold(job: Job, booking: Booking) {
+  @held = Held { job, booking }
+  select(job)
+}
+
+pub fn let_go() {
+  if @held.take() is some(was) { select(was.job) }
+}
 
 pub fn show_house(id: Int) { @chosen_house = id }
 

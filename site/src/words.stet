@@ -41,7 +41,7 @@ pub fn explain(plan: Plan, job: Reviewed, clash: Clash) -> Text {
     }
     :too_soon_to_inspect => {
       dry = calendar.day_and_time(job.layer.dry_at(plan.waits))
-      "Too soon to count: the {job.layer.material.noun()} isn't finished and dry until {dry}."
+      "Too soon to count: the {job.layer.material.noun()} won't be finished and dry until {dry}."
     }
     :crew_taken(at) => taken(plan, job.layer.crew.label.lower_ascii(), at, plan.layers[at].work)
     :blower_taken(at) => taken(plan, "blowing machine", at, plan.layers[at].work)
@@ -58,11 +58,11 @@ pub fn explain(plan: Plan, job: Reviewed, clash: Clash) -> Text {
 
 fn unfitness(layer: Layer, stage: Stage, waits: Waits) -> Text {
   match stage {
-    :planned => "which doesn't start until {calendar.day_and_time(layer.work.begins())}"
-    :under_way => "which isn't finished until {calendar.day_and_time(layer.work.ends())}"
-    :drying => "which isn't dry until {calendar.day_and_time(layer.dry_at(waits))}"
+    :planned => "which won't be started until {calendar.day_and_time(layer.work.begins())}"
+    :under_way => "which won't be finished until {calendar.day_and_time(layer.work.ends())}"
+    :drying => "which won't be dry until {calendar.day_and_time(layer.dry_at(waits))}"
     else => if layer.inspection is some(visit) and not layer.is_inspected_too_soon(waits) {
-      "which isn't inspected until {calendar.day_and_time(visit.ends())}"
+      "which won't be inspected until {calendar.day_and_time(visit.ends())}"
     } else {
       "whose inspection is booked too soon to count"
     }

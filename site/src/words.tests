@@ -16,10 +16,10 @@ test "a burial says what the layer is waiting for" {
   var plan = sample.plan(0)
   board = Job { layer: plan.layers[alder_wallboard].id, part: :work }
   (start, reason) = each(
-    (24, "doesn't start until Thu Jan 1, 8 am"),
-    (29, "isn't finished until Thu Jan 1, 2 pm"),
-    (32, "isn't dry until Sat Jan 3, 2 pm"),
-    (45, "isn't inspected until Mon Jan 5, 2 pm"),
+    (24, "won't be started until Thu Jan 1, 8 am"),
+    (29, "won't be finished until Thu Jan 1, 2 pm"),
+    (32, "won't be dry until Sat Jan 3, 2 pm"),
+    (45, "won't be inspected until Mon Jan 5, 2 pm"),
   )
   plan.rebook(board, Booking { start, labor: 1 })
   expect verdict(plan, board).first() == "Buries the damp cellulose, which {reason}."
@@ -34,7 +34,7 @@ test "an inspection that comes too soon spoils everything above it" {
   plan.rebook(board, Booking { start: 46, labor: 8 })
 
   expect verdict(plan, visit) == [
-    "Too soon to count: the damp cellulose isn't finished and dry until Sat Jan 3, 2 pm.",
+    "Too soon to count: the damp cellulose won't be finished and dry until Sat Jan 3, 2 pm.",
     "The inspector is also booked for the 8 Birch Lane attic, Fri Jan 2, 10 am to noon.",
   ]
   expect verdict(plan, board) == [

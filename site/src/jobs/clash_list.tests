@@ -7,7 +7,7 @@ test "each clash has its reason and its earliest clear slot" {
   tab = open_tab("/")
   expect tab.texts(css("h2")) == ["4 jobs clash"]
   expect tab.texts(css(".reason")) == [
-    "Buries the damp cellulose, which isn't dry until Sat Mar 13, 2 pm.",
+    "Buries the damp cellulose, which won't be dry until Sat Mar 13, 2 pm.",
     "Residents must be away Fri Mar 12, 8 am to Sat Mar 13, noon, and haven't agreed to all of that.",
     "The blowing machine is also booked for the 230 Cedar Court attic, Wed Mar 17, noon to Thu Mar 18, 9 am.",
     "The blowing machine is also booked for the 8 Birch Lane attic, Wed Mar 17, 8 am to 2 pm.",

@@ -1,6 +1,6 @@
 // Where each hour lies across the timeline, as a percentage of its width. Nights and weekends are
 // squeezed and not left out, so that drying can be seen to run through them.
-import ../rules/hours { Span, Week, hours_per_week, slots_before, slots_per_week }
+import ../rules/hours { Booking, Span, Week, hours_per_week, slots_before, slots_per_week }
 
 pub const hours_shown = 2 * hours_per_week
 pub const slots_shown = 2 * slots_per_week
@@ -33,6 +33,13 @@ pub fn Axis.width(self, span: Span) -> F64 { @percent(span.to) - @percent(span.f
 pub fn Axis.nearest_hour(self, percent: F64) -> Int {
   hours = List.filled_by(hours_shown, since => @first_hour + since)
   hours.min_by(hour => (@percent(hour) - percent).abs()) else panic("two weeks have hours")
+}
+
+// Moves a booking by some slots, but no further outside the two weeks than it already is.
+pub fn Axis.shift(self, booking: Booking, slots: Int) -> Booking {
+  earliest = min(booking.start, @first_slot)
+  latest = max(booking.start, @first_slot + slots_shown - booking.labor)
+  Booking { ..booking, start: (booking.start + slots).clamp(earliest, latest) }
 }
 
 // Gives each span the first row in which it hides no other.

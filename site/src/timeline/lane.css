@@ -26,6 +26,7 @@
   color: #2b2117;
   font-size: 11px;
   font-weight: 600;
+  cursor: grab;
   pointer-events: auto;
 
   /* This line joins a job's shifts across the night. */
@@ -41,6 +42,9 @@
   --edge: var(--alarm);
   z-index: 2;
 }
+
+/* Shifts come and go as a bar is dragged, and a touch that began on one would be lost with it. */
+.bar > * { pointer-events: none }
 
 .shift {
   position: absolute;
@@ -67,4 +71,33 @@
   font-size: 10px;
   line-height: 14px;
   text-align: center;
+}
+
+.buried .shift {
+  background-image: repeating-linear-gradient(135deg, #d92d2050 0 3px, transparent 3px 7px);
+}
+
+.chosen .shift { box-shadow: 0 0 0 1px var(--card), 0 0 0 2.5px var(--foreground) }
+
+.bar.held {
+  z-index: 6;
+  cursor: grabbing;
+}
+
+.landing {
+  position: absolute;
+  bottom: calc(100% + 6px);
+  left: 0;
+  padding: 1px 6px;
+  border-radius: 4px;
+  background: var(--foreground);
+  color: var(--card);
+  white-space: nowrap;
+}
+
+.opening {
+  inset-block: 1px 3px;
+  border: 2px dashed var(--success-mark);
+  border-radius: 5px;
+  background: color-mix(in srgb, var(--success-mark) 14%, transparent);
 }

@@ -5,9 +5,11 @@ import ../desk
 import ../rules/hours { Span }
 import ../rules/layers { Layer }
 import ../rules/materials { Zone }
-import ../rules/review { Reviewed }
+import ../rules/offers { earliest_clear }
+import ../rules/review { Reviewed, tear_out }
 import ../words
 import ./axis { stack }
+import ./moving
 import ./stretch { Line, Stretch }
 
 const row_pixels = 26
@@ -16,8 +18,9 @@ pub view Lane(house: Int, zone: Zone) {
   live jobs = desk.jobs.filter(it => it.layer.house == house and it.layer.zone == zone)
   live rows = stack(@jobs.map(it => it.booking.span()))
 
-  <Line class="lane" style.height="{((@rows.max() else 0) + 1) * row_pixels}px">
+  <Line class="lane lane-{zone.name}" style.height="{((@rows.max() else 0) + 1) * row_pixels}px">
     view name() { {zone.label} }
+    if desk.selected is some(job) and @jobs.has(job) and not job.is_clear() { <Opening job={job}/> }
     for i, job in @jobs {
       <div class="tier" style.top="{@rows[i] * row_pixels}px" style.height="{row_pixels}px">
         if job.job.part == :work { <Drying layer={job.layer}/> }
@@ -25,6 +28,18 @@ pub view Lane(house: Int, zone: Zone) {
       </div>
     }
   </Line>
+}
+
+// An outline of where a job that clashes could go.
+view Opening(job: Reviewed) {
+  slot =
+    earliest_clear(desk.shown, job.at, job.job.part, job.booking.labor, desk.first_open) else return
+
+  <Stretch
+    class="opening"
+    span={slot.span()}
+    data-tip="Earliest clear slot: {calendar.day_and_time(slot.begins())}"
+  ></Stretch>
 }
 
 view Drying(layer: Layer) {
@@ -40,13 +55,21 @@ view Drying(layer: Layer) {
 view Bar(job: Reviewed) {
   live shifts = job.booking.shifts().filter(shift => shift.overlaps(desk.fortnight.span()))
   live longest = @shifts.max_by(shift => shift.to - shift.from)
+  live is_held = desk.held?.job == job.job
 
   <button
     class="plain bar material-{job.layer.material.name}"
     class.inspection={job.job.part == :inspection}
     class.clashing={not job.is_clear()}
+    class.buried={job.job.part == :work and not tear_out(desk.shown, job.at).is_empty()}
+    class.held={@is_held}
+    class.chosen={desk.selected?.job == job.job}
     aria-label="{words.title(job)}, {words.place(desk.shown, job.layer)}"
     data-tip="{words.title(job)}: {calendar.span(job.booking.span())}"
+    on.click={desk.select(job.job)}
+    on.keydown={moving.nudge(job.job, event)}
+    on.pointerdown={moving.grab(job.job, event)}
+    on.touchmove={if @is_held { event.prevent_default() }}
   >
     whole = desk.fortnight.width(job.booking.span())
     for shift in @shifts key shift.from {
@@ -60,6 +83,9 @@ view Bar(job: Reviewed) {
       </span>
     }
     if not job.is_clear() { <span class="flag">"!"</span> }
+    if @is_held {
+      <span class="landing">{calendar.day_and_time(job.booking.begins())}</span>
+    }
   </button>
 }
 
