@@ -22,6 +22,6 @@ view Page() {
       <Timeline/>
     </main>
     <toasts.ToastList/>
-    <tooltips.Tooltips/>
+    if desk.held is none { <tooltips.Tooltips/> }
   </div>
 }

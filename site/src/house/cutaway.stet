@@ -61,7 +61,9 @@ view Layers(zone: Zone, lane: [Seen]) {
       if seen.has_crew and seen.layer.material.needs_blower() { <Blower to={strip}/> }
       if seen.has_crew { <Worker strip={strip}/> }
       if seen.has_inspector { <Inspector strip={strip}/> }
-      <Pin seen={seen} number={depth + 1} strip={strip}/>
+    }
+    for depth, seen in lane key seen.layer.id {
+      <Pin seen={seen} number={depth + 1} strip={peel(zone, depth, lane.size).exposed}/>
     }
   </g>
 }

@@ -15,12 +15,12 @@ pub table light_at(hour_of_day: Int) -> Light {
 pub view Outdoors(hour_of_day: Int) {
   is_night = light_at(hour_of_day) == :night
 
-  // The sun crosses the sky from 6 am to 6 pm, and the moon for the other twelve hours.
+  // The sun is up from 6 am to 6 pm, and the moon for the other twelve hours.
   across = F64((hour_of_day + if is_night { 6 } else { 18 }) % 24) / 12.0
 
   <circle
-    cx={20.0 + 660.0 * across}
-    cy={-12.0 + 480.0 * (across - 0.5) * (across - 0.5)}
+    cx={30.0 + 90.0 * across}
+    cy={52.0 + 900.0 * (across - 0.5) * (across - 0.5)}
     r={if is_night { 12 } else { 19 }}
     fill={if is_night { "#e8ecf7" } else { "#ffd75e" }}
   />

@@ -86,8 +86,9 @@
 
 .landing {
   position: absolute;
-  bottom: calc(100% + 6px);
-  left: 0;
+  top: calc(100% + 5px);
+  left: 50%;
+  translate: -50%;
   padding: 1px 6px;
   border-radius: 4px;
   background: var(--foreground);
