@@ -6,6 +6,7 @@ import ../edits
 import ../rules/offers { Offer, offer_for }
 import ../rules/review { Reviewed }
 import ../words
+import ./job_fields { JobFields }
 
 pub view ClashList() {
   live selected_job = desk.selected?.job
@@ -56,6 +57,7 @@ view Card(job: Reviewed, is_selected: Bool) {
     } else {
       <WaysOut job={job}/>
     }
+    if is_selected { <JobFields job={job}/> }
   </article>
 }
 
