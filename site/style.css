@@ -26,3 +26,14 @@
 .material-wallboard { --material: #e0ddd3; --texture: url(#texture-wallboard) }
 .material-compound { --material: #faf5e6; --texture: url(#texture-compound) }
 .material-paint { --material: #9fd2d6; --texture: url(#texture-paint) }
+
+.swatch {
+  display: inline-block;
+  width: 13px;
+  height: 13px;
+  margin-right: 7px;
+  border: 1px solid #0005;
+  border-radius: 3px;
+  background: var(--material);
+  vertical-align: -2px;
+}

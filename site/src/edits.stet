@@ -1,4 +1,4 @@
-// The changes that can be made from more than one place on the page.
+// Changes the plan, and says which other jobs each change has upset.
 import widgets/toasts
 import ./desk
 import ./rules/hours { Booking }
@@ -7,20 +7,17 @@ import ./rules/review { newly_clashing }
 import ./store
 import ./words
 
-// Makes a change, and says which jobs it has upset. The selected job has its own card to say so.
-pub fn make(change: fn(edit Plan)) {
+// `subject` is the job that's being changed, whose own card will say if it clashes.
+pub fn make(change: fn(edit Plan), subject: Job? = none) {
   before = copy store.saved
   store.change(change)
-  upset = newly_clashing(before, store.saved).filter(it => it.job != desk.selected?.job)
+  upset = newly_clashing(before, store.saved).filter(it => it.job != subject)
   if not upset.is_empty() {
     toasts.show("Not moved, and now clashing: {words.jobs(store.saved, upset)}.", kind: :warning)
   }
 }
 
 pub fn rebook(job: Job, booking: Booking) {
-  desk.select(job)
-  make(plan => plan.rebook(job, booking))
-
-  // The cursor follows the job to its new time.
+  make(plan => plan.rebook(job, booking), subject: job)
   desk.select(job)
 }

@@ -1,11 +1,19 @@
 import icons { Icon }
 import ./commands
+import ./dialogs/waiting_times { WaitingTimes }
 import ./store
 
+type Popup = waits
+
 pub view Toolbar() {
+  var open: Popup? = none
+
   <header>
     <h1><Icon name={icons.layers}/>"Before It Gets Covered"</h1>
     <div class="tools">
+      <button class="ghost" on.click={@open = :waits}>
+        <Icon name={icons.hourglass}/>"Waiting times"
+      </button>
       <button
         class="ghost icon"
         aria-label="Undo"
@@ -26,4 +34,5 @@ pub view Toolbar() {
       </button>
     </div>
   </header>
+  if @open == :waits { <WaitingTimes on.close={@open = none}/> }
 }

@@ -35,7 +35,7 @@ pub view JobFields(job: Reviewed) {
       <select
         aria-label="Crew"
         value={job.layer.crew}
-        on.change={edits.make(plan => plan.assign(job.layer.id, value))}
+        on.change={edits.make(plan => plan.assign(job.layer.id, value), subject: job.job)}
       >
         for crew in Crew.all { <option value={crew.name}>{crew.label}</option> }
       </select>

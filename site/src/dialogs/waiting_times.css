@@ -1,0 +1,12 @@
+.waits :global(td) {
+  height: auto;
+  padding-block: 4px;
+}
+
+input {
+  width: 8.5em;
+  min-height: 28px;
+  padding-block: 0;
+}
+
+input:invalid { border-color: var(--alarm) }

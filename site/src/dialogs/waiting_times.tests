@@ -1,0 +1,46 @@
+import test_tabs { BrowserTab, css, open_tab, role }
+import ../helpers { booked }
+
+with test_tabs
+
+fn enter(tab: BrowserTab, field: Str, text: Str) {
+  tab.type(field, text)
+  tab.press("enter")
+}
+
+test "one more hour of drying makes the paint clash, and doesn't move it" {
+  tab = open_tab("/")
+  tab.click("Waiting times")
+
+  // The compound is finished on Wednesday at noon, 44 hours before the paint goes on.
+  enter(tab, "Joint compound drying", "44")
+  expect tab.count(css(".clashing.material-paint")) == 0
+  enter(tab, "Joint compound drying", "45")
+  expect tab.count(css(".clashing.material-paint")) == 1
+  expect tab.is_visible("Not moved, and now clashing: paint in the 14 Alder Street wall.")
+  expect booked(tab, "Paint, 14 Alder Street wall") == "Fri Mar 19, 8 am to noon"
+
+  tab.click("Restore the examples")
+  expect tab.value("Joint compound drying") == "24" and tab.count(css(".bar.clashing")) == 4
+}
+
+test "a wait that upsets the selected job says so too, since its card is behind the dialog" {
+  tab = open_tab("/")
+  tab.click(css(".layer.material-paint"))
+  tab.click("Waiting times")
+  enter(tab, "Paint re-entry", "0")
+  expect tab.is_visible(
+    "Not moved, and now clashing: paint in the 14 Alder Street wall, and 1 other job."
+  )
+  enter(tab, "Paint re-entry", "")
+  expect tab.count(css(".clashing.material-paint")) == 0
+}
+
+test "what isn't a number of hours isn't saved" {
+  tab = open_tab("/")
+  tab.click("Waiting times")
+  enter(tab, "Damp cellulose drying", each("", "-1", "337", "two", "1.5"))
+  tab.click(role(:button, "Done"))
+  tab.click("Waiting times")
+  expect tab.value("Damp cellulose drying") == "48" and tab.is_disabled("Restore the examples")
+}
