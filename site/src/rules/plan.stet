@@ -127,6 +127,21 @@ pub fn Plan.add_layer(edit self, house: Int, zone: Zone, material: Material, wor
   @next_id - 1
 }
 
+pub fn Plan.remove_layer(edit self, id: Int) {
+  claim @layers == (old @layers).filter(layer => layer.id != id)
+
+  @layers.retain(layer => layer.id != id)
+}
+
+// Puts a layer just beneath another, or with none, on top of its lane. Its jobs keep their times.
+pub fn Plan.restack(edit self, id: Int, beneath: Int?) {
+  claim is_permutation(@layers, old @layers)
+
+  layer = @layers.remove(@position_of(id) else return)
+  at = @layers.find_where(other => other.id == beneath) else @layers.size
+  @layers.insert(at, layer)
+}
+
 pub fn Plan.add_house(edit self, name: Str) -> Int {
   claim @layers == old @layers
 
@@ -135,9 +150,29 @@ pub fn Plan.add_house(edit self, name: Str) -> Int {
   @next_id - 1
 }
 
+pub fn Plan.rename_house(edit self, id: Int, name: Str) {
+  claim @layers == old @layers
+
+  @houses[@houses.find_where(house => house.id == id) else return].name = name
+}
+
+pub fn Plan.remove_house(edit self, id: Int) {
+  claim @layers == (old @layers).filter(layer => layer.house != id)
+
+  @houses.retain(house => house.id != id)
+  @layers.retain(layer => layer.house != id)
+}
+
 pub fn Plan.add_absence(edit self, house_id: Int, span: Span) {
   claim @layers == old @layers
 
   at = @houses.find_where(house => house.id == house_id) else return
   if not @houses[at].away.has(span) { @houses[at].away.push(span) }
+}
+
+pub fn Plan.remove_absence(edit self, house_id: Int, span: Span) {
+  claim @layers == old @layers
+
+  at = @houses.find_where(house => house.id == house_id) else return
+  @houses[at].away.retain(other => other != span)
 }

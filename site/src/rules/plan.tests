@@ -26,3 +26,16 @@ test "a saved plan reads back, unless two of its layers have the same id" {
   expect json.try_decode<Plan>(saved) == plan
   expect json.try_decode<Plan>(saved.replace(`"id":3`, `"id":2`)) is none
 }
+
+test "a layer can go beneath another, or on top" {
+  var plan = Plan(0)
+  house = plan.add_house("A")
+  wool = plan.add_layer(house, :wall, :batts, monday)
+  board = plan.add_layer(house, :wall, :wallboard, tuesday)
+  sheet = plan.add_layer(house, :wall, :membrane, friday)
+
+  plan.restack(sheet, board)
+  expect plan.lane(house, :wall).map(it => it.id) == [wool, sheet, board]
+  plan.restack(wool, none)
+  expect plan.lane(house, :wall).map(it => it.id) == [sheet, board, wool]
+}
