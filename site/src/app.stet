@@ -3,7 +3,8 @@ import widgets/toasts
 import widgets/tooltips
 import ./commands
 import ./desk
-import ./house/panel { HousePanel }
+import ./dialogs/house_editor { HouseEditor }
+import ./house/panel { HousePanel, NoHouses }
 import ./jobs/clash_list { ClashList }
 import ./timeline/timeline { Timeline }
 import ./toolbar { Toolbar }
@@ -17,10 +18,11 @@ view Page() {
   >
     <Toolbar/>
     <main>
-      if desk.house is some(house) { <HousePanel house={house}/> }
+      if desk.house is some(house) { <HousePanel house={house}/> } else { <NoHouses/> }
       <ClashList/>
       <Timeline/>
     </main>
+    <HouseEditor/>
     <toasts.ToastList/>
     if desk.held is none { <tooltips.Tooltips/> }
   </div>

@@ -23,6 +23,10 @@ pub fn change(make_change: fn(edit Plan)) {
   update(newest => @history.change(edit newest, make_change))
 }
 
+pub fn start_over() {
+  change(newest => newest = sample.plan(calendar.week_of(@now) + 1))
+}
+
 pub fn undo_change() {
   update(newest => { _ = @history.undo(edit newest) })
 }

@@ -6,6 +6,7 @@
 
 header {
   display: flex;
+  flex-wrap: wrap;
   align-items: center;
   gap: 4px;
   padding-inline: 14px 8px;
@@ -13,7 +14,7 @@ header {
 }
 
 .houses {
-  flex: 1;
+  flex: 1 1 20rem;
   min-width: 0;
   border: 0;
   box-shadow: none;
@@ -47,6 +48,14 @@ header {
 input {
   flex: 1;
   min-width: 0;
+}
+
+.empty {
+  align-content: center;
+  justify-content: center;
+  border: 0;
+  border-radius: 0;
+  background: var(--card);
 }
 
 @media (max-width: 640px) {

@@ -3,8 +3,10 @@ import icons { Icon }
 import widgets/tabs
 import ../calendar
 import ../desk
+import ../dialogs/house_editor
 import ../rules/plan { House }
 import ../rules/snapshot { Snapshot }
+import ../store
 import ../timeline/axis { hours_shown }
 import ./cutaway { Cutaway }
 import ./layer_list { LayerList }
@@ -24,6 +26,12 @@ pub view HousePanel(house: House) {
       >
         view label(id) { {desk.shown.house(id)?.name else ""} }
       </tabs.Tabs>
+      <button class="ghost small" on.click={house_editor.open(house.id)}>
+        <Icon name={icons.pencil}/>"Edit house"
+      </button>
+      <button class="ghost small" on.click={house_editor.add_house()}>
+        <Icon name={icons.plus}/>"Add a house"
+      </button>
     </header>
     <tabs.Panel id="houses" class="body">
       <div class="picture">
@@ -61,4 +69,15 @@ view Scrubber() {
       on.input={desk.move_cursor(desk.fortnight.first_hour + value)}
     />
   </div>
+}
+
+pub view NoHouses() {
+  <section class="empty">
+    <h3>"No houses yet"</h3>
+    <p>"A new house starts with the usual layers, which you can then change."</p>
+    <div class="row">
+      <button class="primary" on.click={house_editor.add_house()}>"Add a house"</button>
+      <button on.click={store.start_over()}>"Bring back the sample houses"</button>
+    </div>
+  </section>
 }

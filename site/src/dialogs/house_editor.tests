@@ -1,0 +1,74 @@
+import test_tabs { css, open_tab, role }
+import ../helpers { alder_board, booked, reasons }
+
+with test_tabs
+
+test "a new house gets its layers and a name, but never a blank one" {
+  tab = open_tab("/")
+  tab.click("Add a house")
+  expect tab.value("Address") == "House 4"
+  tab.type("Address", " 5 Dogwood Way ")
+  tab.press("enter")
+  tab.type("Address", "  ")
+  tab.click(role(:button, "Done"))
+  expect tab.texts(css("[role=tab][aria-selected=true]")) == ["5 Dogwood Way"]
+  expect tab.count(css(".layer")) == 10 and tab.texts(css("h2")) == ["5 jobs clash"]
+
+  // The sealing crew's first gap of four hours is on the second Tuesday, so only three of the new
+  // jobs fall in these two weeks.
+  expect tab.count(css(".bar")) == 43
+  expect booked(tab, "Air sealing, 5 Dogwood Way attic") == "Tue Mar 16, 8 am to noon"
+}
+
+test "a new layer goes on top, in the earliest clear slot" {
+  tab = open_tab("/")
+  tab.click("Edit house")
+  tab.click("Add a layer to the attic")
+  tab.click(role(:menuitem, "Mineral wool"))
+  expect tab.texts(css(".order-attic .what"))
+    == ["Air sealing", "Vent baffles", "Loose fill", "Mineral wool"]
+  expect booked(tab, "Mineral wool, 14 Alder Street attic")
+    == "Fri Mar 12, noon to Mon Mar 15, 10 am"
+}
+
+test "changing the order changes what's buried, and moves no job" {
+  tab = open_tab("/")
+  tab.click("Edit house")
+  tab.press_in(css(".order-attic li:first-child > button"), "space")
+  tab.press("down")
+  tab.press("space")
+  expect tab.texts(css(".layers-attic .material")) == ["Vent baffles", "Air sealing", "Loose fill"]
+  expect tab.texts(css(".layers-attic .buried .material")) == ["Vent baffles"]
+  expect booked(tab, "Air sealing, 14 Alder Street attic") == "Mon Mar 8, 8 am to 2 pm"
+}
+
+test "asking for an inspection books one, and holds up what covers it" {
+  tab = open_tab("/")
+  tab.click("Edit house")
+  tab.click("Inspect the crawl space's borate wash")
+  expect booked(tab, "Borate wash inspection, 14 Alder Street crawl space")
+    == "Fri Mar 12, 8 am to 10 am"
+  expect tab.texts(css(".layers-crawl .buried .material")) == ["Borate wash"]
+  tab.click("Inspect the crawl space's borate wash")
+  expect tab.count(css(".layers-crawl .buried")) == 0
+}
+
+test "the selected job's layer can be removed" {
+  tab = open_tab("/")
+  tab.click("Edit house")
+  tab.click("Remove the wall's wallboard")
+  expect reasons(tab) == [] and tab.count(css(".bar.clashing")) == 3
+}
+
+test "with every house removed, the page offers a new start" {
+  tab = open_tab("/")
+  for _ in 0..3 {
+    tab.click("Edit house")
+    tab.click("Remove this house")
+  }
+
+  tab.reload()
+  expect tab.is_visible("No houses yet") and tab.count(css(".bar")) == 0
+  tab.click("Bring back the sample houses")
+  expect booked(tab, alder_board) == "Fri Mar 12, 10 am to Mon Mar 15, 10 am"
+}
