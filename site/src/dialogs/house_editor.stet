@@ -6,6 +6,7 @@ import ../rules/materials { Zone }
 import ../rules/new_work
 import ../rules/plan { House }
 import ../store
+import ./absences { Absences }
 import ./frame { Frame }
 import ./layer_order { LayerOrder }
 
@@ -53,6 +54,7 @@ pub view HouseEditor() {
     <div class="columns">
       for zone in Zone.all { <LayerOrder house={house.id} zone={zone}/> }
     </div>
+    <Absences house={house}/>
     <p><button class="danger" on.click={remove(house)}>"Remove this house"</button></p>
   </Frame>
 }
