@@ -21,3 +21,10 @@ h1 {
   flex-wrap: wrap;
   margin-left: auto;
 }
+
+.weeks {
+  display: flex;
+  align-items: center;
+  gap: 2px;
+  font-weight: 600;
+}

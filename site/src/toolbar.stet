@@ -1,5 +1,8 @@
 import icons { Icon }
+import ./calendar
 import ./commands
+import ./desk
+import ./edits
 import ./dialogs/waiting_times { WaitingTimes }
 import ./store
 
@@ -10,6 +13,7 @@ pub view Toolbar() {
 
   <header>
     <h1><Icon name={icons.layers}/>"Before It Gets Covered"</h1>
+    <Weeks/>
     <div class="tools">
       <button class="ghost" on.click={@open = :waits}>
         <Icon name={icons.hourglass}/>"Waiting times"
@@ -35,4 +39,24 @@ pub view Toolbar() {
     </div>
   </header>
   if @open == :waits { <WaitingTimes on.close={@open = none}/> }
+}
+
+view Weeks() {
+  <div class="weeks">
+    <button
+      class="ghost icon"
+      aria-label="A week earlier"
+      on.click={edits.show_week(desk.shown.first_week - 1)}
+    >
+      <Icon name={icons.chevron_left}/>
+    </button>
+    "{calendar.date(desk.fortnight.first_hour)} to {calendar.date(desk.fortnight.last_hour())}"
+    <button
+      class="ghost icon"
+      aria-label="A week later"
+      on.click={edits.show_week(desk.shown.first_week + 1)}
+    >
+      <Icon name={icons.chevron_right}/>
+    </button>
+  </div>
 }

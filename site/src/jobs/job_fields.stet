@@ -13,6 +13,11 @@ pub view JobFields(job: Reviewed) {
 
   fn move_to(start: Int) { edits.rebook(job.job, Booking { ..job.booking, start }) }
 
+  fn show_its_week() {
+    edits.show_week(job.booking.start / slots_per_week)
+    desk.select(job.job)
+  }
+
   <div class="fields">
     <select aria-label="Day" value={@morning} on.change={move_to(value + @slot_of_day)}>
       for slot in mornings_with(@morning) {
@@ -39,6 +44,9 @@ pub view JobFields(job: Reviewed) {
       >
         for crew in Crew.all { <option value={crew.name}>{crew.label}</option> }
       </select>
+    }
+    if not job.booking.span().overlaps(desk.fortnight.span()) {
+      <button class="small" on.click={show_its_week()}>"Show its week"</button>
     }
   </div>
 }

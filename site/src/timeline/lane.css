@@ -102,3 +102,11 @@
   border-radius: 5px;
   background: color-mix(in srgb, var(--success-mark) 14%, transparent);
 }
+
+.zone { flex: 1 }
+
+.elsewhere {
+  min-height: 18px;
+  padding: 0 5px;
+  font-size: 11px;
+}

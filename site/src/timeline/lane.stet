@@ -2,6 +2,7 @@
 import icons { Icon }
 import ../calendar
 import ../desk
+import ../edits
 import ../rules/hours { Span }
 import ../rules/layers { Layer }
 import ../rules/materials { Zone }
@@ -19,7 +20,10 @@ pub view Lane(house: Int, zone: Zone) {
   live rows = stack(@jobs.map(it => it.booking.span()))
 
   <Line class="lane lane-{zone.name}" style.height="{((@rows.max() else 0) + 1) * row_pixels}px">
-    view name() { {zone.label} }
+    view name() {
+      <span class="zone">{zone.label}</span>
+      <OutOfSight jobs={@jobs}/>
+    }
     if desk.selected is some(job) and @jobs.has(job) and not job.is_clear() { <Opening job={job}/> }
     for i, job in @jobs {
       <div class="tier" style.top="{@rows[i] * row_pixels}px" style.height="{row_pixels}px">
@@ -28,6 +32,35 @@ pub view Lane(house: Int, zone: Zone) {
       </div>
     }
   </Line>
+}
+
+// Counts the lane's jobs that come before and after the two weeks, and leads to the nearest.
+view OutOfSight(jobs: [Reviewed]) {
+  earlier = jobs.map(it => it.booking.ends()).filter(hour => hour < desk.fortnight.first_hour)
+  later = jobs.map(it => it.booking.begins()).filter(hour => hour > desk.fortnight.last_hour())
+
+  if earlier.max() is some(hour) {
+    <Elsewhere
+      label={earlier.size.with_noun("earlier job", "earlier jobs")}
+      week={calendar.week_of(hour)}
+    >
+      "‹{earlier.size}"
+    </Elsewhere>
+  }
+  if later.min() is some(hour) {
+    <Elsewhere
+      label={later.size.with_noun("later job", "later jobs")}
+      week={calendar.week_of(hour) - 1}
+    >
+      "{later.size}›"
+    </Elsewhere>
+  }
+}
+
+view Elsewhere(label: Str, week: Int, children: view()) {
+  <button class="elsewhere" aria-label={label} data-tip={label} on.click={edits.show_week(week)}>
+    children()
+  </button>
 }
 
 // An outline of where a job that clashes could go.

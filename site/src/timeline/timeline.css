@@ -22,6 +22,11 @@
 
 .workday { background: var(--card) }
 
+.past {
+  border-right: 1px dashed var(--muted-foreground);
+  background: #8883;
+}
+
 .ruler {
   position: sticky;
   top: 0;

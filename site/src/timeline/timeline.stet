@@ -4,6 +4,7 @@ import ../desk
 import ../rules/hours { Span, day_starts, is_working_hour, slots_per_day }
 import ../rules/materials { Zone }
 import ../rules/plan { House }
+import ../store
 import ./alongside { Residents, Shared }
 import ./lane { Lane }
 import ./stretch { Line, Stretch }
@@ -30,6 +31,7 @@ view Backdrop() {
         <Stretch class="workday" span={Span { from, to: from + slots_per_day }}></Stretch>
       }
     }
+    <Stretch class="past" span={Span { from: 0, to: store.now }}></Stretch>
   </div>
 }
 
