@@ -4,9 +4,10 @@ import ./commands
 import ./desk
 import ./edits
 import ./dialogs/waiting_times { WaitingTimes }
+import ./dialogs/job_list { JobList }
 import ./store
 
-type Popup = waits
+type Popup = waits | jobs
 
 pub view Toolbar() {
   var open: Popup? = none
@@ -15,6 +16,7 @@ pub view Toolbar() {
     <h1><Icon name={icons.layers}/>"Before It Gets Covered"</h1>
     <Weeks/>
     <div class="tools">
+      <button class="ghost" on.click={@open = :jobs}><Icon name={icons.list}/>"Job list"</button>
       <button class="ghost" on.click={@open = :waits}>
         <Icon name={icons.hourglass}/>"Waiting times"
       </button>
@@ -38,6 +40,7 @@ pub view Toolbar() {
       </button>
     </div>
   </header>
+  if @open == :jobs { <JobList on.close={@open = none}/> }
   if @open == :waits { <WaitingTimes on.close={@open = none}/> }
 }
 

@@ -1,0 +1,3 @@
+@media screen {
+  .job-table { max-height: 62dvh }
+}

@@ -1,0 +1,60 @@
+// Every job of the two weeks as a table, to filter by crew and print.
+import fields
+import extra/data_table { DataTable, column }
+import ../calendar
+import ../desk
+import ../rules/plan { Plan }
+import ../rules/review { Reviewed }
+import ../words
+import ./frame { Frame }
+
+// The table sorts by `begins`, and shows `when` in its place.
+data Row { id: Text, begins: Text, when: Text, who: Text, house: Text, task: Text, state: Text }
+Row is fields.Fields
+
+fn row_for(plan: Plan, job: Reviewed) -> Row {
+  Row {
+    id: "{job.layer.id}-{job.job.part.name}",
+    begins: job.booking.start.zero_pad(7),
+    when: calendar.span(job.booking.span()),
+    who: if job.job.part == :work { job.layer.crew.label } else { "Inspector" },
+    house: words.house_name(plan, job.layer),
+    task: "{words.title(job)}, {job.layer.zone.noun}",
+    state: if job.is_clear() { "Clear" } else { "Clashes" },
+  }
+}
+
+pub view JobList(on.close) {
+  live in_sight = desk.jobs.filter(job => job.booking.span().overlaps(desk.fortnight.span()))
+  live table = data_table.table(
+    @in_sight.map(job => row_for(desk.shown, job)),
+    row => row.id,
+    [
+      column("begins", "When", also_shows: ["when"]),
+      column("who", "Who", filter: true),
+      column("house", "House", filter: true),
+      column("task", "Job"),
+      column("state", "State"),
+    ],
+    default_sort: "begins",
+    is_paged: false,
+  )
+
+  <Frame title="Job list" width_in_rem={68} on.close={on.close()}>
+    <DataTable
+      table={@table}
+      label="Jobs"
+      class="job-table"
+      empty="No jobs fall in these two weeks."
+    >
+      view buttons() { <button on.click={Window.print()}>"Print"</button> }
+      view cell(row, field) {
+        match field {
+          "begins" => "{row.when}"
+          "state" => <span class="badge" class.danger={row.state != "Clear"}>{row.state}</span>
+          else => "{@table.cell_text(row, field)}"
+        }
+      }
+    </DataTable>
+  </Frame>
+}

@@ -1,0 +1,16 @@
+import test_tabs { css, open_tab }
+
+test "the list finds a crew's jobs in a house, in order of time" with test_tabs {
+  tab = open_tab("/")
+  tab.click("Job list")
+  tab.type(css("dialog input[type=search]"), "insulation birch")
+  tab.press("enter")
+  expect tab.texts(css(".job-table td:nth-child(4)")) == [
+    "Mineral wool, wall",
+    "Vapor retarder, wall",
+    "Spray foam, crawl space",
+    "Loose fill, attic",
+  ]
+  expect tab.texts(css(".job-table .badge")) == ["Clear", "Clear", "Clashes", "Clashes"]
+  expect tab.has_text(css(".job-table"), "Wed Mar 17, 8 am to 2 pm")
+}
