@@ -6,6 +6,7 @@ import ./desk
 import ./dialogs/house_editor { HouseEditor }
 import ./house/panel { HousePanel, NoHouses }
 import ./jobs/clash_list { ClashList }
+import ./timeline/legend { Legend }
 import ./timeline/timeline { Timeline }
 import ./toolbar { Toolbar }
 
@@ -22,6 +23,7 @@ view Page() {
       <ClashList/>
       <Timeline/>
     </main>
+    <Legend/>
     <HouseEditor/>
     <toasts.ToastList/>
     if desk.held is none { <tooltips.Tooltips/> }

@@ -5,9 +5,10 @@ import ./desk
 import ./edits
 import ./dialogs/waiting_times { WaitingTimes }
 import ./dialogs/job_list { JobList }
+import ./dialogs/help { Help }
 import ./store
 
-type Popup = waits | jobs
+type Popup = waits | jobs | help
 
 pub view Toolbar() {
   var open: Popup? = none
@@ -38,8 +39,12 @@ pub view Toolbar() {
       >
         <Icon name={icons.redo_2}/>
       </button>
+      <button class="ghost icon" aria-label="Help" data-tip="How it works" on.click={@open = :help}>
+        <Icon name={icons.info}/>
+      </button>
     </div>
   </header>
+  if @open == :help { <Help on.close={@open = none}/> }
   if @open == :jobs { <JobList on.close={@open = none}/> }
   if @open == :waits { <WaitingTimes on.close={@open = none}/> }
 }

@@ -1,0 +1,35 @@
+import widgets/shortcuts
+import widgets/toasts
+import ../commands
+import ../store
+import ./frame { Frame }
+
+pub view Help(on.close) {
+  fn start_over() {
+    store.start_over()
+    toasts.show("These are the sample houses. Undo brings back your plan.")
+    on.close()
+  }
+
+  <Frame title="How it works" width_in_rem={38} on.close={on.close()}>
+    <ul>
+      <li>
+        "A job is clear only when every layer beneath it is finished, dry and, where required, inspected."
+      </li>
+      <li>
+        "An inspection only counts if its layer is finished and dry when the inspector arrives."
+      </li>
+      <li>
+        "Drying runs through nights and weekends. Labor counts from Monday to Friday, 8 am to 4 pm."
+      </li>
+      <li>
+        "There's one blowing machine and one inspector. Spray foam needs the residents to be away."
+      </li>
+      <li>"Moving a job never moves another. If it makes another clash, you're told."</li>
+    </ul>
+    <p>"The left and right arrows move a job's bar by a working hour, or with Shift by a day."</p>
+    <shortcuts.Sheet commands={commands.all}/>
+    <p class="muted">"Your plan is saved in this browser only."</p>
+    <p><button class="danger" on.click={start_over()}>"Replace my plan with the sample"</button></p>
+  </Frame>
+}
