@@ -2,7 +2,7 @@ header {
   display: flex;
   flex-wrap: wrap;
   align-items: center;
-  gap: 2px 20px;
+  gap: 2px 8px;
   padding: 6px 8px 6px 14px;
   border-bottom: 1px solid var(--border);
 }

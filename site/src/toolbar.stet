@@ -17,9 +17,11 @@ pub view Toolbar() {
     <h1><Icon name={icons.layers}/>"Before It Gets Covered"</h1>
     <Weeks/>
     <div class="tools">
-      <button class="ghost" on.click={@open = :jobs}><Icon name={icons.list}/>"Job list"</button>
-      <button class="ghost" on.click={@open = :waits}>
-        <Icon name={icons.hourglass}/>"Waiting times"
+      <button class="ghost" aria-label="Job list" on.click={@open = :jobs}>
+        <Icon name={icons.list}/><span class="wide-only">"Job list"</span>
+      </button>
+      <button class="ghost" aria-label="Waiting times" on.click={@open = :waits}>
+        <Icon name={icons.hourglass}/><span class="wide-only">"Waiting times"</span>
       </button>
       <button
         class="ghost icon"

@@ -1,7 +1,14 @@
-.frame {
-  max-width: calc(100vw - 16px);
-  margin-top: 4dvh;
-  max-height: 92dvh;
+.frame { max-width: calc(100vw - 16px) }
+
+@media screen {
+  .frame {
+    max-height: 92dvh;
+    margin-top: 4dvh;
+  }
+}
+
+@media print {
+  .title button { display: none }
 }
 
 .title {

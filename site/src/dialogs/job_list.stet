@@ -30,11 +30,11 @@ pub view JobList(on.close) {
     @in_sight.map(job => row_for(desk.shown, job)),
     row => row.id,
     [
-      column("begins", "When", also_shows: ["when"]),
-      column("who", "Who", filter: true),
-      column("house", "House", filter: true),
-      column("task", "Job"),
-      column("state", "State"),
+      column("begins", "When", width: 300, also_shows: ["when"]),
+      column("who", "Who", filter: true, width: 135),
+      column("house", "House", filter: true, width: 190),
+      column("task", "Job", width: 290),
+      column("state", "State", width: 95),
     ],
     default_sort: "begins",
     is_paged: false,

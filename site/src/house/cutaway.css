@@ -12,7 +12,7 @@
 
 .roof {
   fill: none;
-  stroke: #3f4a52;
+  stroke: #2c3238;
   stroke-width: 11;
   stroke-linejoin: round;
   stroke-linecap: round;

@@ -77,3 +77,8 @@ p { margin: 0 }
 }
 
 .caution { color: var(--warning) }
+
+/* In one column the cards go last, or they'd push the timeline about in the middle of a drag. */
+@media (max-width: 1000px) {
+  .clashes { order: 1 }
+}

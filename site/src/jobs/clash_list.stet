@@ -92,7 +92,7 @@ view WaysOut(job: Reviewed) {
   }
   if job.clashes.has(:residents_home) {
     <button class="small" on.click={if event.click_count < 2 { record_absence() }}>
-      "They've agreed to be away then"
+      "Leave it: they've agreed to be away"
     </button>
   }
 }

@@ -27,7 +27,7 @@ test "three decisions clear the sample, and they last through a reload" {
   expect tab.texts(css(".verdict")) == ["Clear: Mon Mar 15, 2 pm to Tue Mar 16, 2 pm."]
   tab.click("Move to Wed Mar 17, 2 pm")
   expect tab.texts(css("h2")) == ["1 job clashes"]
-  tab.click("They've agreed to be away then")
+  tab.click("Leave it: they've agreed to be away")
   tab.reload()
   expect tab.texts(css("h2")) == ["No clashes"]
   expect tab.count(css(".doubled, .caught, .clashing, .buried-part")) == 0
@@ -55,7 +55,7 @@ test "two tabs keep each other's changes, and neither can undo the other's" {
 
 test "no slot is offered in the past" {
   tab = open_tab("/")
-  tab.click("They've agreed to be away then")
+  tab.click("Leave it: they've agreed to be away")
   tab.close()
 
   // This is half past two on the second Monday.

@@ -9,7 +9,8 @@
 
 .sheet {
   position: relative;
-  min-width: 70rem;
+  min-width: 78rem;
+  min-height: 100%;
 }
 
 .backdrop, .overlay {
@@ -98,4 +99,8 @@
   margin-left: -1px;
   background: var(--primary);
   opacity: 0.6;
+}
+
+@media (max-width: 640px) {
+  .timeline { --names: 7.25rem }
 }
