@@ -19,7 +19,7 @@ test "the house fills up as the cursor moves" {
   expect layers_drawn(tab) == [2, 1, 0]
   go_to(tab, 13, 0)
   expect layers_drawn(tab) == [3, 5, 4]
-  expect tab.count(css(".wet")) == 0 and tab.count(css(".tick")) == 3
+  expect tab.count(css(".wet")) == 0 and tab.count(css(".tick")) == 2
 }
 
 test "a layer is drawn as far as it has got, and the one that it buries is marked" {

@@ -87,3 +87,4 @@ li { margin: 0 }
 .stage-drying .progress { color: light-dark(#17649e, #7cc0f2) }
 .stage-uninspected .progress { color: var(--warning) }
 .stage-done .progress { color: var(--success) }
+.stage-done.buried .progress { color: var(--destructive) }

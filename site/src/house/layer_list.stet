@@ -41,6 +41,7 @@ fn progress(seen: Seen, waits: Waits) -> Text {
     :under_way => "{seen.labor_done} of {seen.layer.work.labor} hours"
     :drying => "Wet till {calendar.short_day(seen.layer.dry_at(waits))}"
     :uninspected => "Not inspected"
+    :done if seen.gets_buried => "Too late"
     :done => if seen.layer.inspection is none { "Done" } else { "Inspected" }
   }
 }

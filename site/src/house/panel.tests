@@ -16,7 +16,14 @@ test "over the weekend the cellulose dries, but no more wallboard is hung" {
   tab = open_tab("/")
   go_to(tab, 6, 12)
   expect tab.texts(css(".layers-wall .progress"))[1..3] == ["Not inspected", "6 of 8 hours"]
-  go_to(tab, 7, 14)
+}
+
+test "an inspection that comes after the wallboard is too late, until the wallboard is moved" {
+  tab = open_tab("/")
+  go_to(tab, 9, 0)
+  expect tab.texts(css(".layers-wall .progress"))[1..3] == ["Too late", "Done"]
+  tab.click("Move to Mon Mar 15, 2 pm")
+  go_to(tab, 9, 0)
   expect tab.texts(css(".layers-wall .progress"))[1..3] == ["Inspected", "Done"]
 }
 
