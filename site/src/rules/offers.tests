@@ -26,6 +26,12 @@ test "an offer names the later job that it would upset" {
   expect offer.upsets.map(it => it.layer.material) == [:compound]
 }
 
+test "a job that already clashes is still named when it gains another clash" {
+  before = one_lane(:wall, [(:membrane, 0, 4), (:batts, 4, 8), (:wallboard, 8, 8)])
+  after = one_lane(:wall, [(:membrane, 20, 4), (:batts, 4, 8), (:wallboard, 8, 8)])
+  expect newly_clashing(before, after).map(it => it.layer.material) == [:batts, :wallboard]
+}
+
 test "foam has no clear slot while the residents never leave" {
   plan = one_lane(:crawl, [(:foam, 0, 4)])
   expect offer_for(plan, review.review(plan)[0], 0) is none

@@ -62,8 +62,8 @@ pub fn damage(plan: Plan, reviewed: Reviewed) -> List<Layer> {
   covers.sorted().reversed().map(at => plan.layers[at])
 }
 
-// The jobs that were clear before a change, and clash after it.
+// The jobs that have more clashes after a change than they had before it.
 pub fn newly_clashing(before: Plan, after: Plan) -> List<Reviewed> {
-  were_clear = Set.of(review(before).filter(it => it.is_clear()).map(it => it.job))
-  review(after).filter(it => not it.is_clear() and were_clear.has(it.job))
+  counts = Map.of(review(before), it => (it.job, it.clashes.size))
+  review(after).filter(it => counts.get(it.job) is some(had) and it.clashes.size > had)
 }
