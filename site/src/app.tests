@@ -17,3 +17,25 @@ test "the page fits a phone" {
   tab.resize(390, 800)
   expect not tab.overflows_horizontally(css("html"))
 }
+
+test "a damaged save is reported, and the page goes on with the sample" {
+  tab = open_tab("/")
+  tab.store(:local, "plan", `{"first_week":-4}`)
+  tab.reload()
+  expect tab.is_visible("Your saved plan couldn't be read, so these are the sample houses.")
+  expect tab.texts(css("h2")) == ["4 jobs clash"]
+}
+
+test "changes add up on the page even if the browser won't save them" {
+  tab = open_tab("/")
+  tab.set_storage_full(true)
+  tab.click("Move to Mon Mar 15, 2 pm")
+  tab.click("Move to Wed Mar 17, 2 pm")
+  expect tab.texts(css("h2")) == ["1 job clashes"]
+}
+
+test "the page survives random use" {
+  set_time_limit(120s)
+  tab = open_tab("/")
+  tab.run_random_steps(80)
+}

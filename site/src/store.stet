@@ -2,6 +2,7 @@
 import locale
 import storage
 import extra/undo
+import widgets/toasts
 import ./calendar
 import ./rules/hours { Hour }
 import ./rules/plan { Plan }
@@ -52,4 +53,14 @@ task follow_the_clock {
     await sleep(1m)
     @now = current_hour()
   }
+}
+
+task warn_of_a_damaged_save {
+  run while @slot.is_unreadable
+
+  toasts.show(
+    "Your saved plan couldn't be read, so these are the sample houses.",
+    kind: :error,
+    duration: 0s,
+  )
 }
