@@ -152,7 +152,7 @@ fn inspection_clashes(plan: Plan, at: Size, booking: Booking) -> List<Clash> {
 // The harm that the rules are there to prevent, stated for any hour at which a clear job's crew is
 // at work.
 pub proof fn a_clear_job_does_no_harm(plan: Plan, at: Size, other_at: Size, hour: Hour) {
-  require at < plan.layers.size and other_at < plan.layers.size and at != other_at
+  require at < plan.layers.size and other_at < plan.layers.size
 
   spec layer = plan.layers[at]
   spec other = plan.layers[other_at]
@@ -164,8 +164,14 @@ pub proof fn a_clear_job_does_no_harm(plan: Plan, at: Size, other_at: Size, hour
     other.work.labor_done_by(hour) == other.work.labor and other.stage_at(plan.waits, hour) == :done
   }
 
+  // Nobody is at home while a material that keeps people out is going in.
+  claim if plan.waits.after(layer.material).reentry is not none {
+    plan.house(layer.house) is some(house)
+      and any span in house.away { span.from <= hour < span.to }
+  }
+
   // No crew is in two places, and nor is the blowing machine.
-  claim if other.work.is_at_work(hour) {
+  claim if other_at != at and other.work.is_at_work(hour) {
     other.crew != layer.crew
       and not (other.material.needs_blower() and layer.material.needs_blower())
   }

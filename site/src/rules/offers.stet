@@ -9,6 +9,7 @@ pub const slots_searched = weeks_searched * slots_per_week
 
 // Nothing is offered in the past, or before the two weeks that are being planned.
 pub fn first_open_slot(plan: Plan, now: Hour) -> Slot {
+  claim result >= slots_before(now) and result >= plan.first_week * slots_per_week
   claim hours.hour_of(result) >= now
 
   max(plan.first_week * slots_per_week, slots_before(now))
@@ -34,7 +35,7 @@ pub fn earliest_clear(plan: Plan, at: Size, part: Part, labor: Labor, from: Slot
   none
 }
 
-// `upsets` has the jobs that are clear now, and would clash once the offer was taken.
+// `upsets` has the jobs that would gain a clash if the offer was taken.
 pub data Offer { booking: Booking, upsets: List<Reviewed> }
 
 pub fn offer_for(plan: Plan, reviewed: Reviewed, from: Slot) -> Offer? {

@@ -25,11 +25,16 @@ pub fn review_job(plan: Plan, at: Size, part: Part) -> Reviewed? {
 
 // Every job, in the order of the layers.
 pub fn review(plan: Plan) -> List<Reviewed> {
+  claim every at in 0..plan.layers.size {
+    every part: Part {
+      if review_job(plan, at, part) is some(job) { result.has(job) }
+    }
+  }
+
   var jobs = List<Reviewed>()
   for at in 0..plan.layers.size {
-    for part in Part.all {
-      if review_job(plan, at, part) is some(reviewed) { jobs.push(reviewed) }
-    }
+    if review_job(plan, at, :work) is some(work) { jobs.push(work) }
+    if review_job(plan, at, :inspection) is some(visit) { jobs.push(visit) }
   }
 
   jobs
