@@ -1,4 +1,4 @@
-import test_tabs { css, open_tab, role }
+import test_tabs { browser_only, css, open_tab, role }
 import ../helpers { alder_board, booked, reasons }
 
 with test_tabs
@@ -71,4 +71,12 @@ test "with every house removed, the page offers a new start" {
   expect tab.is_visible("No houses yet") and tab.count(css(".bar")) == 0
   tab.click("Bring back the sample houses")
   expect booked(tab, alder_board) == "Fri Mar 12, 10 am to Mon Mar 15, 10 am"
+}
+
+test "a double click doesn't also remove the layer that slides under the pointer" {
+  browser_only()
+  tab = open_tab("/")
+  tab.click("Edit house")
+  tab.double_click("Remove the attic's air sealing")
+  expect tab.texts(css(".order-attic .what")) == ["Vent baffles", "Loose fill"]
 }

@@ -14,3 +14,10 @@ test "the list finds a crew's jobs in a house, in order of time" with test_tabs 
   expect tab.texts(css(".job-table .badge")) == ["Clear", "Clear", "Clashes", "Clashes"]
   expect tab.has_text(css(".job-table"), "Wed Mar 17, 8 am to 2 pm")
 }
+
+test "the list leaves out the jobs of other weeks" with test_tabs {
+  tab = open_tab("/")
+  for _ in 0..2 { tab.click("A week later") }
+  tab.click("Job list")
+  expect tab.is_visible("No jobs fall in these two weeks.")
+}

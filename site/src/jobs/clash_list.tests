@@ -1,4 +1,4 @@
-import test_tabs { css, open_tab, wait }
+import test_tabs { browser_only, css, open_blank_tab, open_tab, wait }
 import ../helpers { alder_board, booked, reasons }
 
 with test_tabs
@@ -62,4 +62,21 @@ test "no slot is offered in the past" {
   wait(24h * 14 + 5h + 30m)
   later = open_tab("/")
   expect later.texts(css(".selected .offer button")) == ["Move to Mon Mar 15, 3 pm"]
+}
+
+test "today is the device's own day" {
+  tab = open_blank_tab()
+
+  // It's still Sunday there, so next week begins on March 1.
+  tab.set_time_zone("Pacific/Pago_Pago")
+  tab.visit("/")
+  expect tab.texts(css(".weeks")) == ["Mar 1 to Mar 14"]
+}
+
+test "a double click on an offer makes one change" {
+  browser_only()
+  tab = open_tab("/")
+  tab.double_click(css(".job-card:nth-of-type(3) .offer button"))
+  tab.click("Undo")
+  expect tab.texts(css("h2")) == ["4 jobs clash"] and tab.is_disabled("Undo")
 }

@@ -41,3 +41,11 @@ test "the hours that are booked twice are marked, and so are residents who are s
   expect tab.count(css(".busy[data-tip^='Finishing crew']")) == 10
   expect tab.count(css(".busy[data-tip^='Inspector']")) == 8
 }
+
+test "the cursor and the outline of the offered slot are drawn at their hours" {
+  tab = open_tab("/")
+  expect edges(tab, css(".opening")) == ["504-584"]
+
+  // The cursor is two pixels wide, and its middle is at 376, which is Friday at 2 pm.
+  expect edges(tab, css(".cursor")) == ["375-377"]
+}
