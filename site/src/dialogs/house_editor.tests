@@ -74,9 +74,10 @@ test "with every house removed, the page offers a new start" {
 }
 
 test "a double click doesn't also remove the layer that slides under the pointer" {
-  browser_only()
   tab = open_tab("/")
   tab.click("Edit house")
+  pressed = tab.bounding_box("Remove the attic's air sealing")
   tab.double_click("Remove the attic's air sealing")
+  expect tab.bounding_box("Remove the attic's vent baffles").overlaps(pressed)
   expect tab.texts(css(".order-attic .what")) == ["Vent baffles", "Loose fill"]
 }

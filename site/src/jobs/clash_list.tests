@@ -74,9 +74,11 @@ test "today is the device's own day" {
 }
 
 test "a double click on an offer makes one change" {
-  browser_only()
   tab = open_tab("/")
-  tab.double_click(css(".job-card:nth-of-type(3) .offer button"))
+  tab.resize(1440, 1400)
+  third_offer = css(".job-card:nth-of-type(3) .offer button")
+  expect tab.bounding_box(third_offer).overlaps(tab.bounding_box(css("#cards")))
+  tab.double_click(third_offer)
   tab.click("Undo")
   expect tab.texts(css("h2")) == ["4 jobs clash"] and tab.is_disabled("Undo")
 }
