@@ -123,9 +123,12 @@ view Bar(job: Reviewed) {
 }
 
 view BarLabel(job: Reviewed, hours: Int) {
+  // An hour has room for a little under two letters.
+  word = job.layer.material.short
+
   match job.job.part {
-    :work if hours < 3 => "{job.layer.material.short.first_bytes(1)}"
-    :work => "{job.layer.material.short}"
+    :work if word.size < 2 * hours => "{word}"
+    :work => "{word.first_bytes(1)}"
     :inspection => <Icon name={icons.clipboard_check}/>
   }
 }
