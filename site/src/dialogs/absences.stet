@@ -42,7 +42,7 @@ view Absence(house: Int, span: Span) {
     <button
       class="ghost icon small"
       aria-label="Remove {calendar.span(span)}"
-      on.click={if event.click_count < 2 { edits.make(plan => plan.remove_absence(house, span)) }}
+      on.click={edits.make(plan => plan.remove_absence(house, span))}
     >
       <Icon name={icons.x}/>
     </button>

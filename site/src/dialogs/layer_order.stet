@@ -76,7 +76,7 @@ view LayerRow(layer: Layer) {
     <button
       class="ghost icon small"
       aria-label="Remove {@name}"
-      on.click={if event.click_count < 2 { edits.make(plan => plan.remove_layer(layer.id)) }}
+      on.click={edits.make(plan => plan.remove_layer(layer.id))}
     >
       <Icon name={icons.x}/>
     </button>

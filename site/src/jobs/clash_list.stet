@@ -61,8 +61,6 @@ view Card(job: Reviewed, is_selected: Bool) {
   </article>
 }
 
-// Taking a way out reorders the cards, so the second half of a double click could land on another
-// job's button. These buttons ignore it.
 view WaysOut(job: Reviewed) {
   live offer = offer_for(desk.shown, job, desk.first_open)
 
@@ -75,10 +73,7 @@ view WaysOut(job: Reviewed) {
   if @offer is some(offer) {
     <p class="offer">
       <span class="muted">"Earliest clear slot"</span>
-      <button
-        class="small primary"
-        on.click={if event.click_count < 2 { edits.rebook(job.job, offer.booking) }}
-      >
+      <button class="small primary" on.click={edits.rebook(job.job, offer.booking)}>
         "Move to {calendar.day_and_time(offer.booking.begins())}"
       </button>
     </p>
@@ -91,8 +86,6 @@ view WaysOut(job: Reviewed) {
     <p class="caution">{words.why_no_slot(desk.shown, job)}</p>
   }
   if job.clashes.has(:residents_home) {
-    <button class="small" on.click={if event.click_count < 2 { record_absence() }}>
-      "Leave it: they've agreed to be away"
-    </button>
+    <button class="small" on.click={record_absence()}>"Leave it: they've agreed to be away"</button>
   }
 }
