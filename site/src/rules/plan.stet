@@ -1,9 +1,11 @@
 // The plan, and every change that can be made to it. Other files can't write its fields, so the
-// claims here cover every way that a job could move.
+// claims here cover every way that a job could move. A verdict also rests on the waits, the
+// absences and the layer orders, so each change says all that it does, and that the rest is
+// `identical`.
 import json { Json }
 import ./hours { Booking, Span, Week }
 import ./layers { Layer }
-import ./materials { Crew, Material, Wait, Waits, Zone }
+import ./materials { Crew, Material, Wait, Waits, Zone, usual_wait }
 
 // `away` has the hours for which the residents have agreed to be out.
 pub data House { key id: Int, name: Text, away: List<Span> = [] }
@@ -60,6 +62,7 @@ pub fn Plan.lane(self, house: Int, zone: Zone) -> List<Layer> {
 // to pass through one on the way to something better.
 pub fn Plan.rebook(edit self, job: Job, booking: Booking) {
   // That job gets the booking, and nothing else in the plan changes.
+  claim identical(self, Plan { ..old self, layers: @layers })
   claim @layers.size == old @layers.size
   claim every i, was in old @layers {
     if was.id == job.layer and job.part == :work {
@@ -71,8 +74,6 @@ pub fn Plan.rebook(edit self, job: Job, booking: Booking) {
     }
   }
 
-  claim identical(@houses, old @houses) and identical(@waits, old @waits)
-
   edit layer = @layers[@position_of(job.layer) else return]
   match job.part {
     :work => layer.work = booking
@@ -81,6 +82,7 @@ pub fn Plan.rebook(edit self, job: Job, booking: Booking) {
 }
 
 pub fn Plan.assign(edit self, layer_id: Int, crew: Crew) {
+  claim identical(self, Plan { ..old self, layers: @layers })
   claim @layers.size == old @layers.size
   claim every i, was in old @layers {
     @layers[i] == if was.id == layer_id { Layer { ..was, crew } } else { was }
@@ -91,6 +93,7 @@ pub fn Plan.assign(edit self, layer_id: Int, crew: Crew) {
 
 // With none, the layer no longer has to be inspected.
 pub fn Plan.set_inspection(edit self, layer_id: Int, inspection: Booking?) {
+  claim identical(self, Plan { ..old self, layers: @layers })
   claim @layers.size == old @layers.size
   claim every i, was in old @layers {
     @layers[i] == if was.id == layer_id { Layer { ..was, inspection } } else { was }
@@ -100,27 +103,33 @@ pub fn Plan.set_inspection(edit self, layer_id: Int, inspection: Booking?) {
 }
 
 pub fn Plan.set_wait(edit self, material: Material, wait: Wait) {
-  claim @layers == old @layers and @waits.after(material) == wait
+  claim identical(self, Plan { ..old self, waits: @waits })
+  claim every other: Material {
+    @waits.after(other) == if other == material { wait } else { (old @waits).after(other) }
+  }
 
   @waits.changed[material] = wait
 }
 
 pub fn Plan.reset_waits(edit self) {
-  claim @layers == old @layers
+  claim identical(self, Plan { ..old self, waits: @waits })
+  claim every material: Material { @waits.after(material) == usual_wait(material) }
 
   @waits = Waits {}
 }
 
 pub fn Plan.show_from(edit self, week: Week) {
-  claim @layers == old @layers
+  claim identical(self, Plan { ..old self, first_week: week })
 
   @first_week = week
 }
 
 // Puts a layer on top of its lane, and returns its id.
 pub fn Plan.add_layer(edit self, house: Int, zone: Zone, material: Material, work: Booking) -> Int {
+  claim identical(self, Plan { ..old self, layers: @layers, next_id: @next_id })
   claim @layers.size == old @layers.size + 1
   claim every i, was in old @layers { @layers[i] == was }
+  claim @layers.last() == Layer { id: result, house, zone, material, crew: material.crew, work }
 
   @layers.push(Layer { id: @next_id, house, zone, material, crew: material.crew, work })
   @next_id += 1
@@ -128,6 +137,7 @@ pub fn Plan.add_layer(edit self, house: Int, zone: Zone, material: Material, wor
 }
 
 pub fn Plan.remove_layer(edit self, id: Int) {
+  claim identical(self, Plan { ..old self, layers: @layers })
   claim @layers == (old @layers).filter(layer => layer.id != id)
 
   @layers.retain(layer => layer.id != id)
@@ -135,15 +145,39 @@ pub fn Plan.remove_layer(edit self, id: Int) {
 
 // Puts a layer just beneath another, or with none, on top of its lane. Its jobs keep their times.
 pub fn Plan.restack(edit self, id: Int, beneath: Int?) {
+  claim identical(self, Plan { ..old self, layers: @layers })
   claim is_permutation(@layers, old @layers)
 
-  layer = @layers.remove(@position_of(id) else return)
-  at = @layers.find_where(other => other.id == beneath) else @layers.size
-  @layers.insert(at, layer)
+  // The other layers keep their order.
+  claim @layers.filter(layer => layer.id != id) == (old @layers).filter(layer => layer.id != id)
+
+  // It ends up just before the layer that's named, or last if no other layer has that id.
+  spec has_cover = any other in old @layers { other.id != id and other.id == beneath }
+  claim every i, layer in @layers {
+    if layer.id == id {
+      @layers.get(i + 1)?.id == if has_cover { beneath } else { none }
+    }
+  }
+
+  from = @position_of(id) else return
+  proof same_without(@layers, from, id)
+  layer = @layers.remove(from)
+  to = @layers.find_where(other => other.id == beneath) else @layers.size
+  @layers.insert(to, layer)
+  proof same_without(@layers, to, id)
+}
+
+proof fn same_without(layers: [Layer], at: Int, id: Int) {
+  require 0 <= at < layers.size and layers[at].id == id
+  claim layers.filter(layer => layer.id != id)
+    == (layers[..at] + layers[at + 1..]).filter(layer => layer.id != id)
+
+  prove layers == layers[..at] + [layers[at]] + layers[at + 1..]
 }
 
 pub fn Plan.add_house(edit self, name: Str) -> Int {
-  claim @layers == old @layers
+  claim identical(self, Plan { ..old self, houses: @houses, next_id: @next_id })
+  claim @houses == old @houses + [House { id: result, name, away: [] }]
 
   @houses.push(House { id: @next_id, name })
   @next_id += 1
@@ -151,12 +185,18 @@ pub fn Plan.add_house(edit self, name: Str) -> Int {
 }
 
 pub fn Plan.rename_house(edit self, id: Int, name: Str) {
-  claim @layers == old @layers
+  claim identical(self, Plan { ..old self, houses: @houses })
+  claim @houses.size == old @houses.size
+  claim every i, was in old @houses {
+    @houses[i] == if was.id == id { House { ..was, name } } else { was }
+  }
 
   @houses[@houses.find_where(house => house.id == id) else return].name = name
 }
 
 pub fn Plan.remove_house(edit self, id: Int) {
+  claim identical(self, Plan { ..old self, houses: @houses, layers: @layers })
+  claim @houses == (old @houses).filter(house => house.id != id)
   claim @layers == (old @layers).filter(layer => layer.house != id)
 
   @houses.retain(house => house.id != id)
@@ -164,14 +204,25 @@ pub fn Plan.remove_house(edit self, id: Int) {
 }
 
 pub fn Plan.add_absence(edit self, house_id: Int, span: Span) {
-  claim @layers == old @layers
+  claim identical(self, Plan { ..old self, houses: @houses })
+  claim @houses.size == old @houses.size
+  claim every i, was in old @houses {
+    is_added = was.id == house_id and not was.away.has(span)
+    @houses[i] == House { ..was, away: @houses[i].away }
+      and if is_added { @houses[i].away == was.away + [span] } else { @houses[i].away == was.away }
+  }
 
   at = @houses.find_where(house => house.id == house_id) else return
   if not @houses[at].away.has(span) { @houses[at].away.push(span) }
 }
 
 pub fn Plan.remove_absence(edit self, house_id: Int, span: Span) {
-  claim @layers == old @layers
+  claim identical(self, Plan { ..old self, houses: @houses })
+  claim @houses.size == old @houses.size
+  claim every i, was in old @houses {
+    away = was.away.filter(other => other != span)
+    @houses[i] == if was.id == house_id { House { ..was, away } } else { was }
+  }
 
   at = @houses.find_where(house => house.id == house_id) else return
   @houses[at].away.retain(other => other != span)

@@ -39,3 +39,28 @@ test "a layer can go beneath another, or on top" {
   plan.restack(wool, none)
   expect plan.lane(house, :wall).map(it => it.id) == [sheet, board, wool]
 }
+
+test "edited waits last through another edit and a change of week, until they're reset" {
+  var plan = Plan(0)
+  plan.set_wait(:foam, Wait { drying: 1 })
+  plan.set_wait(:paint, Wait { drying: 2, reentry: 3 })
+  plan.show_from(5)
+  expect plan.waits.after(:foam) == Wait { drying: 1 }
+  expect plan.waits.after(:paint) == Wait { drying: 2, reentry: 3 }
+
+  plan.reset_waits()
+  expect plan.waits.after(:foam) == Wait { drying: 12, reentry: 24 } and plan.first_week == 5
+}
+
+test "hours away belong to one house, even if its neighbor has the same ones" {
+  var plan = Plan(0)
+  (a, b) = (plan.add_house("A"), plan.add_house("B"))
+  day = Span { from: 8, to: 18 }
+  plan.add_absence(a, day)
+  plan.add_absence(a, day)
+  expect plan.houses.map(it => it.away.size) == [1, 0]
+
+  plan.add_absence(b, day)
+  plan.remove_absence(a, day)
+  expect plan.houses.map(it => it.away.size) == [0, 1]
+}
