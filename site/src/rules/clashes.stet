@@ -67,9 +67,46 @@ pub spec fn is_clear(plan: Plan, at: Size, part: Part, booking: Booking) -> Bool
   }
 }
 
+// Whether all that a clash says is so, including which layer it names.
+pub spec fn is_real(plan: Plan, at: Size, part: Part, booking: Booking, clash: Clash) -> Bool {
+  require at < plan.layers.size
+
+  layer = plan.layers[at]
+  match clash {
+    :buries(i, stage) => part == :work
+      and lies_beneath(plan, i, at)
+      and not is_fit_to_cover(plan.layers[i], plan.waits, booking.begins())
+      and stage == plan.layers[i].stage_at(plan.waits, booking.begins())
+    :crew_taken(i) =>
+      part == :work and meets_other_work(plan, at, booking, i) and plan.layers[i].crew == layer.crew
+    :blower_taken(i) => part == :work
+      and meets_other_work(plan, at, booking, i)
+      and plan.layers[i].material.needs_blower()
+      and layer.material.needs_blower()
+    :residents_home => part == :work and not is_house_empty(plan, layer, booking)
+    :too_soon_to_inspect => part == :inspection
+      and booking.begins() - layer.work.ends() < plan.waits.after(layer.material).drying
+    :inspector_taken(i) => part == :inspection
+      and i != at
+      and i < plan.layers.size
+      and plan.layers[i].inspection is some(visit)
+      and not are_apart(booking, visit)
+  }
+}
+
+spec fn meets_other_work(plan: Plan, at: Size, booking: Booking, other: Size) -> Bool {
+  other != at and other < plan.layers.size and not are_apart(booking, plan.layers[other].work)
+}
+
 pub fn find(plan: Plan, at: Size, part: Part, booking: Booking) -> List<Clash> {
   require at < plan.layers.size
   claim result.is_empty() == is_clear(plan, at, part, booking)
+
+  // Each reason that's given is true, and each that's true is given.
+  claim every clash in result { is_real(plan, at, part, booking, clash) }
+  claim every clash: Clash {
+    if is_real(plan, at, part, booking, clash) { result.has(clash) }
+  }
 
   if part == :inspection { return inspection_clashes(plan, at, booking) }
   var found = burials(plan, at, booking) + double_bookings(plan, at, booking)
@@ -111,6 +148,13 @@ fn burials(plan: Plan, at: Size, booking: Booking) -> List<Clash> {
 fn double_bookings(plan: Plan, at: Size, booking: Booking) -> List<Clash> {
   require at < plan.layers.size
   claim result.is_empty() == has_crew_and_machine(plan, at, booking)
+  claim every i in 0..plan.layers.size {
+    result.has(:crew_taken(i)) == is_real(plan, at, :work, booking, :crew_taken(i))
+  }
+
+  claim every i in 0..plan.layers.size {
+    result.has(:blower_taken(i)) == is_real(plan, at, :work, booking, :blower_taken(i))
+  }
 
   layer = plan.layers[at]
   var found = List<Clash>()

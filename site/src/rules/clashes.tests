@@ -51,3 +51,15 @@ test "absences that touch count as one, and a gap of an hour between them doesn'
   expect find(plan, 0, :work, slots(0, 4)) == []
   expect find(plan, 0, :work, slots(1, 4)) == [:residents_home]
 }
+
+test "a double booking names every job that it meets, whether earlier or later in the plan" {
+  var plan = Plan(0)
+  for start in [0, 20, 3, 6] {
+    fill = plan.add_layer(plan.add_house("A"), :attic, :loose_fill, slots(start, 4))
+    plan.set_inspection(fill, slots(40 + start, 4))
+  }
+
+  expect find(plan, 2, :work, slots(3, 4))
+    == [:crew_taken(0), :blower_taken(0), :crew_taken(3), :blower_taken(3)]
+  expect find(plan, 2, :inspection, slots(43, 4)) == [:inspector_taken(0), :inspector_taken(3)]
+}

@@ -49,6 +49,8 @@ pub spec fn is_fit_to_cover(layer: Layer, waits: Waits, hour: Int) -> Bool {
 pub fn Layer.stage_at(self, waits: Waits, hour: Hour) -> Stage {
   claim (result == :done) == is_fit_to_cover(self, waits, hour)
   claim (result == :planned) == (hour <= @work.begins())
+  claim (result == :under_way) == (@work.begins() < hour < @work.ends())
+  claim (result == :drying) == (0 <= hour - @work.ends() < waits.after(@material).drying)
 
   if hour <= @work.begins() { return :planned }
   if hour < @work.ends() { return :under_way }

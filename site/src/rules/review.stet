@@ -1,5 +1,5 @@
 // Goes over a whole plan, to say which jobs clash and what the damage would be.
-import ./clashes { Clash, is_clear, lies_beneath, would_bury }
+import ./clashes { Clash, is_clear, is_real, lies_beneath, would_bury }
 import ./hours { Booking }
 import ./layers { Layer, is_fit_to_cover }
 import ./plan { Job, Part, Plan, booking_of }
@@ -9,12 +9,33 @@ pub data Reviewed { key job: Job, at: Size, layer: Layer, booking: Booking, clas
 
 pub fn Reviewed.is_clear(self) -> Bool { @clashes.is_empty() }
 
+// The verdict names one of this plan's jobs, and has that job's layer and booking.
+pub spec fn is_job_of(plan: Plan, reviewed: Reviewed) -> Bool {
+  reviewed.at < plan.layers.size
+    and reviewed.layer == plan.layers[reviewed.at]
+    and reviewed.job.layer == reviewed.layer.id
+    and reviewed.booking == booking_of(reviewed.layer, reviewed.job.part)
+}
+
+// It also lists just the clashes that the job has.
+pub spec fn is_verdict_on(plan: Plan, reviewed: Reviewed) -> Bool {
+  if not is_job_of(plan, reviewed) { return false }
+  (at, part, booking) = (reviewed.at, reviewed.job.part, reviewed.booking)
+  reviewed.is_clear() == is_clear(plan, at, part, booking) and every clash: Clash {
+    reviewed.clashes.has(clash) == is_real(plan, at, part, booking, clash)
+  }
+}
+
 pub fn review_job(plan: Plan, at: Size, part: Part) -> Reviewed? {
   require at < plan.layers.size
   claim (result is none) == (booking_of(plan.layers[at], part) is none)
   claim if result is some(reviewed) {
     reviewed.booking == booking_of(plan.layers[at], part)
       and reviewed.is_clear() == is_clear(plan, at, part, reviewed.booking)
+  }
+
+  claim if result is some(reviewed) {
+    reviewed.at == at and reviewed.job.part == part and is_verdict_on(plan, reviewed)
   }
 
   layer = plan.layers[at]
@@ -31,8 +52,16 @@ pub fn review(plan: Plan) -> List<Reviewed> {
     }
   }
 
+  // It has nothing else, and no job has two verdicts.
+  claim every reviewed in result { is_verdict_on(plan, reviewed) }
+  claim every i, a in result {
+    every j, b in result { i == j or a.job != b.job }
+  }
+
   var jobs = List<Reviewed>()
   for at in 0..plan.layers.size {
+    invariant every reviewed in jobs { reviewed.at < at }
+
     if review_job(plan, at, :work) is some(work) { jobs.push(work) }
     if review_job(plan, at, :inspection) is some(visit) { jobs.push(visit) }
   }
