@@ -44,6 +44,12 @@ test "only what goes on too soon is torn out, from the outside in" {
   expect damage(plan, review.review(plan)[2]).map(it => it.material) == [:compound, :wallboard]
 }
 
+test "a layer that went over two unfinished ones is only torn out once" {
+  plan = one_lane(:wall, [(:membrane, 16, 4), (:batts, 32, 4), (:wallboard, 0, 8), (:paint, 24, 4)])
+  expect damage(plan, review.review(plan)[2]).map(it => it.material) == [:paint, :wallboard]
+  expect damage(plan, review.review(plan)[1]) == []
+}
+
 type Start = Int where 0 <= it < 80
 
 test "taking an offer clears the job" (jobs: [(Material, Start, Labor, Start?); 5]) {

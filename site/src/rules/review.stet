@@ -69,12 +69,17 @@ pub fn review(plan: Plan) -> List<Reviewed> {
   jobs
 }
 
+pub spec fn covers_too_soon(plan: Plan, cover: Int, buried: Int) -> Bool {
+  lies_beneath(plan, buried, cover)
+    and not is_fit_to_cover(plan.layers[buried], plan.waits, plan.layers[cover].work.begins())
+}
+
 // The positions of the layers that would have to come out to get back to this one, outermost first.
 pub fn tear_out(plan: Plan, buried: Size) -> List<Size> {
-  claim every at, cover in plan.layers {
-    result.has(at)
-      == (lies_beneath(plan, buried, at)
-        and not is_fit_to_cover(plan.layers[buried], plan.waits, cover.work.begins()))
+  claim every at in 0..plan.layers.size { result.has(at) == covers_too_soon(plan, at, buried) }
+  claim every at in result { at < plan.layers.size }
+  claim every j in 0..result.size {
+    every i in 0..j { result[i] > result[j] }
   }
 
   var covers = List<Size>()
@@ -85,15 +90,75 @@ pub fn tear_out(plan: Plan, buried: Size) -> List<Size> {
   covers
 }
 
+// The layer at `cover` goes on too soon over something that this job buries.
+spec fn is_lost_to(plan: Plan, reviewed: Reviewed, cover: Int) -> Bool {
+  reviewed.job.part == :work and any buried in 0..plan.layers.size {
+    covers_too_soon(plan, reviewed.at, buried) and covers_too_soon(plan, cover, buried)
+  }
+}
+
 // All that would have to come out to reach the layers that this job buries, outermost first.
 pub fn damage(plan: Plan, reviewed: Reviewed) -> List<Layer> {
+  claim if is_verdict_on(plan, reviewed) {
+    every at, layer in plan.layers { result.has(layer) == is_lost_to(plan, reviewed, at) }
+  }
+
+  // Each comes once, so that its hours aren't counted twice.
+  claim every layer in result { plan.layers.has(layer) }
+  claim every j in 0..result.size {
+    every i in 0..j {
+      plan.position_of(result[i].id) is some(outer)
+        and plan.position_of(result[j].id) is some(inner)
+        and outer > inner
+    }
+  }
+
+  // The harm: nobody is told to tear out anything for a clear job, or in another lane or house.
+  claim if is_verdict_on(plan, reviewed) {
+    every layer in result {
+      not reviewed.is_clear()
+        and layer.house == reviewed.layer.house
+        and layer.zone == reviewed.layer.zone
+    }
+  }
+
   var covers = List<Size>()
-  for clash in reviewed.clashes {
+  for done, clash in reviewed.clashes {
+    invariant every j in 0..covers.size {
+      every i in 0..j { covers[i] != covers[j] }
+    }
+
+    invariant every at in 0..plan.layers.size {
+      covers.has(at) == any i in 0..done {
+        reviewed.clashes[i] is :buries(lower, _) and covers_too_soon(plan, at, lower)
+      }
+    }
+
     :buries(buried, _) = clash else continue
     covers.append(tear_out(plan, buried).filter(at => not covers.has(at)))
   }
 
-  covers.sorted().reversed().map(at => plan.layers[at])
+  prove if is_verdict_on(plan, reviewed) and reviewed.job.part == :work {
+    every i, other in plan.layers {
+      if covers_too_soon(plan, reviewed.at, i) {
+        reviewed.clashes.has(:buries(i, other.stage_at(plan.waits, reviewed.booking.begins())))
+      }
+    }
+  }
+
+  prove if is_verdict_on(plan, reviewed) {
+    every at in 0..plan.layers.size { covers.has(at) == is_lost_to(plan, reviewed, at) }
+  }
+
+  spec unsorted = covers
+  outermost_first = covers.sorted().reversed()
+  prove every at in 0..plan.layers.size { outermost_first.has(at) == unsorted.has(at) }
+  prove every j in 0..outermost_first.size {
+    every i in 0..j { outermost_first[i] > outermost_first[j] }
+  }
+
+  prove every at, layer in plan.layers { plan.position_of(layer.id) == at }
+  outermost_first.map(at => plan.layers[at])
 }
 
 // The jobs that have more clashes after a change than they had before it.
