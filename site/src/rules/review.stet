@@ -161,8 +161,60 @@ pub fn damage(plan: Plan, reviewed: Reviewed) -> List<Layer> {
   outermost_first.map(at => plan.layers[at])
 }
 
-// The jobs that have more clashes after a change than they had before it.
+// A clash's kind, and the id of the other layer.
+spec fn cause(plan: Plan, clash: Clash) -> (Str, Int?) {
+  match clash {
+    :buries(i, _) => ("buries", plan.layers.get(i)?.id)
+    :crew_taken(i) => ("crew", plan.layers.get(i)?.id)
+    :blower_taken(i) => ("blower", plan.layers.get(i)?.id)
+    :inspector_taken(i) => ("inspector", plan.layers.get(i)?.id)
+    :too_soon_to_inspect => ("too soon", none)
+    :residents_home => ("residents", none)
+  }
+}
+
+// Whether clashes in two plans are of the same kind, and with the same layer. A change may have
+// given that layer another position or stage.
+fn is_same_clash(before: Plan, had: Clash, after: Plan, has: Clash) -> Bool {
+  claim result == (cause(before, had) == cause(after, has))
+
+  match (had, has) {
+    (:buries(i, _), :buries(j, _))
+      | (:crew_taken(i), :crew_taken(j))
+      | (:blower_taken(i), :blower_taken(j))
+      | (:inspector_taken(i), :inspector_taken(j)) =>
+        before.layers.get(i)?.id == after.layers.get(j)?.id
+    else => had == has
+  }
+}
+
+// The job was there before the change, and now has a clash that it didn't have then.
+spec fn is_upset(before: Plan, earlier: [Reviewed], after: Plan, now: Reviewed) -> Bool {
+  any was in earlier {
+    was.job == now.job and any has in now.clashes {
+      every had in was.clashes { cause(before, had) != cause(after, has) }
+    }
+  }
+}
+
+// The jobs that have a clash after a change that they didn't have before it.
 pub fn newly_clashing(before: Plan, after: Plan) -> List<Reviewed> {
-  counts = Map.of(review(before), it => (it.job, it.clashes.size))
-  review(after).filter(it => counts.get(it.job) is some(had) and it.clashes.size > had)
+  claim every now in review(after) {
+    result.has(now) == is_upset(before, review(before), after, now)
+  }
+
+  // The harm: no job stops being clear without a warning, and no warning is about a clear job.
+  claim every was in review(before) {
+    every now in review(after) {
+      if was.job == now.job and was.is_clear() and not now.is_clear() { result.has(now) }
+    }
+  }
+
+  claim every now in result { is_verdict_on(after, now) and not now.is_clear() }
+
+  earlier = Map.of(review(before), it => (it.job, it.clashes))
+  review(after).filter(now => {
+    known = earlier.get(now.job) else return false
+    now.clashes.any(has => not known.any(had => is_same_clash(before, had, after, has)))
+  })
 }
