@@ -1,8 +1,8 @@
 // Finds the earliest clear slot for a job. An offer changes nothing until it's taken.
 import ./clashes { is_clear }
 import ./hours { Booking, Hour, Labor, Slot, slots_before, slots_per_week }
-import ./plan { Part, Plan }
-import ./review { Reviewed, newly_clashing }
+import ./plan { Job, Part, Plan }
+import ./review { Reviewed, is_job_of, newly_clashing }
 
 pub const weeks_searched = 12
 pub const slots_searched = weeks_searched * slots_per_week
@@ -11,6 +11,9 @@ pub const slots_searched = weeks_searched * slots_per_week
 pub fn first_open_slot(plan: Plan, now: Hour) -> Slot {
   claim result >= slots_before(now) and result >= plan.first_week * slots_per_week
   claim hours.hour_of(result) >= now
+
+  // The slot before it is ruled out by one of those.
+  claim result == plan.first_week * slots_per_week or hours.hour_of(result - 1) < now
 
   max(plan.first_week * slots_per_week, slots_before(now))
 }
@@ -38,7 +41,42 @@ pub fn earliest_clear(plan: Plan, at: Size, part: Part, labor: Labor, from: Slot
 // `upsets` has the jobs that would gain a clash if the offer was taken.
 pub data Offer { booking: Booking, upsets: List<Reviewed> }
 
+// Only the claims use this, since they can't edit a plan.
+fn as_if_taken(take plan: Plan, job: Job, booking: Booking) -> Plan {
+  plan.rebook(job, booking)
+  plan
+}
+
 pub fn offer_for(plan: Plan, reviewed: Reviewed, from: Slot) -> Offer? {
+  require reviewed.at < plan.layers.size
+
+  spec part = reviewed.job.part
+  spec labor = reviewed.booking.labor
+  claim if result is some(offer) {
+    offer.booking.start >= from
+      and offer.booking.labor == labor
+      and is_clear(plan, reviewed.at, part, offer.booking)
+  }
+
+  // No earlier slot is clear. If there's no offer, none is in 12 weeks of 40 hours.
+  spec limit = if result is some(offer) { offer.booking.start } else { from + 12 * 40 }
+  claim every start: Slot {
+    if from <= start < limit {
+      not is_clear(plan, reviewed.at, part, Booking { start, labor })
+    }
+  }
+
+  claim if result is some(offer) {
+    offer.upsets == newly_clashing(plan, as_if_taken(plan, reviewed.job, offer.booking))
+  }
+
+  // The harm: nobody takes an offer and finds that the job still clashes.
+  claim if result is some(offer) and is_job_of(plan, reviewed) {
+    taken = as_if_taken(plan, reviewed.job, offer.booking)
+    taken.booking(reviewed.job) == offer.booking
+      and is_clear(taken, reviewed.at, part, offer.booking)
+  }
+
   booking = try earliest_clear(plan, reviewed.at, reviewed.job.part, reviewed.booking.labor, from)
   var after = copy plan
   after.rebook(reviewed.job, booking)

@@ -17,6 +17,15 @@ test "cellulose that dries on Sunday can be covered first thing on Monday" {
   expect offer == Offer { booking: Booking { start: 40, labor: 8 }, upsets: [] }
 }
 
+test "the first and the last slot of the 12 weeks can be offered, and none after them" {
+  early = one_lane(:wall, [(:batts, 0, 8), (:wallboard, 0, 8)])
+  expect offer_for(early, review.review(early)[1], 20)?.booking == Booking { start: 20, labor: 8 }
+
+  late = one_lane(:wall, [(:batts, 491, 8), (:wallboard, 0, 8)])
+  expect offer_for(late, review.review(late)[1], 20)?.booking == Booking { start: 499, labor: 8 }
+  expect offer_for(late, review.review(late)[1], 19) is none
+}
+
 test "an offer names the later job that it would upset" {
   plan = one_lane(:wall, [(:batts, 0, 8), (:wallboard, 4, 8), (:compound, 12, 4), (:paint, 40, 4)])
   offer = offer_for(plan, review.review(plan)[1], 0) else panic("no offer")
