@@ -1,9 +1,10 @@
 // Fits new layers and houses around the jobs that are already booked.
-import ./clashes
+import ./clashes { is_clear }
 import ./hours { Booking, Labor, Slot, slots_before }
+import ./layers { Layer }
 import ./materials { Material, Zone }
 import ./offers { earliest_clear, slots_searched }
-import ./plan { Job, Part, Plan }
+import ./plan { House, Job, Part, Plan }
 
 const inspection_labor = 2
 
@@ -20,7 +21,41 @@ table usually_inspected(zone: Zone) -> Material {
   :crawl => :foam
 }
 
+// Each layer that was there keeps its place and its jobs, under the same waits and in the same
+// view.
+spec fn keeps_booked_work(before: Plan, after: Plan) -> Bool {
+  after.first_week == before.first_week
+    and identical(after.waits, before.waits)
+    and after.layers.size >= before.layers.size
+    and every i, was in before.layers { after.layers[i] == was }
+}
+
+// If any slot in the 12 weeks is clear, this booking is clear and is no later.
+spec fn is_earliest(plan: Plan, at: Size, part: Part, booking: Booking, from: Slot) -> Bool {
+  require at < plan.layers.size
+
+  booking.start >= from and every start: Slot {
+    if from <= start < from + 12 * 40
+        and is_clear(plan, at, part, Booking { start, labor: booking.labor }) {
+      booking.start <= start and is_clear(plan, at, part, booking)
+    }
+  }
+}
+
 pub fn add_usual_house(edit plan: Plan, name: Str, from: Slot) {
+  claim keeps_booked_work(old plan, plan)
+  claim plan.houses.last() is some(added)
+    and plan.houses == old plan.houses + [House { id: added.id, name }]
+
+  // The new work is all in the new house, and none of it is in the past.
+  claim every i, layer in plan.layers {
+    if i >= old plan.layers.size {
+      layer.house == plan.houses.last()?.id
+        and layer.work.start >= from
+        and (layer.inspection?.start else from) >= from
+    }
+  }
+
   house = plan.add_house(name)
   for zone in Zone.all {
     for material in usual_layers(zone) {
@@ -37,20 +72,45 @@ pub fn add_layer(
   material: Material,
   from: Slot,
 ) -> ignorable Int {
+  spec at = old plan.layers.size
+  claim keeps_booked_work(old plan, plan) and identical(plan.houses, old plan.houses)
+  claim plan.layers.size == at + 1
+  claim plan.layers[at]
+    == Layer { id: result, house, zone, material, crew: material.crew, work: plan.layers[at].work }
+  claim plan.layers[at].work.labor == material.labor
+  claim is_earliest(plan, at, :work, plan.layers[at].work, from)
+
   id = plan.add_layer(house, zone, material, Booking { start: from, labor: material.labor })
   work = best_slot(plan, plan.layers.size - 1, :work, material.labor, from)
   plan.rebook(Job { layer: id, part: :work }, work)
   id
 }
 
+// An inspection that's already booked, as by another tab, stays where it is.
 pub fn require_inspection(edit plan: Plan, layer_id: Int, from: Slot) {
+  claim identical(plan.houses, old plan.houses) and identical(plan.waits, old plan.waits)
+  claim plan.first_week == old plan.first_week and plan.layers.size == old plan.layers.size
+  claim every at, was in old plan.layers {
+    if was.id == layer_id and was.inspection is none {
+      plan.layers[at].inspection is some(visit)
+        and plan.layers[at] == Layer { ..was, inspection: visit }
+        and is_earliest(old plan, at, :inspection, visit, from)
+    } else {
+      plan.layers[at] == was
+    }
+  }
+
   at = plan.position_of(layer_id) else return
+  if plan.layers[at].inspection is not none { return }
   plan.set_inspection(layer_id, best_slot(plan, at, :inspection, inspection_labor, from))
 }
 
 // If no slot is clear, the next best is one that only needs the residents to agree. Failing that,
 // the job goes after the rest of its lane.
 fn best_slot(plan: Plan, at: Size, part: Part, labor: Labor, from: Slot) -> Booking {
+  require at < plan.layers.size
+  claim result.labor == labor and is_earliest(plan, at, part, result, from)
+
   if earliest_clear(plan, at, part, labor, from) is some(clear) { return clear }
   for start in from..from + slots_searched {
     booking = Booking { start, labor }
@@ -58,8 +118,6 @@ fn best_slot(plan: Plan, at: Size, part: Part, labor: Labor, from: Slot) -> Book
   }
 
   lane = plan.lane(plan.layers[at].house, plan.layers[at].zone)
-  Booking {
-    start: lane.map(layer => slots_before(layer.dry_at(plan.waits))).max() else from,
-    labor,
-  }
+  all_dry = lane.map(layer => slots_before(layer.dry_at(plan.waits))).max() else from
+  Booking { start: max(from, all_dry), labor }
 }

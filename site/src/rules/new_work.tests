@@ -20,3 +20,23 @@ test "a layer that can never be clear goes after the rest of its lane" {
   add_layer(edit wall, house, :wall, :paint, 0)
   expect wall.layers[1].work.start >= 6
 }
+
+test "asking again for an inspection leaves the one that's booked where it is" {
+  var wall = Plan(0)
+  wool = add_layer(edit wall, wall.add_house("A"), :wall, :batts, 0)
+  wall.set_inspection(wool, Booking { start: 30, labor: 3 })
+  require_inspection(edit wall, wool, 0)
+  expect wall.layers[0].inspection == Booking { start: 30, labor: 3 }
+}
+
+test "an inspection isn't booked in the past, even if the inspector is never free" {
+  var wall = Plan(0)
+  wool = add_layer(edit wall, wall.add_house("A"), :wall, :batts, 0)
+  for week in 1..=12 {
+    other = add_layer(edit wall, wall.add_house("B"), :wall, :paint, 0)
+    wall.set_inspection(other, Booking { start: week * 40, labor: 40 })
+  }
+
+  require_inspection(edit wall, wool, 40)
+  expect wall.layers[0].inspection == Booking { start: 40, labor: 2 }
+}
