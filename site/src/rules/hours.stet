@@ -49,7 +49,11 @@ pub proof fn only_working_hours_are_counted(hour: Hour, next: Hour) {
 // A run of working hours, which pauses for nights and weekends.
 pub data Booking { start: Slot, labor: Labor }
 
-pub fn Booking.begins(self) -> Hour { hour_of(@start) }
+pub fn Booking.begins(self) -> Hour {
+  claim is_working_hour(result) and slots_before(result) == @start
+
+  hour_of(@start)
+}
 
 pub fn Booking.ends(self) -> Hour {
   // A booking takes exactly its labor in working hours, and ends as the last of them does.
@@ -72,7 +76,18 @@ pub fn Booking.labor_done_by(self, hour: Hour) -> Int {
   (slots_before(hour) - @start).clamp(0, @labor)
 }
 
-pub fn Booking.is_at_work(self, hour: Hour) -> Bool { @span().has(hour) and is_working_hour(hour) }
+pub fn Booking.is_at_work(self, hour: Hour) -> Bool {
+  claim result == (is_working_hour(hour) and @start <= slots_before(hour) < @start + @labor)
+
+  @span().has(hour) and is_working_hour(hour)
+}
+
+pub proof fn labor_is_only_done_at_work(booking: Booking, hour: Hour, next: Hour) {
+  require next == hour + 1
+  claim booking.labor_done_by(0) == 0
+  claim booking.labor_done_by(next) - booking.labor_done_by(hour)
+    == if booking.is_at_work(hour) { 1 } else { 0 }
+}
 
 // The part of the booking that falls on each day.
 pub fn Booking.shifts(self) -> List<Span> {

@@ -63,3 +63,7 @@ pub data Waits { changed: Map<Material, Wait> = Map() }
 pub fn Waits.after(self, material: Material) -> Wait {
   @changed.get(material) else usual_wait(material)
 }
+
+// The proofs take these as given.
+expect Material.all.filter(it => it.needs_blower()) == [:loose_fill, :cellulose]
+expect Material.all.filter(it => usual_wait(it).reentry is not none) == [:foam]

@@ -10,7 +10,11 @@ import ./materials { Crew, Material, Wait, Waits, Zone, usual_wait }
 // `away` has the hours for which the residents have agreed to be out.
 pub data House { key id: Int, name: Text, away: List<Span> = [] }
 
-pub fn House.is_empty_at(self, hour: Int) -> Bool { @away.any(span => span.has(hour)) }
+pub fn House.is_empty_at(self, hour: Int) -> Bool {
+  claim result == any span in @away { span.from <= hour < span.to }
+
+  @away.any(span => span.has(hour))
+}
 
 // A job is the work on a layer, or its inspection. `layer` is the layer's id.
 pub type Part = work | inspection
@@ -47,11 +51,37 @@ pub fn Plan.position_of(self, layer_id: Int) -> Size? {
   @layers.find_where(layer => layer.id == layer_id)
 }
 
-pub fn Plan.layer(self, id: Int) -> Layer? { @layers.first_where(layer => layer.id == id) }
+pub fn Plan.layer(self, id: Int) -> Layer? {
+  claim every layer in @layers {
+    if layer.id == id { result == layer }
+  }
 
-pub fn Plan.house(self, id: Int) -> House? { @houses.first_where(house => house.id == id) }
+  claim if result is some(layer) { layer.id == id and @layers.has(layer) }
 
-pub fn Plan.booking(self, job: Job) -> Booking? { booking_of(try @layer(job.layer), job.part) }
+  @layers.first_where(layer => layer.id == id)
+}
+
+pub fn Plan.house(self, id: Int) -> House? {
+  claim every house in @houses {
+    if house.id == id { result == house }
+  }
+
+  claim if result is some(house) { house.id == id and @houses.has(house) }
+
+  @houses.first_where(house => house.id == id)
+}
+
+pub fn Plan.booking(self, job: Job) -> Booking? {
+  claim every layer in @layers {
+    if job == Job { layer: layer.id, part: :work } { result == layer.work }
+  }
+
+  claim every layer in @layers {
+    if job == Job { layer: layer.id, part: :inspection } { result == layer.inspection }
+  }
+
+  booking_of(try @layer(job.layer), job.part)
+}
 
 // The layers of one attic, wall or crawl space, from the deepest outward.
 pub fn Plan.lane(self, house: Int, zone: Zone) -> List<Layer> {
