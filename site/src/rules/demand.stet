@@ -15,7 +15,20 @@ pub fn of_inspector(plan: Plan) -> List<Booking> {
   plan.layers.filter_map(layer => layer.inspection)
 }
 
+spec fn takes(booking: Booking, slot: Int) -> Bool {
+  booking.start <= slot < booking.start + booking.labor
+}
+
 pub fn double_booked(bookings: [Booking]) -> List<Booking> {
+  // A working hour is marked exactly when two of the bookings take it.
+  claim every slot: Int {
+    is_taken_twice = any j in 0..bookings.size {
+      any i in 0..j { takes(bookings[i], slot) and takes(bookings[j], slot) }
+    }
+
+    is_taken_twice == any marked in result { takes(marked, slot) }
+  }
+
   var doubled = List<Booking>()
   for i, booking in bookings {
     doubled.append(bookings[..i].filter_map(other => booking.shared_with(other)))
@@ -24,7 +37,22 @@ pub fn double_booked(bookings: [Booking]) -> List<Booking> {
   doubled
 }
 
+// Some layer of this house is going in at this hour, or its re-entry time isn't up.
+pub spec fn is_unsafe(plan: Plan, house: House, hour: Int) -> Bool {
+  any layer in plan.layers {
+    layer.house == house.id
+      and plan.waits.after(layer.material).reentry is some(reentry)
+      and layer.work.begins() <= hour < layer.work.ends() + reentry
+  }
+}
+
+spec fn includes(spans: [Span], hour: Int) -> Bool {
+  any span in spans { span.from <= hour < span.to }
+}
+
 pub fn must_be_away(plan: Plan, house: House) -> List<Span> {
+  claim every hour: Int { includes(result, hour) == is_unsafe(plan, house, hour) }
+
   plan.layers
     .filter(layer => layer.house == house.id)
     .filter_map(layer => layer.keeps_out(plan.waits))
@@ -32,14 +60,35 @@ pub fn must_be_away(plan: Plan, house: House) -> List<Span> {
 
 // The runs of hours in which the residents must be away, and haven't agreed to be.
 pub fn caught_at_home(plan: Plan, house: House) -> List<Span> {
+  claim every hour: Int {
+    includes(result, hour) == (is_unsafe(plan, house, hour) and not includes(house.away, hour))
+  }
+
   var runs = List<Span>()
-  for needed in must_be_away(plan, house) {
+  unsafe_spans = must_be_away(plan, house)
+  for done, needed in unsafe_spans {
+    invariant every other: Int {
+      includes(runs, other)
+        == (includes(unsafe_spans[..done], other) and not includes(house.away, other))
+    }
+
     for hour in needed.from..needed.to {
+      invariant every run in runs { run.from <= run.to }
+      invariant every other: Int {
+        is_done = includes(unsafe_spans[..done], other) or needed.from <= other < hour
+        includes(runs, other) == (is_done and not includes(house.away, other))
+      }
+
       if house.is_empty_at(hour) { continue }
+      spec earlier = runs
       if runs.last()?.to == hour {
         runs[runs.size - 1].to = hour + 1
       } else {
         runs.push(Span { from: hour, to: hour + 1 })
+      }
+
+      prove every other: Int {
+        includes(runs, other) == (includes(earlier, other) or other == hour)
       }
     }
   }

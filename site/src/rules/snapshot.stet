@@ -4,7 +4,7 @@ import ./hours { Hour }
 import ./layers { Layer, Stage }
 import ./materials { Zone }
 import ./plan { House, Plan }
-import ./review { tear_out }
+import ./review { covers_too_soon, tear_out }
 
 // `gets_buried` and `gets_torn_out` are about the whole plan, so they show at any hour.
 pub data Seen {
@@ -21,11 +21,42 @@ pub type Residents = home | away | caught_at_home
 
 pub data Snapshot { layers: List<Seen>, residents: Residents }
 
+spec fn shows_progress(seen: Seen, plan: Plan, hour: Hour) -> Bool {
+  seen.stage == seen.layer.stage_at(plan.waits, hour)
+    and seen.labor_done == seen.layer.work.labor_done_by(hour)
+    and seen.has_crew == seen.layer.work.is_at_work(hour)
+    and seen.has_inspector == (seen.layer.inspection is some(visit) and visit.is_at_work(hour))
+}
+
+spec fn shows_fate(seen: Seen, plan: Plan) -> Bool {
+  at = plan.position_of(seen.layer.id) else return false
+  is_buried = any cover in 0..plan.layers.size { covers_too_soon(plan, cover, at) }
+  is_torn_out = any buried in 0..plan.layers.size { covers_too_soon(plan, at, buried) }
+  seen.gets_buried == is_buried and seen.gets_torn_out == is_torn_out
+}
+
 pub fn Snapshot.new(plan: Plan, house: House, hour: Hour) -> Snapshot {
+  claim result.layers.map(seen => seen.layer)
+    == plan.layers.filter(layer => layer.house == house.id)
+  claim every seen in result.layers { shows_progress(seen, plan, hour) }
+  claim every seen in result.layers { shows_fate(seen, plan) }
+  claim (result.residents == :away) == house.is_empty_at(hour)
+  claim (result.residents == :caught_at_home)
+    == (demand.is_unsafe(plan, house, hour) and not house.is_empty_at(hour))
+
   var layers = List<Seen>(), torn_out = List<Size>()
   for at, layer in plan.layers {
+    invariant every seen in layers { shows_fate(seen, plan) }
+    invariant every cover, other in plan.layers {
+      if other.house == house.id {
+        torn_out.has(cover) == any buried in 0..at { covers_too_soon(plan, cover, buried) }
+      }
+    }
+
     if layer.house != house.id { continue }
     covers = tear_out(plan, at)
+    prove plan.position_of(layer.id) == at
+    prove covers.is_empty() or covers_too_soon(plan, covers[0], at)
     torn_out.extend(covers)
     layers.push(Seen {
       layer,
