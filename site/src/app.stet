@@ -4,11 +4,28 @@ import widgets/tooltips
 import ./commands
 import ./desk
 import ./dialogs/house_editor { HouseEditor }
+import ./edits
 import ./house/panel { HousePanel, NoHouses }
 import ./jobs/clash_list { ClashList }
+import ./rules/new_work
+import ./rules/offers
+import ./rules/plan { Plan }
+import ./store
 import ./timeline/legend { Legend }
 import ./timeline/timeline { Timeline }
 import ./toolbar { Toolbar }
+
+// No handler edits the plan without looking for the jobs that it has upset, except to show other
+// weeks or to start over.
+claim never uses store.change except [edits.make, edits.show_week, store.start_over]
+
+// Only `edits.rebook` rebooks a job that's saved. The others book a new one, or work on a copy.
+claim never uses Plan.rebook except [
+  edits.rebook,
+  new_work.add_layer,
+  offers.offer_for,
+  desk.as_if_dropped,
+]
 
 view Page() {
   var listener = shortcuts.Listener()
