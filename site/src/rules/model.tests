@@ -1,0 +1,160 @@
+// A plain model of the brief, which walks along the clock. It calls none of the rules' code, so it
+// doesn't share a slip in a helper that both the code and its claims rely on.
+import ./clashes { Clash }
+import ./demand
+import ./hours { Booking, Span, last_week }
+import ./layers { Stage }
+import ./materials { Crew, Material, Wait, Zone }
+import ./plan { Plan }
+import ./review { review }
+
+type Start = Int where 0 <= it < 80
+type Hours = Int where 1 <= it <= 12
+type Delay = Int where 0 <= it <= 72
+type Pick = Int where 0 <= it < 4
+
+const picks: List<Material> = [:cellulose, :loose_fill, :foam, :wallboard]
+
+data Sketch {
+  is_next_door: Bool,
+  is_attic: Bool,
+  pick: Pick,
+  crew: Crew,
+  start: Start,
+  labor: Hours,
+  visit: Start?,
+}
+
+data Model { layers: [Sketch; 6], waits: [(Delay, Delay?); 4], away: [(Bool, u8, u8); 3] }
+
+// The hours of the clock in which a job is worked on.
+fn worked(start: Int, labor: Int) -> List<Int> {
+  var working = List<Int>()
+  for day in 0..21 {
+    if day % 7 < 5 {
+      for hour in 8..16 { working.push(day * 24 + hour) }
+    }
+  }
+
+  working[start..start + labor]
+}
+
+fn Sketch.hours(self) -> List<Int> { worked(@start, @labor) }
+
+fn Sketch.visit_hours(self) -> List<Int> { worked(@visit else return [], 2) }
+
+fn Sketch.finished(self) -> Int { @hours()[@labor - 1] + 1 }
+
+fn Sketch.is_blown(self) -> Bool { picks[@pick] is :cellulose | :loose_fill }
+
+fn meet(a: [Int], b: [Int]) -> Bool { a.any(hour => b.has(hour)) }
+
+fn Model.stage(self, layer: Sketch, hour: Int) -> Stage {
+  dry = layer.finished() + @waits[layer.pick].0
+  if layer.hours().all(it => it >= hour) { return :planned }
+  if layer.hours().any(it => it >= hour) { return :under_way }
+  if hour < dry { return :drying }
+  if layer.visit_hours().all(it => dry <= it < hour) { :done } else { :uninspected }
+}
+
+fn Model.is_anyone_home(self, layer: Sketch) -> Bool {
+  reentry = @waits[layer.pick].1 else return false
+  for hour in layer.hours()[0]..layer.finished() + reentry {
+    is_away = @away.any(
+      ((is_next_door, from, hours)) => is_next_door == layer.is_next_door
+        and 0 <= hour - from < hours
+    )
+    if not is_away { return true }
+  }
+
+  false
+}
+
+fn Model.work_clashes(self, at: Size) -> List<Clash> {
+  layer = @layers[at]
+  var found = List<Clash>()
+  for i, other in @layers[..at] {
+    stage = @stage(other, layer.hours()[0])
+    is_same_lane = other.is_next_door == layer.is_next_door and other.is_attic == layer.is_attic
+    if is_same_lane and stage != :done { found.push(:buries(i, stage)) }
+  }
+
+  for i, other in @layers {
+    if i == at or not meet(layer.hours(), other.hours()) { continue }
+    if other.crew == layer.crew { found.push(:crew_taken(i)) }
+    if other.is_blown() and layer.is_blown() { found.push(:blower_taken(i)) }
+  }
+
+  if @is_anyone_home(layer) { found.push(:residents_home) }
+  found
+}
+
+fn Model.visit_clashes(self, at: Size) -> List<Clash> {
+  layer = @layers[at]
+  var found = List<Clash>()
+  if @stage(layer, layer.visit_hours()[0]) != :uninspected { found.push(:too_soon_to_inspect) }
+  for i, other in @layers {
+    if i != at and meet(layer.visit_hours(), other.visit_hours()) {
+      found.push(:inspector_taken(i))
+    }
+  }
+
+  found
+}
+
+fn Model.as_plan(self, week: Int) -> Plan {
+  var plan = Plan(week)
+  (here, next_door) = (plan.add_house("A"), plan.add_house("B"))
+  for pick, (drying, reentry) in @waits { plan.set_wait(picks[pick], Wait { drying, reentry }) }
+  for (is_next_door, leaves, hours) in @away {
+    from = week * 168 + leaves
+    plan.add_absence(if is_next_door { next_door } else { here }, Span { from, to: from + hours })
+  }
+
+  for layer in @layers {
+    house = if layer.is_next_door { next_door } else { here }
+    zone = if layer.is_attic { Zone.attic } else { :wall }
+    id = plan.add_layer(house, zone, picks[layer.pick], Booking {
+      start: week * 40 + layer.start,
+      labor: layer.labor,
+    })
+
+    plan.assign(id, layer.crew)
+    plan.set_inspection(id, layer.visit.map(start => Booking {
+      start: week * 40 + start,
+      labor: 2,
+    }))
+  }
+
+  plan
+}
+
+test "every verdict agrees with the model, at either end of the calendar" (model: Model) {
+  var expected = List<List<Clash>>()
+  for at, layer in model.layers {
+    expected.push(model.work_clashes(at))
+    if layer.visit is not none { expected.push(model.visit_clashes(at)) }
+  }
+
+  for week in [0, last_week] {
+    expect review(model.as_plan(week)).map(it => it.clashes) == expected
+  }
+}
+
+fn hours_drawn(bookings: [Booking]) -> List<Int> {
+  bookings
+    .flat_map(it => it.shifts())
+    .flat_map(it => List.filled_by(it.to - it.from, n => it.from + n))
+}
+
+test "the rows for crews, the machine and the inspector agree with the model" (
+  model: Model,
+  crew: Crew,
+) {
+  plan = model.as_plan(0)
+  expect hours_drawn(demand.of_crew(plan, crew))
+    == model.layers.filter(it => it.crew == crew).flat_map(it => it.hours())
+  expect hours_drawn(demand.of_blower(plan))
+    == model.layers.filter(it => it.is_blown()).flat_map(it => it.hours())
+  expect hours_drawn(demand.of_inspector(plan)) == model.layers.flat_map(it => it.visit_hours())
+}
