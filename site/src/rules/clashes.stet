@@ -111,6 +111,14 @@ pub fn find(plan: Plan, at: Size, part: Part, booking: Booking) -> List<Clash> {
   if part == :inspection { return inspection_clashes(plan, at, booking) }
   var found = burials(plan, at, booking) + double_bookings(plan, at, booking)
   if are_residents_home(plan, plan.layers[at], booking) { found.push(:residents_home) }
+
+  // Taking one kind of clash at a time keeps the proof short.
+  prove every clash: Clash {
+    if is_real(plan, at, part, booking, clash) { found.has(clash) }
+  } by {
+    cases clash
+  }
+
   found
 }
 
@@ -148,6 +156,7 @@ fn burials(plan: Plan, at: Size, booking: Booking) -> List<Clash> {
 fn double_bookings(plan: Plan, at: Size, booking: Booking) -> List<Clash> {
   require at < plan.layers.size
   claim result.is_empty() == has_crew_and_machine(plan, at, booking)
+  claim every clash in result { is_real(plan, at, :work, booking, clash) }
   claim every i in 0..plan.layers.size {
     result.has(:crew_taken(i)) == is_real(plan, at, :work, booking, :crew_taken(i))
   }
@@ -182,6 +191,13 @@ fn are_residents_home(plan: Plan, layer: Layer, booking: Booking) -> Bool {
 }
 
 fn inspection_clashes(plan: Plan, at: Size, booking: Booking) -> List<Clash> {
+  require at < plan.layers.size
+  claim result.is_empty() == is_inspection_clear(plan, at, booking)
+  claim every clash in result { is_real(plan, at, :inspection, booking, clash) }
+  claim every i in 0..plan.layers.size {
+    result.has(:inspector_taken(i)) == is_real(plan, at, :inspection, booking, :inspector_taken(i))
+  }
+
   var found = List<Clash>()
   if booking.begins() < plan.layers[at].dry_at(plan.waits) { found.push(:too_soon_to_inspect) }
   for i, other in plan.layers {

@@ -67,11 +67,6 @@ pub fn caught_at_home(plan: Plan, house: House) -> List<Span> {
   var runs = List<Span>()
   unsafe_spans = must_be_away(plan, house)
   for done, needed in unsafe_spans {
-    invariant every other: Int {
-      includes(runs, other)
-        == (includes(unsafe_spans[..done], other) and not includes(house.away, other))
-    }
-
     for hour in needed.from..needed.to {
       invariant every run in runs { run.from <= run.to }
       invariant every other: Int {
@@ -80,15 +75,10 @@ pub fn caught_at_home(plan: Plan, house: House) -> List<Span> {
       }
 
       if house.is_empty_at(hour) { continue }
-      spec earlier = runs
       if runs.last()?.to == hour {
         runs[runs.size - 1].to = hour + 1
       } else {
         runs.push(Span { from: hour, to: hour + 1 })
-      }
-
-      prove every other: Int {
-        includes(runs, other) == (includes(earlier, other) or other == hour)
       }
     }
   }

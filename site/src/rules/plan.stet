@@ -197,12 +197,11 @@ pub fn Plan.restack(edit self, id: Int, beneath: Int?) {
   proof same_without(@layers, to, id)
 }
 
+// Taking a layer out, or putting it in, leaves the others in order.
 proof fn same_without(layers: [Layer], at: Int, id: Int) {
   require 0 <= at < layers.size and layers[at].id == id
   claim layers.filter(layer => layer.id != id)
     == (layers[..at] + layers[at + 1..]).filter(layer => layer.id != id)
-
-  prove layers == layers[..at] + [layers[at]] + layers[at + 1..]
 }
 
 pub fn Plan.add_house(edit self, name: Str) -> Int {
