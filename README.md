@@ -33,16 +33,43 @@ The rules are in site/src/rules. These are proved for every plan:
 - **While a clear job's crew is at work,** nothing beneath it is waiting for anything, the crew and
   the machine are nowhere else, and residents who must be out have agreed to be.
 - **Drying runs through nights and weekends, and labor counts only in working hours.**
-- **Moving one job changes no other.** Nor does a job move when a wait, a crew, an absence or a
-  layer order changes, or when a layer or a house is removed.
-- **The search for a slot** gives one that's clear, and passes over none that's earlier.
-- **The layers found to be buried** by a job are exactly those beneath it that aren't ready when it
-  starts, and the layers to tear out for one are exactly those that went over it before it was ready.
+- **Each job has one verdict, with all of its clashes and no others.** A burial names the right layer
+  and how far along it is, and a double booking names the right other job.
+- **Moving one job changes nothing else in the plan.** A change to a crew, an inspection, a wait, an
+  absence, a house's name or the weeks shown likewise does just what it's asked, as does removing a
+  layer or a house. Restacking a layer keeps the others in order, and moves no job.
+- **Adding a house, a layer or an inspection moves no job that's already booked,** and books nothing
+  before the first open slot. A new layer or inspection takes the earliest clear slot, if there's one
+  in 12 weeks.
+- **An offer is the earliest clear slot,** for the same hours of work, and the job is clear once it's
+  taken. There's no offer only if no slot in 12 weeks is clear. The first open slot, where the page
+  starts the search, is the first that's neither past nor before the weeks shown.
+- **The jobs that a change or an offer upsets** are exactly those that were there before it, and gain
+  a clash. So a job that stops being clear is always among them.
+- **The layers to tear out** for a job are exactly those that went over something it buries, before
+  that was ready. Each is listed once, outermost first, and none is in another lane.
+- **The cutaway is given** the house's layers in order, each with its progress and whether it gets
+  buried or torn out. The hours in which residents must be away, or are caught at home, are exact, and
+  so are those in which a row's bookings overlap.
 
-The rest is only tested: all that the page draws and says, including the hours of work lost and the
-warnings about other jobs; that the page hands the rules the right job and time; dates; dragging;
-where a new layer or house is booked; undo; and saving. Which materials need the machine is a plain
-list, which the proofs take as given.
+The compiler also checks that a handler can only change the plan through `edits.make`, which gives the
+warnings, unless it shows other weeks, starts over, undoes or redoes. A handler can only rebook a
+saved job through `edits.rebook`.
+
+### Where the proofs stop
+
+- **They end at the rules.** It's only tested that the page hands them the right plan, job and time,
+  and that each control asks for its own change and no other (edits.tests). So is all that the page
+  draws and says, including the hours of work lost and the text of a warning.
+- **These are only tested too:** dates, dragging, undo and saving; which bookings go in a crew's, the
+  machine's or the inspector's row, and how they're cut into days; which layers a new house gets, and
+  when; and where new work goes if no slot is clear.
+- **They take as given** the working hours, the example waits and which materials need the machine.
+  rules/model.tests compares the verdicts with a plain model that shares no code with the rules.
+- **They're about calls that return.** It isn't proved that the rules never panic, so the ends of the
+  calendar, for instance, are checked at run time.
+- **A saved plan is checked as it's read,** for numbers out of range and repeated ids. Nothing checks
+  that each layer's house exists.
 
 ## Where the brief was silent
 
@@ -51,6 +78,10 @@ list, which the proofs take as given.
   wait that crosses a change to or from daylight saving time is off by one.
 - An inspection counts only if its layer is finished and dry when it begins, and is assumed to pass.
 - A move that makes a clash is allowed and flagged, since a plan often has to pass through one.
+- A clash is new if the job had none of that kind with that other layer. So trading one clash for
+  another gets a warning, and burying the same layer at another stage doesn't.
+- If no slot is clear for new work, it takes one that only needs the residents to agree, or else goes
+  after its lane is dry. It's flagged like any other clash.
 - Offers begin with the two weeks that are shown, are never in the past, and look 12 weeks ahead.
 - A layer that goes on after a buried layer is ready isn't counted among those to tear out.
 - Re-entry times keep residents out, but not other crews.
