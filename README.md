@@ -53,8 +53,8 @@ The rules are in site/src/rules. These are proved for every plan:
   so are those in which a row's bookings overlap.
 
 The compiler also checks that a handler can only change the plan through `edits.make`, which gives the
-warnings, unless it shows other weeks, starts over, undoes or redoes. A handler can only rebook a
-saved job through `edits.rebook`.
+warnings, unless it shows other weeks, starts over, undoes or redoes. A handler can only use
+`Plan.rebook` on a saved job through `edits.rebook`. `Plan.set_inspection` has no such limit.
 
 ### Where the proofs stop
 

@@ -16,10 +16,11 @@ import ./timeline/timeline { Timeline }
 import ./toolbar { Toolbar }
 
 // No handler edits the plan without looking for the jobs that it has upset, except to show other
-// weeks or to start over.
+// weeks, start over, undo or redo.
+claim never uses store.update except [store.change, store.undo_change, store.redo_change]
 claim never uses store.change except [edits.make, edits.show_week, store.start_over]
 
-// Only `edits.rebook` rebooks a job that's saved. The others book a new one, or work on a copy.
+// Only `edits.rebook` uses this on a saved job. The others book a new one, or work on a copy.
 claim never uses Plan.rebook except [
   edits.rebook,
   new_work.add_layer,
