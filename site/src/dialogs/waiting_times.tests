@@ -44,3 +44,12 @@ test "what isn't a number of hours isn't saved" {
   tab.click("Waiting times")
   expect tab.value("Damp cellulose drying") == "48" and tab.is_disabled("Restore the examples")
 }
+
+test "a wait that has been typed is kept when Escape closes the dialog" {
+  tab = open_tab("/")
+  tab.click("Waiting times")
+  tab.type("Joint compound drying", "45")
+  tab.press("escape")
+  expect tab.count(css("dialog")) == 0
+  expect tab.count(css(".clashing.material-paint")) == 1
+}
