@@ -81,3 +81,18 @@ test "a double click doesn't also remove the layer that slides under the pointer
   expect tab.bounding_box("Remove the attic's vent baffles").overlaps(pressed)
   expect tab.texts(css(".order-attic .what")) == ["Vent baffles", "Loose fill"]
 }
+
+test "bringing back the sample houses keeps the waiting times" {
+  tab = open_tab("/")
+  tab.click("Waiting times")
+  tab.type("Spray foam re-entry", "72")
+  tab.click(role(:button, "Done"))
+  for _ in 0..3 {
+    tab.click("Edit house")
+    tab.click("Remove this house")
+  }
+
+  tab.click("Bring back the sample houses")
+  tab.click("Waiting times")
+  expect tab.value("Spray foam re-entry") == "72"
+}
