@@ -3,6 +3,7 @@ import widgets/toasts
 import widgets/tooltips
 import ./commands
 import ./desk
+import ./dialogs/help
 import ./dialogs/house_editor { HouseEditor }
 import ./edits
 import ./house/panel { HousePanel, NoHouses }
@@ -19,6 +20,9 @@ import ./toolbar { Toolbar }
 // weeks, start over, undo or redo.
 claim never uses store.update except [store.change, store.undo_change, store.redo_change]
 claim never uses store.change except [edits.make, edits.show_week, store.start_over]
+
+// The whole plan is only replaced by the button that says so.
+claim never uses store.start_over except [help.replace_plan]
 
 // Only `edits.rebook` uses this on a saved job. The others book a new one, or work on a copy.
 claim never uses Plan.rebook except [

@@ -4,10 +4,14 @@ import ../commands
 import ../store
 import ./frame { Frame }
 
+pub fn replace_plan() {
+  store.start_over()
+  toasts.show("These are the sample houses. Undo brings back your plan.")
+}
+
 pub view Help(on.close) {
   fn start_over() {
-    store.start_over()
-    toasts.show("These are the sample houses. Undo brings back your plan.")
+    replace_plan()
     on.close()
   }
 
