@@ -20,10 +20,18 @@ fn step(
 
 pub fn plan(week: Week) -> Plan {
   var sample = Plan(week)
+  add_houses(edit sample, week)
+  sample
+}
+
+// Adds the houses with their work starting in this week, and shows that week.
+pub fn add_houses(edit sample: Plan, week: Week) {
+  claim identical(sample.waits, old sample.waits)
+
+  sample.show_from(week)
   add_alder_street(edit sample)
   add_birch_lane(edit sample)
   add_cedar_court(edit sample)
-  sample
 }
 
 fn add_alder_street(edit sample: Plan) {

@@ -4,17 +4,17 @@ import storage
 import extra/undo
 import widgets/toasts
 import ./calendar
-import ./rules/hours { Hour }
+import ./rules/hours { Hour, Week }
 import ./rules/plan { Plan }
 import ./sample
 
 pub var now = current_hour()
+pub live next_week: Week = calendar.week_of(@now) + 1
 
 var history = undo.History<Plan>.new(max_steps: 200)
 
 // Once another tab has changed the plan, an Undo here would erase its work.
-live slot =
-  storage.slot("plan", sample.plan(calendar.week_of(@now) + 1), on.outside_change: @history.clear())
+live slot = storage.slot("plan", sample.plan(@next_week), on.outside_change: @history.clear())
 
 pub live saved: Plan = @slot.value
 pub live can_undo = @history.can_undo()
@@ -25,7 +25,7 @@ pub fn change(make_change: fn(edit Plan)) {
 }
 
 pub fn start_over() {
-  change(newest => newest = sample.plan(calendar.week_of(@now) + 1))
+  change(newest => newest = sample.plan(@next_week))
 }
 
 pub fn undo_change() {

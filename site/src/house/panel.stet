@@ -4,8 +4,10 @@ import widgets/tabs
 import ../calendar
 import ../desk
 import ../dialogs/house_editor
+import ../edits
 import ../rules/plan { House }
 import ../rules/snapshot { Snapshot }
+import ../sample
 import ../store
 import ../timeline/axis { hours_shown }
 import ./cutaway { Cutaway }
@@ -72,12 +74,17 @@ view Scrubber() {
 }
 
 pub view NoHouses() {
+  fn add_samples() {
+    week = store.next_week
+    edits.make(plan => sample.add_houses(edit plan, week))
+  }
+
   <section class="empty">
     <h3>"No houses yet"</h3>
     <p>"A new house starts with the usual layers, which you can then change."</p>
     <div class="row">
       <button class="primary" on.click={house_editor.add_house()}>"Add a house"</button>
-      <button on.click={store.start_over()}>"Bring back the sample houses"</button>
+      <button on.click={add_samples()}>"Bring back the sample houses"</button>
     </div>
   </section>
 }
