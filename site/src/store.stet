@@ -24,9 +24,7 @@ pub fn change(make_change: fn(edit Plan)) {
   update(newest => @history.change(edit newest, make_change))
 }
 
-pub fn start_over() {
-  change(newest => newest = sample.plan(@next_week))
-}
+pub fn start_over() { change(newest => newest = sample.plan(@next_week)) }
 
 pub fn undo_change() {
   update(newest => { _ = @history.undo(edit newest) })
