@@ -19,7 +19,7 @@ import ./toolbar { Toolbar }
 // No handler edits the plan without looking for the jobs that it has upset, except to show other
 // weeks, start over, undo or redo.
 claim never uses store.update except [store.change, store.undo_change, store.redo_change]
-claim never uses store.change except [edits.make, edits.show_week, store.start_over]
+claim never uses store.change except [edits.make, store.start_over]
 
 // The whole plan is only replaced by the button that says so.
 claim never uses store.start_over except [help.replace_plan]

@@ -21,3 +21,37 @@ test "Undo brings back a removed house, and its weeks, after another tab has sho
   tab.click("Undo")
   expect tab.count(css(".bar")) == 40 and tab.texts(css(".weeks")) == ["Mar 8 to Mar 21"]
 }
+
+type Step = lengthen | undo | redo | look_earlier | look_later | look_in_another_tab
+
+test "Undo and Redo follow the changes alone, whatever is looked at meanwhile" (steps: [Step; 8]) {
+  set_time_limit(120s)
+  (tab, other) = (open_tab("/"), open_tab("/"))
+
+  // Each change adds an hour to the selected job, which starts with eight.
+  var hours = 8, most_hours = 8
+  for step in steps {
+    match step {
+      :lengthen => {
+        hours += 1
+        most_hours = hours
+        tab.type("Working hours", "{hours} h")
+      }
+      :undo => {
+        hours = max(hours - 1, 8)
+        tab.press("ctrl+z")
+      }
+      :redo => {
+        hours = min(hours + 1, most_hours)
+        tab.press("ctrl+shift+z")
+      }
+      :look_earlier => tab.click("A week earlier")
+      :look_later => tab.click("A week later")
+      :look_in_another_tab => other.click("A week later")
+    }
+
+    expect tab.value("Working hours") == "{hours}" and other.value("Working hours") == "{hours}"
+    expect tab.is_enabled("Undo") == (hours > 8)
+    expect tab.is_enabled("Redo") == (hours < most_hours)
+  }
+}
