@@ -18,7 +18,13 @@ import ./toolbar { Toolbar }
 
 // No handler edits the plan without looking for the jobs that it has upset, except to show other
 // weeks, start over, undo or redo.
-claim never uses store.update except [store.change, store.undo_change, store.redo_change]
+claim never uses store.update except [
+  store.change,
+  store.show_week,
+  store.undo_change,
+  store.redo_change,
+]
+
 claim never uses store.change except [edits.make, store.start_over]
 
 // The whole plan is only replaced by the button that says so.

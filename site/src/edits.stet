@@ -1,7 +1,7 @@
 // Changes the plan, and says which other jobs each change has upset.
 import widgets/toasts
 import ./desk
-import ./rules/hours { Booking, Week }
+import ./rules/hours { Booking }
 import ./rules/plan { Job, Plan }
 import ./rules/review { newly_clashing }
 import ./store
@@ -20,10 +20,4 @@ pub fn make(change: fn(edit Plan), subject: Job? = none) {
 pub fn rebook(job: Job, booking: Booking) {
   make(plan => plan.rebook(job, booking), subject: job)
   desk.select(job)
-}
-
-// Makes this the first of the two weeks, unless it's off the end of the calendar.
-pub fn show_week(week: Int) {
-  first = Week.of(week) else return
-  store.change(plan => plan.show_from(first))
 }

@@ -12,9 +12,9 @@ pub var now = current_hour()
 pub live next_week: Week = calendar.week_of(@now) + 1
 
 var history = undo.History<Plan>.new(max_steps: 200)
+var last_saved_here: Plan? = none
 
-// Once another tab has changed the plan, an Undo here would erase its work.
-live slot = storage.slot("plan", sample.plan(@next_week), on.outside_change: @history.clear())
+live slot = storage.slot("plan", sample.plan(@next_week), on.outside_change: forget_stale_history())
 
 pub live saved: Plan = @slot.value
 pub live can_undo = @history.can_undo()
@@ -22,6 +22,13 @@ pub live can_redo = @history.can_redo()
 
 pub fn change(make_change: fn(edit Plan)) {
   update(newest => @history.change(edit newest, make_change))
+}
+
+// Makes this the first of the two weeks, unless it's off the end of the calendar. That's saved, but
+// isn't a step for Undo.
+pub fn show_week(week: Int) {
+  first = Week.of(week) else return
+  update(newest => newest.show_from(first))
 }
 
 pub fn start_over() { change(newest => newest = sample.plan(@next_week)) }
@@ -36,9 +43,18 @@ pub fn redo_change() {
 
 fn update(step: fn(edit Plan)) {
   @slot.read_again()
+  forget_stale_history()
   var newest = copy @slot.value
   step(edit newest)
   @slot.set(newest)
+  @last_saved_here = newest
+}
+
+// Once another tab has changed more than the weeks shown, an Undo here would erase its work.
+fn forget_stale_history() {
+  var own = copy (@last_saved_here else return)
+  own.show_from(@saved.first_week)
+  if own != @saved { @history.clear() }
 }
 
 fn current_hour() -> Hour {

@@ -2,7 +2,6 @@ import icons { Icon }
 import ./calendar
 import ./commands
 import ./desk
-import ./edits
 import ./dialogs/waiting_times { WaitingTimes }
 import ./dialogs/job_list { JobList }
 import ./dialogs/help { Help }
@@ -56,7 +55,7 @@ view Weeks() {
     <button
       class="ghost icon"
       aria-label="A week earlier"
-      on.click={edits.show_week(desk.shown.first_week - 1)}
+      on.click={store.show_week(desk.shown.first_week - 1)}
     >
       <Icon name={icons.chevron_left}/>
     </button>
@@ -64,7 +63,7 @@ view Weeks() {
     <button
       class="ghost icon"
       aria-label="A week later"
-      on.click={edits.show_week(desk.shown.first_week + 1)}
+      on.click={store.show_week(desk.shown.first_week + 1)}
     >
       <Icon name={icons.chevron_right}/>
     </button>

@@ -5,6 +5,7 @@ import ../edits
 import ../rules/hours { Booking, hour_of, slots_per_day, slots_per_week }
 import ../rules/materials { Crew }
 import ../rules/review { Reviewed }
+import ../store
 import ../timeline/axis { slots_shown }
 
 pub view JobFields(job: Reviewed) {
@@ -14,7 +15,7 @@ pub view JobFields(job: Reviewed) {
   fn move_to(start: Int) { edits.rebook(job.job, Booking { ..job.booking, start }) }
 
   fn show_its_week() {
-    edits.show_week(job.booking.start / slots_per_week)
+    store.show_week(job.booking.start / slots_per_week)
     desk.select(job.job)
   }
 

@@ -2,12 +2,12 @@
 import icons { Icon }
 import ../calendar
 import ../desk
-import ../edits
 import ../rules/hours { Span }
 import ../rules/layers { Layer }
 import ../rules/materials { Zone }
 import ../rules/offers { earliest_clear }
 import ../rules/review { Reviewed, tear_out }
+import ../store
 import ../words
 import ./axis { stack }
 import ./moving
@@ -58,7 +58,7 @@ view OutOfSight(jobs: [Reviewed]) {
 }
 
 view Elsewhere(label: Str, week: Int, children: view()) {
-  <button class="elsewhere" aria-label={label} data-tip={label} on.click={edits.show_week(week)}>
+  <button class="elsewhere" aria-label={label} data-tip={label} on.click={store.show_week(week)}>
     children()
   </button>
 }
