@@ -1,9 +1,9 @@
 // The proofs say what each change does to a plan. These tests check that each control asks for the
 // right change and no other, by comparing the whole of the saved plan.
 import json
-import test_tabs { BrowserTab, css, open_tab }
+import test_tabs { BrowserTab, css }
 import ./calendar
-import ./helpers { bar, booked }
+import ./helpers { bar, booked, open_with }
 import ./rules/hours { Span }
 import ./rules/materials { Wait }
 import ./rules/offers { offer_for }
@@ -21,13 +21,6 @@ fn starting_plan() -> Plan {
   var start = sample.plan(week)
   start.set_wait(:paint, Wait { drying: 5 })
   start
-}
-
-fn open_with(start: Plan) -> BrowserTab {
-  tab = open_tab("/")
-  tab.store(:local, "plan", json.encode(start))
-  tab.reload()
-  tab
 }
 
 fn saved_in(tab: BrowserTab) -> Plan? { json.try_decode<Plan>(try tab.stored(:local, "plan")) }

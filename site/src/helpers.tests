@@ -1,7 +1,16 @@
 // A test's clock starts on Monday, March 1, 2027, so the sample's two weeks begin on March 8.
-import test_tabs { BrowserTab, css }
+import json
+import test_tabs { BrowserTab, css, open_blank_tab }
+import ./rules/plan { Plan }
 
 pub const alder_board = "Wallboard, 14 Alder Street wall"
+
+pub fn open_with(start: Plan) -> BrowserTab {
+  tab = open_blank_tab()
+  tab.store(:local, "plan", json.encode(start))
+  tab.visit("/")
+  tab
+}
 
 pub fn bar(label: Str) -> Text { css(`.bar[aria-label="` + label + `"]`) }
 

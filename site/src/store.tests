@@ -1,4 +1,7 @@
+import random
 import test_tabs { css, open_tab }
+import ./helpers { open_with }
+import ./rules/hours { Booking }
 
 with test_tabs
 
@@ -24,14 +27,16 @@ test "Undo brings back a removed house, and its weeks, after another tab has sho
 
 type Step = lengthen | undo | redo | look_earlier | look_later | look_in_another_tab
 
-test "Undo and Redo follow the changes alone, whatever is looked at meanwhile" (steps: [Step; 8]) {
+test "Undo and Redo follow the changes alone, whatever is looked at meanwhile" {
   set_time_limit(120s)
-  (tab, other) = (open_tab("/"), open_tab("/"))
+  var one_job = Plan(100)
+  _ = one_job.add_layer(one_job.add_house("A"), :crawl, :foam, Booking { start: 4000, labor: 8 })
+  (tab, other) = (open_with(one_job), open_tab("/"))
 
   // Each change adds an hour to the selected job, which starts with eight.
-  var hours = 8, most_hours = 8
-  for step in steps {
-    match step {
+  var hours = 8, most_hours = 8, dice = random.new(1)
+  for _ in 0..120 {
+    match Step.all[dice.below(Step.all.size)] {
       :lengthen => {
         hours += 1
         most_hours = hours
