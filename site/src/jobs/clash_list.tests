@@ -82,3 +82,10 @@ test "a double click on an offer makes one change" {
   tab.click("Undo")
   expect tab.texts(css("h2")) == ["4 jobs clash"] and tab.is_disabled("Undo")
 }
+
+test "looking two weeks ahead doesn't put off the offers for these weeks' jobs" {
+  tab = open_tab("/")
+  offers = tab.texts(css(".offer button"))
+  for _ in 0..2 { tab.click("A week later") }
+  expect offers.size == 4 and tab.texts(css(".offer button")) == offers
+}
