@@ -1,6 +1,6 @@
 // What the coordinator is looking at. None of this is saved.
-import ./rules/hours { Booking, Hour, hour_of, is_working_hour }
-import ./rules/offers { first_open_slot }
+import ./rules/hours { Booking, Hour, Slot, hour_of, is_working_hour }
+import ./rules/offers { first_open_slot, first_slot_to_offer }
 import ./rules/plan { House, Job, Plan }
 import ./rules/review { Reviewed, review }
 import ./store
@@ -32,6 +32,8 @@ fn as_if_dropped(take saved: Plan, carried: Held?) -> Plan {
   if carried is some(move) { saved.rebook(move.job, move.booking) }
   saved
 }
+
+pub fn offers_from(job: Reviewed) -> Slot { first_slot_to_offer(@shown, job.booking, store.now) }
 
 pub fn hold(job: Job, booking: Booking) {
   @held = Held { job, booking }

@@ -62,7 +62,7 @@ view Card(job: Reviewed, is_selected: Bool) {
 }
 
 view WaysOut(job: Reviewed) {
-  live offer = offer_for(desk.shown, job, desk.first_open)
+  live offer = offer_for(desk.shown, job, desk.offers_from(job))
 
   fn record_absence() {
     needed = job.layer.keeps_out(desk.shown.waits) else return

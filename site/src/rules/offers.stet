@@ -18,6 +18,22 @@ pub fn first_open_slot(plan: Plan, now: Hour) -> Slot {
   max(plan.first_week * slots_per_week, slots_before(now))
 }
 
+// Where the search for a booked job's offer begins.
+pub fn first_slot_to_offer(plan: Plan, booking: Booking, now: Hour) -> Slot {
+  claim hours.hour_of(result) >= now
+
+  // The harm: whichever weeks are shown, a job is never put off past a slot that's still to come,
+  // in those weeks or from its own week on.
+  claim every start: Slot {
+    week = start / 40
+    if start >= slots_before(now) and (week >= plan.first_week or week >= booking.start / 40) {
+      result <= start
+    }
+  }
+
+  first_open_slot(plan, now)
+}
+
 pub fn earliest_clear(plan: Plan, at: Size, part: Part, labor: Labor, from: Slot) -> Booking? {
   require at < plan.layers.size
   claim if result is some(found) {

@@ -65,8 +65,8 @@ view Elsewhere(label: Str, week: Int, children: view()) {
 
 // An outline of where a job that clashes could go.
 view Opening(job: Reviewed) {
-  slot =
-    earliest_clear(desk.shown, job.at, job.job.part, job.booking.labor, desk.first_open) else return
+  slot = earliest_clear(desk.shown, job.at, job.job.part, job.booking.labor, desk.offers_from(job))
+    else return
 
   <Stretch
     class="opening"
