@@ -7,7 +7,7 @@ import ./review { Reviewed, is_job_of, newly_clashing }
 pub const weeks_searched = 12
 pub const slots_searched = weeks_searched * slots_per_week
 
-// Nothing is offered in the past, or before the two weeks that are being planned.
+// No new work is booked in the past, or before the two weeks that are being planned.
 pub fn first_open_slot(plan: Plan, now: Hour) -> Slot {
   claim result >= slots_before(now) and result >= plan.first_week * slots_per_week
   claim hours.hour_of(result) >= now
@@ -21,6 +21,7 @@ pub fn first_open_slot(plan: Plan, now: Hour) -> Slot {
 // Where the search for a booked job's offer begins.
 pub fn first_slot_to_offer(plan: Plan, booking: Booking, now: Hour) -> Slot {
   claim hours.hour_of(result) >= now
+  claim result / 40 >= plan.first_week or result / 40 >= booking.start / 40
 
   // The harm: whichever weeks are shown, a job is never put off past a slot that's still to come,
   // in those weeks or from its own week on.
@@ -31,7 +32,7 @@ pub fn first_slot_to_offer(plan: Plan, booking: Booking, now: Hour) -> Slot {
     }
   }
 
-  first_open_slot(plan, now)
+  max(min(plan.first_week, booking.start / slots_per_week) * slots_per_week, slots_before(now))
 }
 
 pub fn earliest_clear(plan: Plan, at: Size, part: Part, labor: Labor, from: Slot) -> Booking? {
