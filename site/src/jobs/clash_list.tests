@@ -1,5 +1,5 @@
 import test_tabs { browser_only, css, open_blank_tab, open_tab, wait }
-import ../helpers { alder_board, booked, reasons }
+import ../helpers { alder_board, bar, booked, reasons }
 
 with test_tabs
 
@@ -88,4 +88,16 @@ test "looking two weeks ahead doesn't put off the offers for these weeks' jobs" 
   offers = tab.texts(css(".offer button"))
   for _ in 0..2 { tab.click("A week later") }
   expect offers.size == 4 and tab.texts(css(".offer button")) == offers
+}
+
+test "a card doesn't rule out the residents' hours in a week that wasn't searched" {
+  tab = open_tab("/")
+  tab.press_in(bar("Spray foam, 8 Birch Lane crawl space"), "enter")
+  for _ in 0..2 { tab.click("A week later") }
+
+  // They're away on March 15, when the foam would be clear.
+  tab.type("Day", "Mon Mar 22")
+  expect tab.texts(css(".selected .caution")) == [
+    "No clear slot from Mar 22 to Jun 11 fits the hours that the residents have agreed to be away.",
+  ]
 }
