@@ -3,6 +3,7 @@ import json
 import test_tabs { BrowserTab, css, open_blank_tab }
 import ./rules/plan { Plan }
 
+pub const this_week = 2983
 pub const alder_board = "Wallboard, 14 Alder Street wall"
 
 pub fn open_with(start: Plan) -> BrowserTab {

@@ -1,5 +1,8 @@
 import test_tabs { browser_only, css, open_blank_tab, open_tab, wait }
-import ../helpers { alder_board, bar, booked, reasons }
+import ../helpers { alder_board, bar, booked, open_with, reasons, this_week }
+import ../rules/hours { Booking }
+import ../rules/materials { Material }
+import ../rules/plan { Plan }
 
 with test_tabs
 
@@ -100,4 +103,17 @@ test "a card doesn't rule out the residents' hours in a week that wasn't searche
   expect tab.texts(css(".selected .caution")) == [
     "No clear slot from Mar 22 to Jun 11 fits the hours that the residents have agreed to be away.",
   ]
+}
+
+test "a card with no offer names just the days that were searched" {
+  material = each(Material.foam, Material.wallboard)
+  (weeks_ahead, days) =
+    each((-3, "from Mar 1 to May 24"), (1, "from Mar 8 to May 28"), (9, "from Mar 29 to Jun 18"))
+
+  // The job is four weeks from now, and the wool beneath it is thirty.
+  var far_off = Plan(this_week + weeks_ahead)
+  house = far_off.add_house("A")
+  _ = far_off.add_layer(house, :wall, :batts, Booking { start: (this_week + 30) * 40, labor: 4 })
+  _ = far_off.add_layer(house, :wall, material, Booking { start: (this_week + 4) * 40, labor: 4 })
+  expect open_with(far_off).has_text(css(".caution"), days)
 }
