@@ -1,10 +1,10 @@
 // The sentences in which the page explains its verdicts.
 import ./calendar
 import ./rules/clashes { Clash }
-import ./rules/hours { Booking }
+import ./rules/hours { Booking, Slot, hour_of }
 import ./rules/layers { Layer, Stage }
 import ./rules/materials { Waits }
-import ./rules/offers { weeks_searched }
+import ./rules/offers { slots_searched }
 import ./rules/plan { Plan }
 import ./rules/review { Reviewed, damage }
 
@@ -81,16 +81,19 @@ pub fn tear_out(plan: Plan, job: Reviewed) -> Text? {
   "Tear out the {list(lost.map(layer => layer.material.noun()))}: {labor.with_noun("hour", "hours")} of work lost."
 }
 
-pub fn why_no_slot(plan: Plan, job: Reviewed) -> Text {
+// `from` is where the search began.
+pub fn why_no_slot(plan: Plan, job: Reviewed, from: Slot) -> Text {
   for clash in job.clashes {
     if clash is :buries(at, _) and plan.layers[at].is_inspected_too_soon(plan.waits) {
       return "No slot is clear until the {plan.layers[at].material.noun()} inspection is moved later."
     }
   }
 
+  last = from + slots_searched - 1
+  searched = "from {calendar.date(hour_of(from))} to {calendar.date(hour_of(last))}"
   if job.job.part == :work and job.layer.keeps_out(plan.waits) is not none {
-    return "No clear slot fits the hours that the residents have agreed to be away."
+    return "No clear slot {searched} fits the hours that the residents have agreed to be away."
   }
 
-  "No slot is clear in the next {weeks_searched} weeks."
+  "No slot is clear {searched}."
 }

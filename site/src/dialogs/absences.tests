@@ -7,8 +7,9 @@ test "foam clashes until the residents' hours cover all of its wait" {
   tab.click(css(".layer.material-foam"))
   tab.click("Edit house")
   tab.click("Remove Tue Mar 16, 8 am to Wed Mar 17, 6 pm")
-  expect tab.texts(css(".selected .caution"))
-    == ["No clear slot fits the hours that the residents have agreed to be away."]
+  expect tab.texts(css(".selected .caution")) == [
+    "No clear slot from Mar 8 to May 28 fits the hours that the residents have agreed to be away.",
+  ]
 
   tab.type("Leave on", "Tue Mar 16")
   expect tab.is_visible("They have to leave before they return.")

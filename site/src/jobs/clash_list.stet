@@ -62,7 +62,8 @@ view Card(job: Reviewed, is_selected: Bool) {
 }
 
 view WaysOut(job: Reviewed) {
-  live offer = offer_for(desk.shown, job, desk.offers_from(job))
+  live from = desk.offers_from(job)
+  live offer = offer_for(desk.shown, job, @from)
 
   fn record_absence() {
     needed = job.layer.keeps_out(desk.shown.waits) else return
@@ -83,7 +84,7 @@ view WaysOut(job: Reviewed) {
       </p>
     }
   } else {
-    <p class="caution">{words.why_no_slot(desk.shown, job)}</p>
+    <p class="caution">{words.why_no_slot(desk.shown, job, @from)}</p>
   }
   if job.clashes.has(:residents_home) {
     <button class="small" on.click={record_absence()}>"Leave it: they've agreed to be away"</button>

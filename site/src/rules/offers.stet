@@ -4,7 +4,7 @@ import ./hours { Booking, Hour, Labor, Slot, slots_before, slots_per_week }
 import ./plan { Job, Part, Plan }
 import ./review { Reviewed, is_job_of, newly_clashing }
 
-pub const weeks_searched = 12
+const weeks_searched = 12
 pub const slots_searched = weeks_searched * slots_per_week
 
 // No new work is booked in the past, or before the two weeks that are being planned.
