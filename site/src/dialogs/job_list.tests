@@ -21,3 +21,17 @@ test "the list leaves out the jobs of other weeks" with test_tabs {
   tab.click("Job list")
   expect tab.is_visible("No jobs fall in these two weeks.")
 }
+
+test "a search for a day finds just that day's jobs" with test_tabs {
+  tab = open_tab("/")
+  tab.click("Job list")
+  tab.type(css("dialog input[type=search]"), "Fri Mar 19")
+  tab.press("enter")
+  expect tab.texts(css(".job-table td:nth-child(1)")) == [
+    "Fri Mar 19, 8 am to noon",
+    "Fri Mar 19, 8 am to 10 am",
+    "Fri Mar 19, 8 am to 1 pm",
+    "Fri Mar 19, 10 am to 4 pm",
+    "Fri Mar 19, noon to 4 pm",
+  ]
+}
