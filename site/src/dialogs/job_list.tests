@@ -35,3 +35,16 @@ test "a search for a day finds just that day's jobs" with test_tabs {
     "Fri Mar 19, noon to 4 pm",
   ]
 }
+
+test "a search for any digit finds exactly the rows that show it" with test_tabs {
+  tab = open_tab("/")
+  tab.click("Job list")
+  rows = css(".job-table tr:has(.badge)")
+  all_rows = tab.texts(rows)
+  expect all_rows.size == 40
+  for digit in 0..10 {
+    tab.type(css("dialog input[type=search]"), "{digit}")
+    tab.press("enter")
+    expect tab.texts(rows) == all_rows.filter(row => row.contains("{digit}"))
+  }
+}
