@@ -8,14 +8,15 @@ import ../rules/review { Reviewed }
 import ../words
 import ./frame { Frame }
 
-// The table sorts by `begins`, and shows `when` in its place.
-data Row { id: Text, begins: Text, when: Text, who: Text, house: Text, task: Text, state: Text }
+// The table sorts by `begins`, and shows `when` in its place. Its search would read a number or a
+// text there, but doesn't read a Duration.
+data Row { id: Text, begins: Duration, when: Text, who: Text, house: Text, task: Text, state: Text }
 Row is fields.Fields
 
 fn row_for(plan: Plan, job: Reviewed) -> Row {
   Row {
     id: "{job.layer.id}-{job.job.part.name}",
-    begins: job.booking.start.zero_pad(7),
+    begins: 1h * job.booking.begins(),
     when: calendar.span(job.booking.span()),
     who: if job.job.part == :work { job.layer.crew.label } else { "Inspector" },
     house: words.house_name(plan, job.layer),
