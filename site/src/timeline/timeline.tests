@@ -1,4 +1,4 @@
-import test_tabs { BrowserTab, css, open_tab }
+import test_tabs { BrowserTab, css, open_tab, role, wait }
 import ../helpers { alder_board, bar, booked }
 
 with test_tabs
@@ -48,4 +48,14 @@ test "the cursor and the outline of the offered slot are drawn at their hours" {
 
   // The cursor is two pixels wide, and its middle is at 376, which is Friday at 2 pm.
   expect edges(tab, css(".cursor")) == ["375-377"]
+}
+
+test "a bar can be clicked through the tip of the bar above it" {
+  tab = open_tab("/")
+  beneath = bar("Vapor retarder, 14 Alder Street crawl space")
+  tab.hover(bar(alder_board))
+  wait(1s)
+  expect tab.bounding_box(role(:tooltip)).overlaps(tab.bounding_box(beneath))
+  tab.click(beneath)
+  expect tab.texts(css(".selected .heading strong")) == ["Vapor retarder"]
 }
