@@ -27,7 +27,6 @@ fn saved_in(tab: BrowserTab) -> Plan? { json.try_decode<Plan>(try tab.stored(:lo
 
 type Move = hour_later | day_earlier | three_hours_long
 
-// Jobs are selected by the keyboard, since the last bar's tip may lie over the next bar.
 test "as each job is moved and takes its offer, the rest of the saved plan stays as it was" {
   set_time_limit(120s)
   var expected = starting_plan(), offers_taken = 0

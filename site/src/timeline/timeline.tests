@@ -1,5 +1,8 @@
 import test_tabs { BrowserTab, css, open_tab, role, wait }
 import ../helpers { alder_board, bar, booked }
+import ../rules/review { review }
+import ../sample
+import ../words
 
 with test_tabs
 
@@ -58,4 +61,19 @@ test "a bar can be clicked through the tip of the bar above it" {
   expect tab.bounding_box(role(:tooltip)).overlaps(tab.bounding_box(beneath))
   tab.click(beneath)
   expect tab.texts(css(".selected .heading strong")) == ["Vapor retarder"]
+}
+
+test "every job can be clicked after the pointer has rested on another" {
+  set_time_limit(120s)
+  tab = open_tab("/")
+  shown = sample.plan(0)
+  labels = review(shown)
+    .sorted_by(job => job.booking.start)
+    .map(job => "{words.title(job)}, {words.place(shown, job.layer)}")
+  for i, label in labels {
+    tab.hover(bar(labels[(i + 1) % labels.size]))
+    wait(400ms)
+    tab.click(bar(label))
+    expect tab.attribute(css(".bar.chosen"), "aria-label") == label
+  }
 }
