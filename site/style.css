@@ -37,3 +37,6 @@
   background: var(--material);
   vertical-align: -2px;
 }
+
+/* A bar's tip lies over the next lane, whose bars have to stay within reach. */
+.floating-panel:has([role="tooltip"]) { pointer-events: none }
