@@ -117,3 +117,12 @@ test "a card with no offer names just the days that were searched" {
   _ = far_off.add_layer(house, :wall, material, Booking { start: (this_week + 4) * 40, labor: 4 })
   expect open_with(far_off).has_text(css(".caution"), days)
 }
+
+test "the keyboard can find out when a clear job needs the residents to be away" {
+  tab = open_tab("/")
+  tab.press_in(bar("Spray foam, 14 Alder Street crawl space"), "enter")
+  expect tab.texts(css(".selected .wait")) == [
+    "Spray foam dries Tue Mar 16, noon to Wed Mar 17, 12 am.",
+    "Residents must be away Tue Mar 16, 8 am to Wed Mar 17, noon.",
+  ]
+}
