@@ -3,6 +3,9 @@ import ../helpers { alder_board, bar, booked, open_with, reasons, this_week }
 import ../rules/hours { Booking }
 import ../rules/materials { Material }
 import ../rules/plan { Plan }
+import ../rules/review { review }
+import ../sample
+import ../words
 
 with test_tabs
 
@@ -125,4 +128,22 @@ test "the keyboard can find out when a clear job needs the residents to be away"
     "Spray foam dries Tue Mar 16, noon to Wed Mar 17, 12 am.",
     "Residents must be away Tue Mar 16, 8 am to Wed Mar 17, noon.",
   ]
+}
+
+test "the cards give just the waits that the timeline's tips do" {
+  set_time_limit(120s)
+  tab = open_tab("/")
+  tab.click("Leave it: they've agreed to be away")
+  shown = sample.plan(0)
+  var waits_read = 0
+  for job in review(shown) {
+    tab.press_in(bar("{words.title(job)}, {words.place(shown, job.layer)}"), "enter")
+    house = "[aria-label='{words.house_name(shown, job.layer)}']"
+    for sentence in tab.texts(css(".selected .wait")) {
+      expect tab.count(css("{house} [data-tip='{sentence.replace(".", "")}']")) == 1
+      waits_read += 1
+    }
+  }
+
+  expect waits_read == tab.count(css(".timeline .drying, .timeline .needed"))
 }
