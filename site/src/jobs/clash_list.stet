@@ -58,7 +58,22 @@ view Card(job: Reviewed, is_selected: Bool) {
       <WaysOut job={job}/>
     }
     if is_selected { <JobFields job={job}/> }
+    if is_selected and job.job.part == :work { <Waits job={job}/> }
   </article>
+}
+
+// The timeline only has these hours in tips, which the keyboard can't reach.
+view Waits(job: Reviewed) {
+  drying = job.layer.dries(desk.shown.waits)
+
+  if drying.from < drying.to {
+    <p class="wait muted">"{job.layer.material.label} dries {calendar.span(drying)}."</p>
+  }
+
+  // If they haven't agreed, the clash gives the hours.
+  if job.layer.keeps_out(desk.shown.waits) is some(away) and not job.clashes.has(:residents_home) {
+    <p class="wait muted">"Residents must be away {calendar.span(away)}."</p>
+  }
 }
 
 view WaysOut(job: Reviewed) {

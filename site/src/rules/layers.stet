@@ -19,6 +19,8 @@ pub fn Layer.shares_lane(self, other: Layer) -> Bool {
 
 pub fn Layer.dry_at(self, waits: Waits) -> Hour { @work.ends() + waits.after(@material).drying }
 
+pub fn Layer.dries(self, waits: Waits) -> Span { Span { from: @work.ends(), to: @dry_at(waits) } }
+
 // The hours in which this layer keeps the residents out of the house.
 pub fn Layer.keeps_out(self, waits: Waits) -> Span? {
   reentry = try waits.after(@material).reentry

@@ -76,7 +76,7 @@ view Opening(job: Reviewed) {
 }
 
 view Drying(layer: Layer) {
-  span = Span { from: layer.work.ends(), to: layer.dry_at(desk.shown.waits) }
+  span = layer.dries(desk.shown.waits)
 
   <Stretch
     class="drying"
