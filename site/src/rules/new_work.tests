@@ -40,3 +40,11 @@ test "an inspection isn't booked in the past, even if the inspector is never fre
   require_inspection(edit wall, wool, 40)
   expect wall.layers[0].inspection == Booking { start: 40, labor: 2 }
 }
+
+test "no layer is added to a house that another tab has just removed" {
+  var emptied = Plan(0)
+  house = emptied.add_house("A")
+  emptied.remove_house(house)
+  add_layer(edit emptied, house, :wall, :batts, 0)
+  expect emptied.layers == []
+}
