@@ -61,6 +61,8 @@ pub fn Plan.layer(self, id: Int) -> Layer? {
   @layers.first_where(layer => layer.id == id)
 }
 
+pub fn Plan.has_house(self, id: Int) -> Bool { @houses.any(house => house.id == id) }
+
 pub fn Plan.house(self, id: Int) -> House? {
   claim every house in @houses {
     if house.id == id { result == house }
@@ -156,6 +158,8 @@ pub fn Plan.show_from(edit self, week: Week) {
 
 // Puts a layer on top of its lane, and returns its id.
 pub fn Plan.add_layer(edit self, house: Int, zone: Zone, material: Material, work: Booking) -> Int {
+  // A layer with no house would take up a crew, and couldn't be removed.
+  proved require @has_house(house)
   claim identical(self, Plan { ..old self, layers: @layers, next_id: @next_id })
   claim @layers.size == old @layers.size + 1
   claim every i, was in old @layers { @layers[i] == was }
