@@ -99,6 +99,8 @@ fn add_cedar_court(edit sample: Plan) {
 }
 
 fn add_lane(edit sample: Plan, house: Int, zone: Zone, steps: [Step]) {
+  proved require sample.has_house(house)
+
   monday = sample.first_week * slots_per_week
   for each in steps {
     id = sample.add_layer(house, zone, each.material, Booking {

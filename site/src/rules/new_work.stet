@@ -59,27 +59,34 @@ pub fn add_usual_house(edit plan: Plan, name: Str, from: Slot) {
   house = plan.add_house(name)
   for zone in Zone.all {
     for material in usual_layers(zone) {
-      id = add_layer(edit plan, house, zone, material, from)
+      id = add_layer(edit plan, house, zone, material, from) else panic("the house was just added")
       if material == usually_inspected(zone) { require_inspection(edit plan, id, from) }
     }
   }
 }
 
+// Returns the layer's id, or none if the house has been removed, as by another tab.
 pub fn add_layer(
   edit plan: Plan,
   house: Int,
   zone: Zone,
   material: Material,
   from: Slot,
-) -> ignorable Int {
+) -> ignorable Int? {
   spec at = old plan.layers.size
   claim keeps_booked_work(old plan, plan) and identical(plan.houses, old plan.houses)
-  claim plan.layers.size == at + 1
-  claim plan.layers[at]
-    == Layer { id: result, house, zone, material, crew: material.crew, work: plan.layers[at].work }
-  claim plan.layers[at].work.labor == material.labor
-  claim is_earliest(plan, at, :work, plan.layers[at].work, from)
+  claim (result is not none) == any other in plan.houses { other.id == house }
+  claim if result is some(id) {
+    plan.layers.size == at + 1
+      and plan.layers[at]
+        == Layer { id, house, zone, material, crew: material.crew, work: plan.layers[at].work }
+      and plan.layers[at].work.labor == material.labor
+      and is_earliest(plan, at, :work, plan.layers[at].work, from)
+  } else {
+    identical(plan, old plan)
+  }
 
+  if not plan.has_house(house) { return none }
   id = plan.add_layer(house, zone, material, Booking { start: from, labor: material.labor })
   work = best_slot(plan, plan.layers.size - 1, :work, material.labor, from)
   plan.rebook(Job { layer: id, part: :work }, work)

@@ -15,7 +15,7 @@ test "a new house moves and upsets nothing, and only needs its residents to agre
 test "a layer that can never be clear goes after the rest of its lane" {
   var wall = Plan(0)
   house = wall.add_house("A")
-  wool = add_layer(edit wall, house, :wall, :batts, 0)
+  wool = add_layer(edit wall, house, :wall, :batts, 0) else panic("no house")
   wall.set_inspection(wool, Booking { start: 0, labor: 2 })
   add_layer(edit wall, house, :wall, :paint, 0)
   expect wall.layers[1].work.start >= 6
@@ -23,7 +23,7 @@ test "a layer that can never be clear goes after the rest of its lane" {
 
 test "asking again for an inspection leaves the one that's booked where it is" {
   var wall = Plan(0)
-  wool = add_layer(edit wall, wall.add_house("A"), :wall, :batts, 0)
+  wool = add_layer(edit wall, wall.add_house("A"), :wall, :batts, 0) else panic("no house")
   wall.set_inspection(wool, Booking { start: 30, labor: 3 })
   require_inspection(edit wall, wool, 0)
   expect wall.layers[0].inspection == Booking { start: 30, labor: 3 }
@@ -31,9 +31,9 @@ test "asking again for an inspection leaves the one that's booked where it is" {
 
 test "an inspection isn't booked in the past, even if the inspector is never free" {
   var wall = Plan(0)
-  wool = add_layer(edit wall, wall.add_house("A"), :wall, :batts, 0)
+  wool = add_layer(edit wall, wall.add_house("A"), :wall, :batts, 0) else panic("no house")
   for week in 1..=12 {
-    other = add_layer(edit wall, wall.add_house("B"), :wall, :paint, 0)
+    other = add_layer(edit wall, wall.add_house("B"), :wall, :paint, 0) else panic("no house")
     wall.set_inspection(other, Booking { start: week * 40, labor: 40 })
   }
 
