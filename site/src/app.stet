@@ -11,6 +11,7 @@ import ./jobs/clash_list { ClashList }
 import ./rules/new_work
 import ./rules/offers
 import ./rules/plan { Plan }
+import ./sample
 import ./store
 import ./timeline/legend { Legend }
 import ./timeline/timeline { Timeline }
@@ -27,7 +28,7 @@ claim never uses store.update except [
 
 claim never uses store.change except [edits.make, store.start_over]
 
-// The whole plan is only replaced by the button that says so.
+// Starting over loses the waits too, so only the button that says "Replace my plan" does it.
 claim never uses store.start_over except [help.replace_plan]
 
 // Only `edits.rebook` uses this on a saved job. The others book a new one, or work on a copy.
@@ -36,6 +37,13 @@ claim never uses Plan.rebook except [
   new_work.add_layer,
   offers.offer_for,
   desk.as_if_dropped,
+]
+
+// Nor can a handler move an inspection by setting it again. These book a new one, or drop one.
+claim never uses Plan.set_inspection except [
+  new_work.require_inspection,
+  sample.add_houses,
+  Plan.drop_inspection,
 ]
 
 view Page() {

@@ -56,7 +56,7 @@ view LayerRow(layer: Layer) {
     edits.make(plan => if is_required {
       new_work.require_inspection(edit plan, layer.id, from)
     } else {
-      plan.set_inspection(layer.id, none)
+      plan.drop_inspection(layer.id)
     })
   }
 

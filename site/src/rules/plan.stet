@@ -134,6 +134,9 @@ pub fn Plan.set_inspection(edit self, layer_id: Int, inspection: Booking?) {
   @layers[@position_of(layer_id) else return].inspection = inspection
 }
 
+// Unlike `set_inspection`, this can't move a job, so any handler may use it.
+pub fn Plan.drop_inspection(edit self, layer_id: Int) { @set_inspection(layer_id, none) }
+
 pub fn Plan.set_wait(edit self, material: Material, wait: Wait) {
   claim identical(self, Plan { ..old self, waits: @waits })
   claim every other: Material {
