@@ -8,6 +8,30 @@ there. It's written in Stet, whose pages are experimental, and has only been tri
     stet test
     stet prove
 
+## Questions for the owner
+
+The first three let the page call a job clear that could do harm, so settle them before a release.
+
+1. **Should waits allow for daylight saving time, and in which zone?** Every day has 24 hours, so a
+   wait that crosses the spring change is an hour short, and 94 hours of drying can pass after 93.
+   The example waits are too short to reach Monday's work, but an edited one can. The other way is to
+   save the houses' time zone with the plan, and count real hours.
+2. **Should re-entry times keep crews and the inspector out too?** They only keep residents out, so an
+   inspection of foam is clear while the house is still closed. The other way is a new kind of clash.
+3. **Should a layer count as dry and inspected once it's buried?** It does, at the usual times. In the
+   sample, only the wallboard over the wet cellulose clashes. The inspection behind that wallboard is
+   clear, as are the compound and paint on it, which aren't counted among the layers to tear out. The
+   other way is to flag them all until the wallboard is moved.
+4. **May an offer come before both the weeks shown and the job's own week?** It can't, even if a slot
+   there is clear and still to come. The other way is to search from the present hour.
+5. **Should finished work be closed off?** Past jobs are judged by today's waits, so a longer wait makes
+   last month's paint clash, and offers to move it. Old houses stay until they're removed, and a plan
+   with 40 houses and 200 clashes is very slow. The other way is to mark jobs as done.
+6. **Does the plan need a backup?** It's only in this browser, which can lose a minute of saves if it's
+   killed. Removing a house or replacing the plan takes one click, and Undo ends at a reload. A save
+   that can't be read is kept as `plan.unread`, which the page doesn't show. The other way is to ask
+   first, and offer a file to download and open.
+
 ## Using it
 
 The page opens on three sample houses, whose plan has three mistakes in it.
@@ -40,10 +64,11 @@ The rules are in site/src/rules. These are proved for every plan:
   layer or a house. Restacking a layer keeps the others in order, and moves no job.
 - **Adding a house, a layer or an inspection moves no job that's already booked,** and books nothing
   before the first open slot. A new layer or inspection takes the earliest clear slot, if there's one
-  in 12 weeks.
+  in 12 weeks. The first open slot is the first that's neither past nor before the weeks shown.
+- **A layer is only added to a house that exists,** and adding the sample houses keeps the waits.
 - **An offer is the earliest clear slot,** for the same hours of work, and the job is clear once it's
-  taken. There's no offer only if no slot in 12 weeks is clear. The first open slot, where the page
-  starts the search, is the first that's neither past nor before the weeks shown.
+  taken. There's no offer only if no slot in 12 weeks is clear. Those start with the weeks shown or
+  the job's own week, whichever is earlier, but never in the past.
 - **The jobs that a change or an offer upsets** are exactly those that were there before it, and gain
   a clash. So a job that stops being clear is always among them.
 - **The layers to tear out** for a job are exactly those that went over something it buries, before
@@ -54,7 +79,8 @@ The rules are in site/src/rules. These are proved for every plan:
 
 The compiler also checks that a handler can only change the plan through `edits.make`, which gives the
 warnings, unless it shows other weeks, starts over, undoes or redoes. A handler can only use
-`Plan.rebook` on a saved job through `edits.rebook`. `Plan.set_inspection` has no such limit.
+`Plan.rebook` on a saved job through `edits.rebook`, and `Plan.set_inspection` to book a new inspection
+or drop one. Only Help's "Replace my plan with the sample" can use `store.start_over`.
 
 ### Where the proofs stop
 
@@ -68,23 +94,24 @@ warnings, unless it shows other weeks, starts over, undoes or redoes. A handler 
   rules/model.tests compares the verdicts with a plain model that shares no code with the rules.
 - **They're about calls that return.** It isn't proved that the rules never panic, so the ends of the
   calendar, for instance, are checked at run time.
-- **A saved plan is checked as it's read,** for numbers out of range and repeated ids. Nothing checks
-  that each layer's house exists.
+- **A saved plan is checked as it's read,** for numbers out of range and repeated ids. A layer whose
+  house is missing is let through, so that the rest of the plan isn't lost. It has no lane, and still
+  takes up its crew.
 
 ## Where the brief was silent
 
 - Working hours are Monday to Friday, 8 am to 4 pm. There are three crews and one inspector.
-- Time is in whole hours of the local clock. There are no holidays, and every day has 24 hours, so a
-  wait that crosses a change to or from daylight saving time is off by one.
+- Time is in whole hours of the local clock. There are no holidays.
 - An inspection counts only if its layer is finished and dry when it begins, and is assumed to pass.
 - A move that makes a clash is allowed and flagged, since a plan often has to pass through one.
 - A clash is new if the job had none of that kind with that other layer. So trading one clash for
   another gets a warning, and burying the same layer at another stage doesn't.
 - If no slot is clear for new work, it takes one that only needs the residents to agree, or else goes
   after its lane is dry. It's flagged like any other clash.
-- Offers begin with the two weeks that are shown, are never in the past, and look 12 weeks ahead.
-- A layer that goes on after a buried layer is ready isn't counted among those to tear out.
-- Re-entry times keep residents out, but not other crews.
+- Every tab shows the same weeks. Showing others isn't a step for Undo, which goes back to the weeks
+  in which its change was made. Any other change in another tab ends this tab's Undo and Redo.
+- A typed address or wait is saved, if it's valid, at Enter, on leaving its field, or however its
+  dialog is closed.
 
 ## The code
 
