@@ -8,30 +8,6 @@ there. It's written in Stet, whose pages are experimental, and has only been tri
     stet test
     stet prove
 
-## Questions for the owner
-
-The first three let the page call a job clear that could do harm, so settle them before a release.
-
-1. **Should waits allow for daylight saving time, and in which zone?** Every day has 24 hours, so a
-   wait that crosses the spring change is an hour short, and 94 hours of drying can pass after 93.
-   The example waits are too short to reach Monday's work, but an edited one can. The other way is to
-   save the houses' time zone with the plan, and count real hours.
-2. **Should re-entry times keep crews and the inspector out too?** They only keep residents out, so an
-   inspection of foam is clear while the house is still closed. The other way is a new kind of clash.
-3. **Should a layer count as dry and inspected once it's buried?** It does, at the usual times. In the
-   sample, only the wallboard over the wet cellulose clashes. The inspection behind that wallboard is
-   clear, as are the compound and paint on it, which aren't counted among the layers to tear out. The
-   other way is to flag them all until the wallboard is moved.
-4. **May an offer come before both the weeks shown and the job's own week?** It can't, even if a slot
-   there is clear and still to come. The other way is to search from the present hour.
-5. **Should finished work be closed off?** Past jobs are judged by today's waits, so a longer wait makes
-   last month's paint clash, and offers to move it. Old houses stay until they're removed, and a plan
-   with 40 houses and 200 clashes is very slow. The other way is to mark jobs as done.
-6. **Does the plan need a backup?** It's only in this browser, which can lose a minute of saves if it's
-   killed. Removing a house or replacing the plan takes one click, and Undo ends at a reload. A save
-   that can't be read is kept as `plan.unread`, which the page doesn't show. The other way is to ask
-   first, and offer a file to download and open.
-
 ## Using it
 
 The page opens on three sample houses, whose plan has three mistakes in it.
@@ -112,6 +88,16 @@ or drop one. Only Help's "Replace my plan with the sample" can use `store.start_
   in which its change was made. Any other change in another tab ends this tab's Undo and Redo.
 - A typed address or wait is saved, if it's valid, at Enter, on leaving its field, or however its
   dialog is closed.
+
+## Limits
+
+- **Waits are hours of the wall clock.** One that crosses the spring change to daylight saving time is
+  an hour short, so 94 hours of drying can pass after 93. Add an hour to such a wait.
+- **Finished work isn't closed off.** Past jobs are judged by today's waits, so a longer wait can make
+  last month's paint clash. Old houses stay until they're removed, and a plan with 40 houses and 200
+  clashes is very slow.
+- **The plan is only in this browser,** which can lose a minute of saves if it's killed. Undo ends at a
+  reload.
 
 ## The code
 
