@@ -53,3 +53,9 @@ test "a wait that has been typed is kept when Escape closes the dialog" {
   expect tab.count(css("dialog")) == 0
   expect tab.count(css(".clashing.material-paint")) == 1
 }
+
+test "the dialog warns of the hour that's lost in the spring" {
+  tab = open_tab("/")
+  tab.click("Waiting times")
+  expect tab.has_text(css("dialog"), "Add an hour to a wait that crosses the spring change")
+}
