@@ -236,3 +236,23 @@ pub proof fn a_clear_job_does_no_harm(plan: Plan, at: Size, other_at: Size, hour
       and not (other.material.needs_blower() and layer.material.needs_blower())
   }
 }
+
+// Nor does any booking with no clash, whether it's a job's own or an offer, put people in a house
+// that the residents have to be out of, unless they're suited up for the material that closed it.
+pub proof fn nobody_enters_a_closed_house(
+  plan: Plan,
+  at: Size,
+  part: Part,
+  booking: Booking,
+  hour: Hour,
+) {
+  require at < plan.layers.size
+  require find(plan, at, part, booking).is_empty() and booking.is_at_work(hour)
+  claim every other in plan.layers {
+    if other.house == plan.layers[at].house
+        and plan.waits.after(other.material).reentry is some(reentry)
+        and other.work.begins() <= hour < other.work.ends() + reentry {
+      part == :work and other.material == plan.layers[at].material
+    }
+  }
+}
