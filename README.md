@@ -27,9 +27,13 @@ The page opens on three sample houses, whose plan has three mistakes in it.
 The rules are in site/src/rules. These are proved for every plan:
 
 - **A covering job is clear only when everything beneath it is finished, dry and, where required,
-  inspected.** It also needs its crew, the blowing machine if it uses that, and an empty house if its
-  material calls for one. A job that has all of those is always clear. An inspection is clear exactly
-  when its layer is dry and the inspector is free. No job goes unchecked.
+  inspected.** It also needs its crew, the blowing machine if it uses that, a house that isn't closed
+  to it, and the residents out if its material calls for that. A job that has all of those has no
+  clash. An inspection has none exactly when its layer is dry, the inspector is free and the house is
+  open.
+- **Nobody is sent into a closed house.** A job with a re-entry time, even 0, closes its whole house
+  while the residents must be away, whether or not they've agreed. Any job or inspection with a working
+  hour in that time clashes with it, except more work with the same material. No such slot is offered.
 - **While a clear job's crew is at work,** nothing beneath it is waiting for anything, the crew and
   the machine are nowhere else, and residents who must be out have agreed to be.
 - **Drying runs through nights and weekends, and labor counts only in working hours.**
@@ -82,8 +86,10 @@ or drop one. Only Help's "Replace my plan with the sample" can use `store.start_
 - A move that makes a clash is allowed and flagged, since a plan often has to pass through one.
 - A clash is new if the job had none of that kind with that other layer. So trading one clash for
   another gets a warning, and burying the same layer at another stage doesn't.
-- If no slot is clear for new work, it takes one that only needs the residents to agree, or else goes
-  after its lane is dry. It's flagged like any other clash.
+- If no slot is clear for new work, it takes one that only needs the residents to agree and shuts no
+  other job out, or else goes after its lane is dry. It's flagged like any other clash.
+- A closed house is a clash for the job that would go in. So a slot for foam can be clear though it
+  shuts out other jobs, and taking it gets a warning.
 - Every tab shows the same weeks. Showing others isn't a step for Undo, which goes back to the weeks
   in which its change was made. Any other change in another tab ends this tab's Undo and Redo.
 - A typed address or wait is saved, if it's valid, at Enter, on leaving its field, or however its

@@ -36,7 +36,7 @@ pub fn add_houses(edit sample: Plan, week: Week) {
 
 fn add_alder_street(edit sample: Plan) {
   house = sample.add_house("14 Alder Street")
-  add_absence(edit sample, house, 8 * 24 + 8, 9 * 24 + 18)
+  add_absence(edit sample, house, 9 * 24 + 8, 10 * 24 + 18)
   add_lane(edit sample, house, :attic, [
     step(:air_sealing, 0, 6, inspected: 8),
     step(:baffles, 10, 4),
@@ -50,10 +50,10 @@ fn add_alder_street(edit sample: Plan) {
     step(:paint, 72, 4),
   ])
   add_lane(edit sample, house, :crawl, [
-    step(:borate, 20, 4),
-    step(:membrane, 32, 4),
-    step(:foam, 48, 4, inspected: 60),
-    step(:fire_coat, 66, 4),
+    step(:borate, 24, 4),
+    step(:membrane, 36, 4),
+    step(:foam, 60, 4, inspected: 74, crew: :finishers),
+    step(:fire_coat, 76, 4),
   ])
 }
 
@@ -61,8 +61,8 @@ fn add_birch_lane(edit sample: Plan) {
   house = sample.add_house("8 Birch Lane")
   add_absence(edit sample, house, 7 * 24 + 8, 9 * 24 + 12)
   add_lane(edit sample, house, :attic, [
-    step(:air_sealing, 24, 6, inspected: 34),
-    step(:baffles, 36, 4),
+    step(:air_sealing, 18, 6, inspected: 26),
+    step(:baffles, 28, 4),
     step(:loose_fill, 56, 6),
   ])
   add_lane(edit sample, house, :wall, [
@@ -70,12 +70,12 @@ fn add_birch_lane(edit sample: Plan) {
     step(:membrane, 8, 4, inspected: 18, crew: :insulators),
     step(:wallboard, 20, 8),
     step(:compound, 28, 4),
-    step(:paint, 60, 4),
+    step(:paint, 64, 4),
   ])
   add_lane(edit sample, house, :crawl, [
     step(:membrane, 6, 4),
-    step(:foam, 32, 4, inspected: 56),
-    step(:fire_coat, 76, 4),
+    step(:foam, 32, 4, inspected: 60),
+    step(:fire_coat, 68, 4),
   ])
 }
 

@@ -53,6 +53,12 @@ pub fn explain(plan: Plan, job: Reviewed, clash: Clash) -> Text {
       needed = job.layer.keeps_out(plan.waits) else panic("this job keeps nobody out")
       "Residents must be away {calendar.span(needed)}, and haven't agreed to all of that."
     }
+    :house_closed(at) => {
+      closer = plan.layers[at]
+      closed = closer.keeps_out(plan.waits) else panic("that job keeps nobody out")
+      reopens = calendar.day_and_time(closed.to)
+      "The house is closed for the {closer.material.noun()} in the {closer.zone.noun} until {reopens}."
+    }
   }
 }
 

@@ -30,12 +30,12 @@ test "an inspection that comes too soon spoils everything above it" {
   var plan = sample.plan(0)
   visit = Job { layer: plan.layers[alder_cellulose].id, part: :inspection }
   board = Job { layer: plan.layers[alder_wallboard].id, part: :work }
-  plan.rebook(visit, Booking { start: 35, labor: 2 })
+  plan.rebook(visit, Booking { start: 27, labor: 2 })
   plan.rebook(board, Booking { start: 46, labor: 8 })
 
   expect verdict(plan, visit) == [
     "Too soon to count: the damp cellulose won't be finished and dry until Sat Jan 3, 2 pm.",
-    "The inspector is also booked for the 8 Birch Lane attic, Fri Jan 2, 10 am to noon.",
+    "The inspector is also booked for the 8 Birch Lane attic, Thu Jan 1, 10 am to noon.",
   ]
   expect verdict(plan, board) == [
     "Buries the damp cellulose, whose inspection is booked too soon to count.",

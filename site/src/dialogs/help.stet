@@ -29,6 +29,9 @@ pub view Help(on.close) {
       <li>
         "There's one blowing machine and one inspector. Spray foam needs the residents to be away."
       </li>
+      <li>
+        "While the residents must be away, the house is closed to the inspector, and to work with any other material."
+      </li>
       <li>"Moving a job never moves another. If it makes another clash, you're told."</li>
     </ul>
     <p>"The left and right arrows move a job's bar by a working hour, or with Shift by a day."</p>

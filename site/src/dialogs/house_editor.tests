@@ -14,10 +14,10 @@ test "a new house gets its layers and a name, but never a blank one" {
   expect tab.texts(css("[role=tab][aria-selected=true]")) == ["5 Dogwood Way"]
   expect tab.count(css(".layer")) == 10 and tab.texts(css("h2")) == ["5 jobs clash"]
 
-  // The sealing crew's first gap of four hours is on the second Tuesday, so only three of the new
+  // The sealing crew's first gap of four hours is on the first Friday, so only four of the new
   // jobs fall in these two weeks.
-  expect tab.count(css(".bar")) == 43
-  expect booked(tab, "Air sealing, 5 Dogwood Way attic") == "Tue Mar 16, 8 am to noon"
+  expect tab.count(css(".bar")) == 44
+  expect booked(tab, "Air sealing, 5 Dogwood Way attic") == "Fri Mar 12, 8 am to noon"
 }
 
 test "a new layer goes on top, in the earliest clear slot" {
@@ -47,7 +47,7 @@ test "asking for an inspection books one, and holds up what covers it" {
   tab.click("Edit house")
   tab.click("Inspect the crawl space's borate wash")
   expect booked(tab, "Borate wash inspection, 14 Alder Street crawl space")
-    == "Fri Mar 12, 8 am to 10 am"
+    == "Fri Mar 12, noon to 2 pm"
   expect tab.texts(css(".layers-crawl .buried .material")) == ["Borate wash"]
   tab.click("Inspect the crawl space's borate wash")
   expect tab.count(css(".layers-crawl .buried")) == 0

@@ -31,6 +31,7 @@ test "a search for a day finds just that day's jobs" with test_tabs {
     "Fri Mar 19, 8 am to noon",
     "Fri Mar 19, 8 am to 10 am",
     "Fri Mar 19, 8 am to 1 pm",
+    "Fri Mar 19, 10 am to noon",
     "Fri Mar 19, 10 am to 4 pm",
     "Fri Mar 19, noon to 4 pm",
   ]

@@ -30,7 +30,7 @@ test "a wait that upsets the selected job says so too, since its card is behind 
   tab.click("Waiting times")
   enter(tab, "Paint re-entry", "0")
   expect tab.is_visible(
-    "Not moved, and now clashing: paint in the 14 Alder Street wall, and 1 other job."
+    "Not moved, and now clashing: paint in the 14 Alder Street wall, and 2 other jobs."
   )
   enter(tab, "Paint re-entry", "")
   expect tab.count(css(".clashing.material-paint")) == 0

@@ -125,8 +125,8 @@ test "the keyboard can find out when a clear job needs the residents to be away"
   tab = open_tab("/")
   tab.press_in(bar("Spray foam, 14 Alder Street crawl space"), "enter")
   expect tab.texts(css(".selected .wait")) == [
-    "Spray foam dries Tue Mar 16, noon to Wed Mar 17, 12 am.",
-    "Residents must be away Tue Mar 16, 8 am to Wed Mar 17, noon.",
+    "Spray foam dries Wed Mar 17, 4 pm to Thu Mar 18, 4 am.",
+    "Residents must be away Wed Mar 17, noon to Thu Mar 18, 4 pm.",
   ]
 }
 

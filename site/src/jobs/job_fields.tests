@@ -45,6 +45,6 @@ test "an offer that would upset a later job says so first, and doesn't move it" 
   expect tab.texts(css(".selected .caution"))
     == ["That would make a clash for the loose fill in the 14 Alder Street attic."]
   tab.click(css(".selected .offer button"))
-  expect booked(tab, "Vent baffles, 14 Alder Street attic") == "Tue Mar 16, 8 am to noon"
+  expect booked(tab, "Vent baffles, 14 Alder Street attic") == "Fri Mar 12, 8 am to noon"
   expect booked(tab, "Loose fill, 14 Alder Street attic") == "Wed Mar 10, 10 am to noon"
 }

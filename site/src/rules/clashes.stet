@@ -2,6 +2,7 @@
 // booking to judge, which is either the job's own or one that it might be moved to.
 import ./hours { Booking, Hour }
 import ./layers { Layer, Stage, is_fit_to_cover }
+import ./materials { Waits }
 import ./plan { Part, Plan }
 
 // A clash names the other layer by its position in the plan.
@@ -12,6 +13,7 @@ pub type Clash =
   | blower_taken(Size)
   | inspector_taken(Size)
   | residents_home
+  | house_closed(Size)
 
 spec fn are_apart(a: Booking, b: Booking) -> Bool {
   a.start + a.labor <= b.start or b.start + b.labor <= a.start
@@ -45,6 +47,14 @@ spec fn is_house_empty(plan: Plan, layer: Layer, booking: Booking) -> Bool {
   every hour in booking.begins()..booking.ends() + reentry { house.is_empty_at(hour) }
 }
 
+spec fn is_house_open(plan: Plan, at: Size, part: Part, booking: Booking) -> Bool {
+  require at < plan.layers.size
+
+  every other in plan.layers {
+    not shuts_out(other, plan.waits, plan.layers[at], part, booking)
+  }
+}
+
 spec fn is_inspection_clear(plan: Plan, at: Size, booking: Booking) -> Bool {
   require at < plan.layers.size
 
@@ -59,7 +69,7 @@ spec fn is_inspection_clear(plan: Plan, at: Size, booking: Booking) -> Bool {
 pub spec fn is_clear(plan: Plan, at: Size, part: Part, booking: Booking) -> Bool {
   require at < plan.layers.size
 
-  match part {
+  is_house_open(plan, at, part, booking) and match part {
     :work => is_all_beneath_fit(plan, at, booking)
       and has_crew_and_machine(plan, at, booking)
       and is_house_empty(plan, plan.layers[at], booking)
@@ -84,6 +94,8 @@ pub spec fn is_real(plan: Plan, at: Size, part: Part, booking: Booking, clash: C
       and plan.layers[i].material.needs_blower()
       and layer.material.needs_blower()
     :residents_home => part == :work and not is_house_empty(plan, layer, booking)
+    :house_closed(i) =>
+      i < plan.layers.size and shuts_out(plan.layers[i], plan.waits, layer, part, booking)
     :too_soon_to_inspect => part == :inspection
       and booking.begins() - layer.work.ends() < plan.waits.after(layer.material).drying
     :inspector_taken(i) => part == :inspection
@@ -108,8 +120,9 @@ pub fn find(plan: Plan, at: Size, part: Part, booking: Booking) -> List<Clash> {
     if is_real(plan, at, part, booking, clash) { result.has(clash) }
   }
 
-  if part == :inspection { return inspection_clashes(plan, at, booking) }
-  var found = burials(plan, at, booking) + double_bookings(plan, at, booking)
+  closed = closures(plan, at, part, booking)
+  if part == :inspection { return inspection_clashes(plan, at, booking) + closed }
+  var found = burials(plan, at, booking) + double_bookings(plan, at, booking) + closed
   if are_residents_home(plan, plan.layers[at], booking) { found.push(:residents_home) }
 
   // Taking one kind of clash at a time keeps the proof short.
@@ -117,6 +130,31 @@ pub fn find(plan: Plan, at: Size, part: Part, booking: Booking) -> List<Clash> {
     if is_real(plan, at, part, booking, clash) { found.has(clash) }
   } by {
     cases clash
+  }
+
+  found
+}
+
+// Whether `closer` has the house closed in a working hour of this job on `layer`. Only more work
+// with the same material may go on, since that crew is suited up.
+pub fn shuts_out(closer: Layer, waits: Waits, layer: Layer, part: Part, booking: Booking) -> Bool {
+  if closer.house != layer.house { return false }
+  if part == :work and closer.material == layer.material { return false }
+  closer.keeps_out(waits) is some(closed) and booking.works_during(closed)
+}
+
+fn closures(plan: Plan, at: Size, part: Part, booking: Booking) -> List<Clash> {
+  require at < plan.layers.size
+  claim result.is_empty() == is_house_open(plan, at, part, booking)
+  claim every clash in result { is_real(plan, at, part, booking, clash) }
+  claim every i in 0..plan.layers.size {
+    result.has(:house_closed(i)) == is_real(plan, at, part, booking, :house_closed(i))
+  }
+
+  layer = plan.layers[at]
+  var found = List<Clash>()
+  for i, other in plan.layers {
+    if shuts_out(other, plan.waits, layer, part, booking) { found.push(:house_closed(i)) }
   }
 
   found

@@ -82,6 +82,15 @@ pub fn Booking.is_at_work(self, hour: Hour) -> Bool {
   @span().has(hour) and is_working_hour(hour)
 }
 
+pub fn Booking.works_during(self, span: Span) -> Bool {
+  claim result == any hour: Hour { span.from <= hour < span.to and @is_at_work(hour) }
+
+  first = max(@start, slots_before(span.from))
+  end = min(@start + @labor, slots_before(span.to))
+  prove if first < end { span.has(hour_of(first)) and @is_at_work(hour_of(first)) }
+  first < end
+}
+
 pub proof fn labor_is_only_done_at_work(booking: Booking, hour: Hour, next: Hour) {
   require next == hour + 1
   claim booking.labor_done_by(0) == 0

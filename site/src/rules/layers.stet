@@ -21,7 +21,7 @@ pub fn Layer.dry_at(self, waits: Waits) -> Hour { @work.ends() + waits.after(@ma
 
 pub fn Layer.dries(self, waits: Waits) -> Span { Span { from: @work.ends(), to: @dry_at(waits) } }
 
-// The hours in which this layer keeps the residents out of the house.
+// The hours in which this layer closes its house, to the residents and to other work.
 pub fn Layer.keeps_out(self, waits: Waits) -> Span? {
   reentry = try waits.after(@material).reentry
   Span { from: @work.begins(), to: @work.ends() + reentry }

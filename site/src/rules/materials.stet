@@ -43,7 +43,7 @@ pub table suits(material: Material, zone: Zone) -> Bool {
 pub type WaitHours = Int where 0 <= it <= 336, "Enter 0 to 336 hours."
 
 // Both waits are hours of the wall clock, and begin when the work ends. A material that has a
-// `reentry` time keeps the residents out from the start of the work until that time is up.
+// `reentry` time closes the house from the start of the work until that time is up.
 pub data Wait { drying: WaitHours = 0, reentry: WaitHours? = none }
 
 pub table usual_wait(material: Material) -> Wait {

@@ -70,6 +70,18 @@ fn Model.is_anyone_home(self, layer: Sketch) -> Bool {
   false
 }
 
+// The layers that have this one's house closed in any of these hours.
+fn Model.closers(self, layer: Sketch, hours: [Int]) -> List<Size> {
+  var found = List<Size>()
+  for i, other in @layers {
+    reentry = @waits[other.pick].1 else continue
+    is_closed = hours.any(hour => other.hours()[0] <= hour < other.finished() + reentry)
+    if other.is_next_door == layer.is_next_door and is_closed { found.push(i) }
+  }
+
+  found
+}
+
 fn Model.work_clashes(self, at: Size) -> List<Clash> {
   layer = @layers[at]
   var found = List<Clash>()
@@ -83,6 +95,10 @@ fn Model.work_clashes(self, at: Size) -> List<Clash> {
     if i == at or not meet(layer.hours(), other.hours()) { continue }
     if other.crew == layer.crew { found.push(:crew_taken(i)) }
     if other.is_blown() and layer.is_blown() { found.push(:blower_taken(i)) }
+  }
+
+  for i in @closers(layer, layer.hours()) {
+    if @layers[i].pick != layer.pick { found.push(:house_closed(i)) }
   }
 
   if @is_anyone_home(layer) { found.push(:residents_home) }
@@ -99,6 +115,7 @@ fn Model.visit_clashes(self, at: Size) -> List<Clash> {
     }
   }
 
+  for i in @closers(layer, layer.visit_hours()) { found.push(:house_closed(i)) }
   found
 }
 

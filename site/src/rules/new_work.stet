@@ -1,5 +1,5 @@
 // Fits new layers and houses around the jobs that are already booked.
-import ./clashes { is_clear }
+import ./clashes { is_clear, shuts_out }
 import ./hours { Booking, Labor, Slot, slots_before }
 import ./layers { Layer }
 import ./materials { Material, Zone }
@@ -112,8 +112,8 @@ pub fn require_inspection(edit plan: Plan, layer_id: Int, from: Slot) {
   plan.set_inspection(layer_id, best_slot(plan, at, :inspection, inspection_labor, from))
 }
 
-// If no slot is clear, the next best is one that only needs the residents to agree. Failing that,
-// the job goes after the rest of its lane.
+// If no slot is clear, the next best is one that only needs the residents to agree, and shuts
+// no other job out. Failing that, the job goes after the rest of its lane.
 fn best_slot(plan: Plan, at: Size, part: Part, labor: Labor, from: Slot) -> Booking {
   require at < plan.layers.size
   claim result.labor == labor and is_earliest(plan, at, part, result, from)
@@ -121,10 +121,20 @@ fn best_slot(plan: Plan, at: Size, part: Part, labor: Labor, from: Slot) -> Book
   if earliest_clear(plan, at, part, labor, from) is some(clear) { return clear }
   for start in from..from + slots_searched {
     booking = Booking { start, labor }
-    if clashes.find(plan, at, part, booking) == [:residents_home] { return booking }
+    if clashes.find(plan, at, part, booking) == [:residents_home]
+        and not shuts_out_any(plan, Layer { ..plan.layers[at], work: booking }) {
+      return booking
+    }
   }
 
   lane = plan.lane(plan.layers[at].house, plan.layers[at].zone)
   all_dry = lane.map(layer => slots_before(layer.dry_at(plan.waits))).max() else from
   Booking { start: max(from, all_dry), labor }
+}
+
+fn shuts_out_any(plan: Plan, closer: Layer) -> Bool {
+  plan.layers.any(layer => {
+    if shuts_out(closer, plan.waits, layer, :work, layer.work) { return true }
+    layer.inspection is some(visit) and shuts_out(closer, plan.waits, layer, :inspection, visit)
+  })
 }

@@ -1,4 +1,5 @@
 import ../sample
+import ./materials { Wait }
 import ./review { newly_clashing, review }
 
 test "a new house moves and upsets nothing, and only needs its residents to agree" {
@@ -47,4 +48,23 @@ test "no layer is added to a house that another tab has just removed" {
   emptied.remove_house(house)
   add_layer(edit emptied, house, :wall, :batts, 0)
   expect emptied.layers == []
+}
+
+test "a new house's jobs keep out of each other's closed hours" {
+  var fresh = Plan(0)
+  fresh.set_wait(each(Material.cellulose, Material.compound, Material.fire_coat), Wait {
+    reentry: 30,
+  })
+
+  add_usual_house(edit fresh, "New", each(0, 13, 36))
+  expect review(fresh).flat_map(it => it.clashes) == [:residents_home, :residents_home]
+}
+
+test "a new layer and a new inspection wait for the house to reopen" {
+  var foamed = Plan(0)
+  house = foamed.add_house("A")
+  foam = add_layer(edit foamed, house, :crawl, :foam, 0) else panic("no house")
+  add_layer(edit foamed, house, :attic, :baffles, 0)
+  require_inspection(edit foamed, foam, 0)
+  expect foamed.layers[1].work.start == 12 and foamed.layers[0].inspection?.start == 12
 }

@@ -168,6 +168,7 @@ spec fn cause(plan: Plan, clash: Clash) -> (Str, Int?) {
     :crew_taken(i) => ("crew", plan.layers.get(i)?.id)
     :blower_taken(i) => ("blower", plan.layers.get(i)?.id)
     :inspector_taken(i) => ("inspector", plan.layers.get(i)?.id)
+    :house_closed(i) => ("closed", plan.layers.get(i)?.id)
     :too_soon_to_inspect => ("too soon", none)
     :residents_home => ("residents", none)
   }
@@ -182,8 +183,8 @@ fn is_same_clash(before: Plan, had: Clash, after: Plan, has: Clash) -> Bool {
     (:buries(i, _), :buries(j, _))
       | (:crew_taken(i), :crew_taken(j))
       | (:blower_taken(i), :blower_taken(j))
-      | (:inspector_taken(i), :inspector_taken(j)) =>
-        before.layers.get(i)?.id == after.layers.get(j)?.id
+      | (:inspector_taken(i), :inspector_taken(j))
+      | (:house_closed(i), :house_closed(j)) => before.layers.get(i)?.id == after.layers.get(j)?.id
     else => had == has
   }
 }

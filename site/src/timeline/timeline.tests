@@ -39,9 +39,9 @@ test "the hours that are booked twice are marked, and so are residents who are s
   expect tab.attribute(css(".caught"), "data-tip")
     == "Residents must be away, but are home Fri Mar 12, 8 am to Sat Mar 13, noon"
   expect tab.attribute(css("[aria-label='14 Alder Street'] .agreed"), "data-tip")
-    == "Residents will be away Tue Mar 16, 8 am to Wed Mar 17, 6 pm"
+    == "Residents will be away Wed Mar 17, 8 am to Thu Mar 18, 6 pm"
   expect tab.count(css(".busy[data-tip^='Blowing machine']")) == 5
-  expect tab.count(css(".busy[data-tip^='Finishing crew']")) == 10
+  expect tab.count(css(".busy[data-tip^='Finishing crew']")) == 11
   expect tab.count(css(".busy[data-tip^='Inspector']")) == 8
 }
 
