@@ -1,0 +1,30 @@
+// What the page says of work that would be buried or torn out.
+import test_tabs { css }
+import ../helpers { add_empty_house, card, march, open_with, this_week }
+import ../rules/plan { Plan }
+
+with test_tabs
+
+// The wallboard goes over the cellulose while that's still wet.
+fn spoiled_wall() -> Plan {
+  var wall = Plan(this_week + 1)
+  house = add_empty_house(edit wall, "A")
+  _ = wall.add_layer(house, :wall, :air_sealing, march(9, 8, 4))
+  cellulose = wall.add_layer(house, :wall, :cellulose, march(11, 8, 6))
+  wall.set_inspection(cellulose, march(15, 12, 2))
+  _ = wall.add_layer(house, :wall, :wallboard, march(12, 10, 8))
+  _ = wall.add_layer(house, :wall, :compound, march(17, 8, 4))
+  _ = wall.add_layer(house, :wall, :paint, march(19, 8, 4))
+  wall
+}
+
+test "the compound and the paint are torn out with the wallboard" {
+  tab = open_with(spoiled_wall())
+  expect card(tab, "Wallboard, A wall") == [
+    "Buries the damp cellulose, which won't be dry until Sat Mar 13, 2 pm.",
+    "Tear out the paint, joint compound and wallboard: 16 hours of work lost.",
+    "Move to Mon Mar 15, 2 pm",
+  ]
+  expect tab.texts(css(".drawn-wall .tag")) == ["Buried", "Tear out", "Tear out", "Tear out"]
+  expect tab.texts(css(".layer .fate")) == ["Gets buried", "Tear out", "Tear out", "Tear out"]
+}
