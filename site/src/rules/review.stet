@@ -82,6 +82,13 @@ pub fn tear_out(plan: Plan, buried: Size) -> List<Size> {
     every i in 0..j { result[i] > result[j] }
   }
 
+  // The harm: no layer is left standing on one that comes out.
+  claim every lower in result {
+    every upper in 0..plan.layers.size {
+      if lies_beneath(plan, lower, upper) { result.has(upper) }
+    }
+  }
+
   var covers = List<Size>()
   for at, cover in reverse plan.layers {
     if would_bury(plan, at, cover.work, buried) { covers.push(at) }
@@ -119,6 +126,13 @@ pub fn damage(plan: Plan, reviewed: Reviewed) -> List<Layer> {
       not reviewed.is_clear()
         and layer.house == reviewed.layer.house
         and layer.zone == reviewed.layer.zone
+    }
+  }
+
+  // Nor is a layer left standing on one that comes out.
+  claim every lower, layer in plan.layers {
+    every upper, other in plan.layers {
+      if result.has(layer) and lies_beneath(plan, lower, upper) { result.has(other) }
     }
   }
 
