@@ -52,7 +52,8 @@ The rules are in site/src/rules. These are proved for every plan:
 - **The jobs that a change or an offer upsets** are exactly those that were there before it, and gain
   a clash. So a job that stops being clear is always among them.
 - **The layers to tear out** for a job are exactly those that went over something it buries, before
-  that was ready. Each is listed once, outermost first, and none is in another lane.
+  that was ready, and every layer over those. Each is listed once, outermost first, and none is in
+  another lane.
 - **The cutaway is given** the house's layers in order, each with its progress and whether it gets
   buried or torn out. The hours in which residents must be away, or are caught at home, are exact, and
   so are those in which a row's bookings overlap.

@@ -23,6 +23,10 @@ test "a burial says what the layer is waiting for" {
   )
   plan.rebook(board, Booking { start, labor: 1 })
   expect verdict(plan, board).first() == "Buries the damp cellulose, which {reason}."
+  expect verdict(plan, board).last()
+    == "Tear out the paint, joint compound and wallboard: 9 hours of work lost."
+
+  for _ in 0..2 { plan.remove_layer(plan.layers[alder_wallboard + 1].id) }
   expect verdict(plan, board).last() == "Tear out the wallboard: 1 hour of work lost."
 }
 

@@ -9,7 +9,7 @@ test "the page opens on wallboard going over wet cellulose" {
   expect tab.texts(css(".layers-wall .progress"))
     == ["Done", "Wet till Sat 13", "4 of 8 hours", "From Wed 17", "From Fri 19"]
   expect tab.texts(css(".layer.buried .material")) == ["Damp cellulose"]
-  expect tab.texts(css(".layer .fate")) == ["Gets buried", "Tear out"]
+  expect tab.texts(css(".layer .fate")) == ["Gets buried", "Tear out", "Tear out", "Tear out"]
 }
 
 test "over the weekend the cellulose dries, but no more wallboard is hung" {

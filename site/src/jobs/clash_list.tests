@@ -18,7 +18,8 @@ test "each clash has its reason and its earliest clear slot" {
     "The blowing machine is also booked for the 230 Cedar Court attic, Wed Mar 17, noon to Thu Mar 18, 9 am.",
     "The blowing machine is also booked for the 8 Birch Lane attic, Wed Mar 17, 8 am to 2 pm.",
   ]
-  expect tab.texts(css(".damage")) == ["Tear out the wallboard: 8 hours of work lost."]
+  expect tab.texts(css(".damage"))
+    == ["Tear out the paint, joint compound and wallboard: 16 hours of work lost."]
   expect tab.texts(css(".offer button")) == [
     "Move to Mon Mar 15, 2 pm",
     "Move to Mon Mar 15, 8 am",

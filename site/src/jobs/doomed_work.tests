@@ -1,6 +1,7 @@
 // What the page says of work that would be buried or torn out.
 import test_tabs { css }
 import ../helpers { add_empty_house, card, march, open_with, this_week }
+import ../rules/materials { Wait }
 import ../rules/plan { Plan }
 
 with test_tabs
@@ -27,4 +28,12 @@ test "the compound and the paint are torn out with the wallboard" {
   ]
   expect tab.texts(css(".drawn-wall .tag")) == ["Buried", "Tear out", "Tear out", "Tear out"]
   expect tab.texts(css(".layer .fate")) == ["Gets buried", "Tear out", "Tear out", "Tear out"]
+}
+
+test "a layer that's both buried and torn out is marked as buried" {
+  var wall = spoiled_wall()
+  wall.set_wait(:compound, Wait { drying: 45 })
+  tab = open_with(wall)
+  expect tab.texts(css(".drawn-wall .tag")) == ["Buried", "Tear out", "Buried", "Tear out"]
+  expect tab.texts(css(".layer .fate")) == ["Gets buried", "Tear out", "Gets buried", "Tear out"]
 }

@@ -46,11 +46,12 @@ test "foam has no clear slot while the residents never leave" {
   expect offer_for(plan, review.review(plan)[0], 0) is none
 }
 
-test "only what goes on too soon is torn out, from the outside in" {
+test "what goes on too soon is torn out with all that lies over it, from the outside in" {
   plan = one_lane(:wall, [
     (:borate, 16, 4), (:batts, 32, 4), (:wallboard, 0, 8), (:compound, 8, 4), (:paint, 40, 4),
   ])
-  expect damage(plan, review.review(plan)[2]).map(it => it.material) == [:compound, :wallboard]
+  expect damage(plan, review.review(plan)[2]).map(it => it.material)
+    == [:paint, :compound, :wallboard]
 }
 
 test "a layer that went over two unfinished ones is only torn out once" {

@@ -74,9 +74,26 @@ pub spec fn covers_too_soon(plan: Plan, cover: Int, buried: Int) -> Bool {
     and not is_fit_to_cover(plan.layers[buried], plan.waits, plan.layers[cover].work.begins())
 }
 
+// To get back to `buried`, whatever went over it too soon comes out, with every layer over that.
+pub spec fn comes_out_for(plan: Plan, at: Int, buried: Int) -> Bool {
+  lies_beneath(plan, buried, at) and any cover in 0..=at { covers_too_soon(plan, cover, buried) }
+}
+
+// The position of the deepest layer that goes over this one too soon.
+pub fn buried_by(plan: Plan, buried: Size) -> Size? {
+  claim if result is some(cover) { covers_too_soon(plan, cover, buried) }
+  claim every at in 0..(result else plan.layers.size) { not covers_too_soon(plan, at, buried) }
+
+  for at, cover in plan.layers {
+    if would_bury(plan, at, cover.work, buried) { return at }
+  }
+
+  none
+}
+
 // The positions of the layers that would have to come out to get back to this one, outermost first.
 pub fn tear_out(plan: Plan, buried: Size) -> List<Size> {
-  claim every at in 0..plan.layers.size { result.has(at) == covers_too_soon(plan, at, buried) }
+  claim every at in 0..plan.layers.size { result.has(at) == comes_out_for(plan, at, buried) }
   claim every at in result { at < plan.layers.size }
   claim every j in 0..result.size {
     every i in 0..j { result[i] > result[j] }
@@ -89,18 +106,19 @@ pub fn tear_out(plan: Plan, buried: Size) -> List<Size> {
     }
   }
 
+  deepest = buried_by(plan, buried) else return []
   var covers = List<Size>()
   for at, cover in reverse plan.layers {
-    if would_bury(plan, at, cover.work, buried) { covers.push(at) }
+    if at >= deepest and cover.shares_lane(plan.layers[deepest]) { covers.push(at) }
   }
 
   covers
 }
 
-// The layer at `cover` goes on too soon over something that this job buries.
+// The layer at `cover` has to come out to get back to something that this job buries.
 spec fn is_lost_to(plan: Plan, reviewed: Reviewed, cover: Int) -> Bool {
   reviewed.job.part == :work and any buried in 0..plan.layers.size {
-    covers_too_soon(plan, reviewed.at, buried) and covers_too_soon(plan, cover, buried)
+    covers_too_soon(plan, reviewed.at, buried) and comes_out_for(plan, cover, buried)
   }
 }
 
@@ -144,7 +162,7 @@ pub fn damage(plan: Plan, reviewed: Reviewed) -> List<Layer> {
 
     invariant every at in 0..plan.layers.size {
       covers.has(at) == any i in 0..done {
-        reviewed.clashes[i] is :buries(lower, _) and covers_too_soon(plan, at, lower)
+        reviewed.clashes[i] is :buries(lower, _) and comes_out_for(plan, at, lower)
       }
     }
 

@@ -4,7 +4,7 @@ import ./hours { Hour }
 import ./layers { Layer, Stage }
 import ./materials { Zone }
 import ./plan { House, Plan }
-import ./review { covers_too_soon, tear_out }
+import ./review { buried_by, comes_out_for, covers_too_soon, tear_out }
 
 // `gets_buried` and `gets_torn_out` are about the whole plan, so they show at any hour.
 pub data Seen {
@@ -31,7 +31,7 @@ spec fn shows_progress(seen: Seen, plan: Plan, hour: Hour) -> Bool {
 spec fn shows_fate(seen: Seen, plan: Plan) -> Bool {
   at = plan.position_of(seen.layer.id) else return false
   is_buried = any cover in 0..plan.layers.size { covers_too_soon(plan, cover, at) }
-  is_torn_out = any buried in 0..plan.layers.size { covers_too_soon(plan, at, buried) }
+  is_torn_out = any buried in 0..plan.layers.size { comes_out_for(plan, at, buried) }
   seen.gets_buried == is_buried and seen.gets_torn_out == is_torn_out
 }
 
@@ -49,22 +49,20 @@ pub fn Snapshot.new(plan: Plan, house: House, hour: Hour) -> Snapshot {
     invariant every seen in layers { shows_fate(seen, plan) }
     invariant every cover, other in plan.layers {
       if other.house == house.id {
-        torn_out.has(cover) == any buried in 0..at { covers_too_soon(plan, cover, buried) }
+        torn_out.has(cover) == any buried in 0..at { comes_out_for(plan, cover, buried) }
       }
     }
 
     if layer.house != house.id { continue }
-    covers = tear_out(plan, at)
     prove plan.position_of(layer.id) == at
-    prove covers.is_empty() or covers_too_soon(plan, covers[0], at)
-    torn_out.extend(covers)
+    torn_out.extend(tear_out(plan, at))
     layers.push(Seen {
       layer,
       stage: layer.stage_at(plan.waits, hour),
       labor_done: layer.work.labor_done_by(hour),
       has_crew: layer.work.is_at_work(hour),
       has_inspector: layer.inspection?.is_at_work(hour) else false,
-      gets_buried: not covers.is_empty(),
+      gets_buried: buried_by(plan, at) is not none,
       gets_torn_out: torn_out.has(at),
     })
   }
