@@ -1,5 +1,5 @@
 // What the page says of work that would be buried or torn out.
-import test_tabs { css }
+import test_tabs { BrowserTab, css, role }
 import ../helpers { add_empty_house, card, march, open_with, this_week }
 import ../rules/materials { Wait }
 import ../rules/plan { Plan }
@@ -19,6 +19,14 @@ fn spoiled_wall() -> Plan {
   wall
 }
 
+// The job list's last column, in order of time.
+fn listed_states(tab: BrowserTab) -> List<Text> {
+  tab.click("Job list")
+  states = tab.texts(css(".job-table .badge"))
+  tab.click(role(:button, "Done"))
+  states
+}
+
 test "the compound and the paint are torn out with the wallboard" {
   tab = open_with(spoiled_wall())
   expect card(tab, "Wallboard, A wall") == [
@@ -36,4 +44,23 @@ test "a layer that's both buried and torn out is marked as buried" {
   tab = open_with(wall)
   expect tab.texts(css(".drawn-wall .tag")) == ["Buried", "Tear out", "Buried", "Tear out"]
   expect tab.texts(css(".layer .fate")) == ["Gets buried", "Tear out", "Gets buried", "Tear out"]
+}
+
+test "work that's buried or torn out is at risk, until the wallboard is moved" {
+  tab = open_with(spoiled_wall())
+  buries = "The wallboard buries the damp cellulose"
+  expect tab.texts(css("h2")) == ["1 job clashes"]
+  expect card(tab, "Air sealing, A wall") == ["Clear: Tue Mar 9, 8 am to noon."]
+  expect card(tab, "Damp cellulose, A wall") == ["At risk: Thu Mar 11, 8 am to 2 pm.", "{buries}."]
+  expect card(tab, "Damp cellulose inspection, A wall")
+    == ["At risk: Mon Mar 15, noon to 2 pm.", "{buries}."]
+  expect card(tab, "Joint compound, A wall")
+    == ["At risk: Wed Mar 17, 8 am to noon.", "{buries}, so the joint compound would be torn out."]
+  expect card(tab, "Paint, A wall")
+    == ["At risk: Fri Mar 19, 8 am to noon.", "{buries}, so the paint would be torn out."]
+  expect listed_states(tab) == ["Clear", "At risk", "Clashes", "At risk", "At risk", "At risk"]
+
+  tab.click("Move to Mon Mar 15, 2 pm")
+  expect listed_states(tab) == ["Clear", "Clear", "Clear", "Clear", "Clear", "Clear"]
+  expect card(tab, "Paint, A wall") == ["Clear: Fri Mar 19, 8 am to noon."]
 }
