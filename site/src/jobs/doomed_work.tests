@@ -1,8 +1,12 @@
 // What the page says of work that would be buried or torn out.
+import random
 import test_tabs { BrowserTab, css, role }
-import ../helpers { add_empty_house, card, march, open_with, this_week }
-import ../rules/materials { Wait }
+import ../helpers { add_empty_house, bar, card, march, open_with, this_week }
+import ../rules/hours { Booking }
+import ../rules/materials { Crew, Material, Wait, Zone }
 import ../rules/plan { Plan }
+import ../rules/review { review }
+import ../words
 
 with test_tabs
 
@@ -63,4 +67,49 @@ test "work that's buried or torn out is at risk, until the wallboard is moved" {
   tab.click("Move to Mon Mar 15, 2 pm")
   expect listed_states(tab) == ["Clear", "Clear", "Clear", "Clear", "Clear", "Clear"]
   expect card(tab, "Paint, A wall") == ["Clear: Fri Mar 19, 8 am to noon."]
+}
+
+// Each lane has four layers, which are booked roughly in order.
+fn drawn_house(seed: u64) -> Plan {
+  var drawn = Plan(this_week + 1), dice = random.new(seed)
+  house = add_empty_house(edit drawn, "A")
+  for i, material in Material.all {
+    start = (this_week + 1) * 40 + i / 3 * 14 + dice.below(20)
+    id = drawn.add_layer(house, Zone.all[i % 3], material, Booking { start, labor: 2 })
+    drawn.assign(id, Crew.all[i % 3])
+    if dice.below(3) == 0 {
+      drawn.set_inspection(id, Booking { start: start + dice.below(16), labor: 1 })
+    }
+  }
+
+  drawn
+}
+
+test "a job with no clash reads At risk exactly when the layer list marks its layer" {
+  set_time_limit(120s)
+  var states_seen = Set<Text>()
+  for seed in 0..6 {
+    drawn = drawn_house(u64(seed))
+    tab = open_with(drawn)
+    var states = List<Text>()
+    for job in review(drawn).sorted_by(it => it.booking.start) {
+      label = "{words.title(job)}, {words.place(drawn, job.layer)}"
+      is_marked = tab.count(css(".layer.material-{job.layer.material.name} .fate")) > 0
+      tab.press_in(bar(label), "enter")
+      verdicts = tab.texts(css(".selected .verdict")).map(it => Text(it.cut(':').0))
+      if tab.has_text(bar(label), "!") {
+        states.push("Clashes")
+        expect verdicts == []
+      } else {
+        states.push(if is_marked { "At risk" } else { "Clear" })
+        expect verdicts.first() == states.last()
+      }
+    }
+
+    expect listed_states(tab) == states
+    for state in states { states_seen.add(state) }
+    tab.close()
+  }
+
+  expect states_seen.size == 3
 }
