@@ -46,14 +46,17 @@ The rules are in site/src/rules. These are proved for every plan:
   before the first open slot. A new layer or inspection takes the earliest clear slot, if there's one
   in 12 weeks. The first open slot is the first that's neither past nor before the weeks shown.
 - **A layer is only added to a house that exists,** and adding the sample houses keeps the waits.
-- **An offer is the earliest clear slot,** for the same hours of work, and the job is clear once it's
-  taken. There's no offer only if no slot in 12 weeks is clear. Those start with the weeks shown or
-  the job's own week, whichever is earlier, but never in the past.
+- **An offer is the earliest clear slot,** for the same hours of work, and the job has no clash once
+  it's taken, though it may still be at risk. There's no offer only if no slot in 12 weeks is clear.
+  Those start with the weeks shown or the job's own week, whichever is earlier, but never in the past.
 - **The jobs that a change or an offer upsets** are exactly those that were there before it, and gain
-  a clash. So a job that stops being clear is always among them.
+  a clash. So a job that starts to clash is always among them.
 - **The layers to tear out** for a job are exactly those that went over something it buries, before
   that was ready, and every layer over those. Each is listed once, outermost first, and none is in
   another lane.
+- **Nothing is called clear if its layer gets buried or would be torn out.** Such a job or inspection,
+  if it has no clash, is "At risk", and the burial that's given as the reason is one that spoils it.
+  That's no clash, so it isn't counted, has no offer, and changes no offer or warning.
 - **The cutaway is given** the house's layers in order, each with its progress and whether it gets
   buried or torn out. The hours in which residents must be away, or are caught at home, are exact, and
   so are those in which a row's bookings overlap.

@@ -87,6 +87,13 @@ pub fn tear_out(plan: Plan, job: Reviewed) -> Text? {
   "Tear out the {list(lost.map(layer => layer.material.noun()))}: {labor.with_noun("hour", "hours")} of work lost."
 }
 
+pub fn why_at_risk(plan: Plan, job: Reviewed, cover: Size, buried: Size) -> Text {
+  burial =
+    "The {plan.layers[cover].material.noun()} buries the {plan.layers[buried].material.noun()}"
+  if buried == job.at { return "{burial}." }
+  "{burial}, so the {job.layer.material.noun()} would be torn out."
+}
+
 // `from` is where the search began.
 pub fn why_no_slot(plan: Plan, job: Reviewed, from: Slot) -> Text {
   for clash in job.clashes {

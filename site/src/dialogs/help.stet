@@ -32,6 +32,9 @@ pub view Help(on.close) {
       <li>
         "While the residents must be away, the house is closed to the inspector, and to work with any other material."
       </li>
+      <li>
+        "A job with no clash is at risk if its layer gets buried, or would have to be torn out."
+      </li>
       <li>"Moving a job never moves another. If it makes another clash, you're told."</li>
     </ul>
     <p>"The left and right arrows move a job's bar by a working hour, or with Shift by a day."</p>

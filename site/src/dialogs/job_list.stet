@@ -5,6 +5,7 @@ import ../calendar
 import ../desk
 import ../rules/plan { Plan }
 import ../rules/review { Reviewed }
+import ../rules/standing { standing_of }
 import ../words
 import ./frame { Frame }
 
@@ -21,7 +22,11 @@ fn row_for(plan: Plan, job: Reviewed) -> Row {
     who: if job.job.part == :work { job.layer.crew.label } else { "Inspector" },
     house: words.house_name(plan, job.layer),
     task: "{words.title(job)}, {job.layer.zone.noun}",
-    state: if job.is_clear() { "Clear" } else { "Clashes" },
+    state: match standing_of(plan, job) {
+      :clear => "Clear"
+      :at_risk(_, _) => "At risk"
+      :clashing => "Clashes"
+    },
   }
 }
 
@@ -52,7 +57,13 @@ pub view JobList(on.close) {
       view cell(row, field) {
         match field {
           "begins" => "{row.when}"
-          "state" => <span class="badge" class.danger={row.state != "Clear"}>{row.state}</span>
+          "state" => <span
+            class="badge"
+            class.warning={row.state == "At risk"}
+            class.danger={row.state == "Clashes"}
+          >
+            {row.state}
+          </span>
           else => "{@table.cell_text(row, field)}"
         }
       }

@@ -42,6 +42,7 @@ p { margin: 0 }
 
 .selected { border-color: var(--alarm) }
 .selected.clear { border-color: var(--success-mark) }
+.selected.at-risk { border-color: var(--warning) }
 
 .heading {
   display: flex;
@@ -76,7 +77,7 @@ p { margin: 0 }
   gap: 4px;
 }
 
-.caution { color: var(--warning) }
+.caution, .at-risk .verdict { color: var(--warning) }
 
 /* In one column the cards go last, or they'd push the timeline about in the middle of a drag. */
 @media (max-width: 1000px) {

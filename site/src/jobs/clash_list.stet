@@ -5,6 +5,7 @@ import ../desk
 import ../edits
 import ../rules/offers { Offer, offer_for }
 import ../rules/review { Reviewed }
+import ../rules/standing { standing_of }
 import ../words
 import ./job_fields { JobFields }
 
@@ -41,7 +42,16 @@ pub view ClashList() {
 }
 
 view Card(job: Reviewed, is_selected: Bool) {
-  <article class="job-card" class.selected={is_selected} class.clear={job.is_clear()} tabindex="-1">
+  live standing = standing_of(desk.shown, job)
+  live when = calendar.span(job.booking.span())
+
+  <article
+    class="job-card"
+    class.selected={is_selected}
+    class.clear={@standing == :clear}
+    class.at-risk={@standing is :at_risk(_, _)}
+    tabindex="-1"
+  >
     <button class="plain heading" on.click={desk.select(job.job)}>
       <strong>{words.title(job)}</strong>
       <span class="muted">{words.place(desk.shown, job.layer)}</span>
@@ -52,10 +62,13 @@ view Card(job: Reviewed, is_selected: Bool) {
     if words.tear_out(desk.shown, job) is some(damage) {
       <p class="damage"><Icon name={icons.hammer}/>{damage}</p>
     }
-    if job.is_clear() {
-      <p class="verdict">"Clear: {calendar.span(job.booking.span())}."</p>
-    } else {
-      <WaysOut job={job}/>
+    match @standing {
+      :clear => <p class="verdict">"Clear: {@when}."</p>
+      :at_risk(cover, buried) => {
+        <p class="verdict">"At risk: {@when}."</p>
+        <p>{words.why_at_risk(desk.shown, job, cover, buried)}</p>
+      }
+      :clashing => <WaysOut job={job}/>
     }
     if is_selected { <JobFields job={job}/> }
     if is_selected and job.job.part == :work { <Waits job={job}/> }

@@ -7,6 +7,7 @@ import ./layers { Stage }
 import ./materials { Crew, Material, Wait, Zone }
 import ./plan { Plan }
 import ./review { review }
+import ./standing { standing_of }
 
 type Start = Int where 0 <= it < 80
 type Hours = Int where 1 <= it <= 12
@@ -155,6 +156,31 @@ test "every verdict agrees with the model, at either end of the calendar" (model
 
   for week in [0, last_week] {
     expect review(model.as_plan(week)).map(it => it.clashes) == expected
+  }
+}
+
+fn Model.buries(self, cover: Size, buried: Size) -> Bool {
+  @work_clashes(cover).any(clash => clash is :buries(i, _) and i == buried)
+}
+
+// It's buried, or else it or a layer beneath it buries something, and has to come out.
+fn Model.is_doomed(self, at: Size) -> Bool {
+  layer = @layers[at]
+  for cover, other in @layers {
+    is_same_lane = other.is_next_door == layer.is_next_door and other.is_attic == layer.is_attic
+    for buried in 0..cover {
+      if is_same_lane and (buried == at or cover <= at) and @buries(cover, buried) { return true }
+    }
+  }
+
+  false
+}
+
+test "the jobs that are at risk agree with the model" (model: Model) {
+  plan = model.as_plan(0)
+  for job in review(plan) {
+    is_at_risk = standing_of(plan, job) is :at_risk(_, _)
+    expect is_at_risk == (job.clashes.is_empty() and model.is_doomed(job.at))
   }
 }
 
