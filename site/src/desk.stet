@@ -19,7 +19,7 @@ pub var held: Held? = none
 
 pub live shown: Plan = as_if_dropped(store.saved, @held)
 pub live jobs = review(@shown)
-pub live clashing = @jobs.filter(it => not it.is_clear()).sorted_by(it => it.booking.start)
+pub live clashing = @jobs.filter(it => it.has_clash()).sorted_by(it => it.booking.start)
 pub live fortnight = Axis.from_week(@shown.first_week)
 pub live first_open = first_open_slot(@shown, store.now)
 pub live cursor: Hour = @chosen_hour.clamp(@fortnight.first_hour, @fortnight.last_hour())
@@ -76,5 +76,5 @@ task play {
 }
 
 task open_on_a_clash {
-  if @jobs.first_where(it => not it.is_clear()) is some(first) { select(first.job) }
+  if @jobs.first_where(it => it.has_clash()) is some(first) { select(first.job) }
 }

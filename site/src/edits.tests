@@ -56,7 +56,7 @@ test "as each job is moved and takes its offer, the rest of the saved plan stays
     expect booked(tab, label) == calendar.span(booking.span())
 
     moved = review.review(expected)[number]
-    if not moved.is_clear() and offer_for(expected, moved, first_slot) is some(offer) {
+    if moved.has_clash() and offer_for(expected, moved, first_slot) is some(offer) {
       tab.click(css(".selected .offer button"))
       expected.rebook(job.job, offer.booking)
       expect saved_in(tab) == expected

@@ -122,7 +122,7 @@ fn add_absence(edit sample: Plan, house: Int, from: Int, to: Int) {
 }
 
 test "the sample has only the mistakes that it's meant to" {
-  clashing = review(plan(0)).filter(it => not it.is_clear())
+  clashing = review(plan(0)).filter(it => it.has_clash())
   expect clashing.map(it => (it.layer.material, it.clashes.size))
     == [(:wallboard, 1), (:loose_fill, 1), (:foam, 1), (:loose_fill, 1)]
 }

@@ -2,7 +2,7 @@ import ./rules/offers { offer_for }
 
 // Takes each offer in turn, and then each that's left, until nothing clashes.
 fn expect_offers_to_clear(start: Plan, moves_left: Int) {
-  for job in review(start).filter(it => not it.is_clear()) {
+  for job in review(start).filter(it => it.has_clash()) {
     offer = offer_for(start, job, 0) else panic("every mistake has an offer")
     expect moves_left > 0 and offer.upsets == [] and offer.booking.ends() < 2 * hours_per_week
 

@@ -7,7 +7,7 @@ import ./plan { Job, Part, Plan, booking_of }
 // A job with the verdict on it. `at` is the position of its layer in the plan.
 pub data Reviewed { key job: Job, at: Size, layer: Layer, booking: Booking, clashes: List<Clash> }
 
-pub fn Reviewed.is_clear(self) -> Bool { @clashes.is_empty() }
+pub fn Reviewed.has_clash(self) -> Bool { not @clashes.is_empty() }
 
 // The verdict names one of this plan's jobs, and has that job's layer and booking.
 pub spec fn is_job_of(plan: Plan, reviewed: Reviewed) -> Bool {
@@ -21,7 +21,7 @@ pub spec fn is_job_of(plan: Plan, reviewed: Reviewed) -> Bool {
 pub spec fn is_verdict_on(plan: Plan, reviewed: Reviewed) -> Bool {
   if not is_job_of(plan, reviewed) { return false }
   (at, part, booking) = (reviewed.at, reviewed.job.part, reviewed.booking)
-  reviewed.is_clear() == is_clear(plan, at, part, booking) and every clash: Clash {
+  reviewed.has_clash() != is_clear(plan, at, part, booking) and every clash: Clash {
     reviewed.clashes.has(clash) == is_real(plan, at, part, booking, clash)
   }
 }
@@ -31,7 +31,7 @@ pub fn review_job(plan: Plan, at: Size, part: Part) -> Reviewed? {
   claim (result is none) == (booking_of(plan.layers[at], part) is none)
   claim if result is some(reviewed) {
     reviewed.booking == booking_of(plan.layers[at], part)
-      and reviewed.is_clear() == is_clear(plan, at, part, reviewed.booking)
+      and reviewed.has_clash() != is_clear(plan, at, part, reviewed.booking)
   }
 
   claim if result is some(reviewed) {
@@ -141,7 +141,7 @@ pub fn damage(plan: Plan, reviewed: Reviewed) -> List<Layer> {
   // The harm: nobody is told to tear out anything for a clear job, or in another lane or house.
   claim if is_verdict_on(plan, reviewed) {
     every layer in result {
-      not reviewed.is_clear()
+      reviewed.has_clash()
         and layer.house == reviewed.layer.house
         and layer.zone == reviewed.layer.zone
     }
@@ -239,11 +239,11 @@ pub fn newly_clashing(before: Plan, after: Plan) -> List<Reviewed> {
   // The harm: no job stops being clear without a warning, and no warning is about a clear job.
   claim every was in review(before) {
     every now in review(after) {
-      if was.job == now.job and was.is_clear() and not now.is_clear() { result.has(now) }
+      if was.job == now.job and not was.has_clash() and now.has_clash() { result.has(now) }
     }
   }
 
-  claim every now in result { is_verdict_on(after, now) and not now.is_clear() }
+  claim every now in result { is_verdict_on(after, now) and now.has_clash() }
 
   earlier = Map.of(review(before), it => (it.job, it.clashes))
   review(after).filter(now => {

@@ -14,10 +14,10 @@ spec fn is_doomed(plan: Plan, at: Int) -> Bool {
 
 pub fn standing_of(plan: Plan, job: Reviewed) -> Standing {
   require job.at < plan.layers.size
-  claim (result == :clashing) == not job.clashes.is_empty()
+  claim (result == :clashing) == job.has_clash()
 
   // The harm: nothing is called clear if its layer gets buried or would be torn out.
-  claim (result == :clear) == (job.clashes.is_empty() and not is_doomed(plan, job.at))
+  claim (result == :clear) == (not job.has_clash() and not is_doomed(plan, job.at))
 
   // The burial that's named is real, and is of this job's layer or has it torn out.
   claim if result is :at_risk(cover, buried) {
@@ -25,7 +25,7 @@ pub fn standing_of(plan: Plan, job: Reviewed) -> Standing {
       and (buried == job.at or (cover <= job.at and comes_out_for(plan, job.at, buried)))
   }
 
-  if not job.clashes.is_empty() { return :clashing }
+  if job.has_clash() { return :clashing }
   if buried_by(plan, job.at) is some(cover) { return :at_risk(cover, job.at) }
   for lower in 0..job.at {
     if not plan.layers[lower].shares_lane(plan.layers[job.at]) { continue }

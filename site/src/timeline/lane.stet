@@ -24,7 +24,7 @@ pub view Lane(house: Int, zone: Zone) {
       <span class="zone">{zone.label}</span>
       <OutOfSight jobs={@jobs}/>
     }
-    if desk.selected is some(job) and @jobs.has(job) and not job.is_clear() { <Opening job={job}/> }
+    if desk.selected is some(job) and @jobs.has(job) and job.has_clash() { <Opening job={job}/> }
     for i, job in @jobs {
       <div class="tier" style.top="{@rows[i] * row_pixels}px" style.height="{row_pixels}px">
         if job.job.part == :work { <Drying layer={job.layer}/> }
@@ -93,7 +93,7 @@ view Bar(job: Reviewed) {
   <button
     class="plain bar material-{job.layer.material.name}"
     class.inspection={job.job.part == :inspection}
-    class.clashing={not job.is_clear()}
+    class.clashing={job.has_clash()}
     class.buried={job.job.part == :work and not tear_out(desk.shown, job.at).is_empty()}
     class.held={@is_held}
     class.chosen={desk.selected?.job == job.job}
@@ -115,7 +115,7 @@ view Bar(job: Reviewed) {
         if shift == @longest { <BarLabel job={job} hours={shift.to - shift.from}/> }
       </span>
     }
-    if not job.is_clear() { <span class="flag">"!"</span> }
+    if job.has_clash() { <span class="flag">"!"</span> }
     if @is_held {
       <span class="landing">{calendar.day_and_time(job.booking.begins())}</span>
     }
