@@ -59,3 +59,13 @@ test "the dialog warns of the hour that's lost in the spring" {
   tab.click("Waiting times")
   expect tab.has_text(css("dialog"), "Add an hour to a wait that crosses the spring change")
 }
+
+test "a mistyped wait that's left by Escape isn't dropped without a word" {
+  tab = open_tab("/")
+  tab.click("Waiting times")
+  tab.type("Damp cellulose drying", each("72 hours", "400"))
+  tab.press("escape")
+  expect tab.is_visible(
+    "The damp cellulose's drying time wasn't saved. Whole hours from 0 to 336 are allowed. The wait is still 48 hours."
+  )
+}
