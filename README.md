@@ -97,7 +97,8 @@ or drop one. Only Help's "Replace my plan with the sample" can use `store.start_
 - Every tab shows the same weeks. Showing others isn't a step for Undo, which goes back to the weeks
   in which its change was made. Any other change in another tab ends this tab's Undo and Redo.
 - A typed address or wait is saved, if it's valid, at Enter, on leaving its field, or however its
-  dialog is closed.
+  dialog is closed. If it isn't, a notice says so, with what's allowed and the value that still stands.
+  That stays until it's dismissed or the value changes.
 
 ## Limits
 

@@ -9,6 +9,7 @@ import ../store
 import ./absences { Absences }
 import ./frame { Frame }
 import ./layer_order { LayerOrder }
+import ./refusals
 
 var editing: Int? = none
 
@@ -41,7 +42,9 @@ pub view HouseEditor() {
         maxlength="40"
         value={house.name}
         on.change={
-          if not value.is_blank() {
+          if value.is_blank() {
+            refusals.report(:address(house.id))
+          } else {
             edits.make(plan => plan.rename_house(house.id, value.trim()))
           }
         }

@@ -1,9 +1,11 @@
 import fields
+import unicode
 import extra/data_table { column }
 import ../edits
-import ../rules/materials { Material, Wait, usual_wait }
+import ../rules/materials { Material, Wait, WaitHours, usual_wait }
 import ../store
 import ./frame { Frame }
+import ./refusals
 
 data Row { material: Material }
 Row is fields.Fields
@@ -42,20 +44,46 @@ view Cell(material: Material, field: Str) {
 
   fn set(changed: Wait) { edits.make(plan => plan.set_wait(material, changed)) }
 
+  fn set_drying(typed: Str) {
+    drying = read_hours(typed) else return refusals.report(:drying(material))
+    set(Wait { ..@wait, drying })
+  }
+
+  fn set_reentry(typed: Str) {
+    if unicode.trim(typed).is_empty() { return set(Wait { ..@wait, reentry: none }) }
+    reentry = read_hours(typed) else return refusals.report(:reentry(material))
+    set(Wait { ..@wait, reentry })
+  }
+
+  // The values are text, since a number's handler never hears of an entry that isn't one.
   match field {
     "drying" => <input
       inputmode="numeric"
       aria-label="{material.label} drying"
-      value={@wait.drying}
-      on.change={set(Wait { ..@wait, drying: value })}
+      value="{@wait.drying}"
+      on.change={set_drying(value)}
     />
     "reentry" => <input
       inputmode="numeric"
       aria-label="{material.label} re-entry"
       placeholder="They can stay"
-      value={@wait.reentry}
-      on.change={set(Wait { ..@wait, reentry: value })}
+      value={@wait.reentry.map(hours => "{hours}") else ""}
+      on.change={set_reentry(value)}
     />
     else => <span><span class="swatch material-{material.name}"></span>{material.label}</span>
   }
+}
+
+// The digits may be those of any script.
+fn read_hours(typed: Str) -> WaitHours? {
+  var plain = ""
+  for letter in unicode.trim(typed).chars {
+    if unicode.digit_value(letter) is some(digit) {
+      plain.add("{digit}")
+    } else {
+      plain.push_char(letter)
+    }
+  }
+
+  WaitHours.of(try plain.to_int())
 }

@@ -69,3 +69,44 @@ test "a mistyped wait that's left by Escape isn't dropped without a word" {
     "The damp cellulose's drying time wasn't saved. Whole hours from 0 to 336 are allowed. The wait is still 48 hours."
   )
 }
+
+test "every wait from 0 to 336 can be typed, and no other number" {
+  for hours in -2..340 {
+    expect read_hours("{hours}") == if 0 <= hours <= 336 { hours } else { none }
+  }
+
+  for typed in [" 72 ", "+72", "072", "７２", "٧٢"] { expect read_hours(typed) == 72 }
+  for typed in ["7 2", "7e1", "72.0", "99999999999999999999"] { expect read_hours(typed) is none }
+}
+
+test "each field has one notice, which goes once its own wait is put right" {
+  tab = open_tab("/")
+  errors = css(".toast[data-kind=error]")
+  tab.click("Waiting times")
+  for _ in 0..2 {
+    enter(tab, "Damp cellulose drying", "337")
+    expect tab.value("Damp cellulose drying") == "48"
+  }
+
+  enter(tab, "Paint drying", "five")
+  expect tab.count(errors) == 2
+
+  enter(tab, "Paint drying", "5")
+  expect tab.count(errors) == 1 and tab.has_text(errors, "still 48 hours")
+  enter(tab, "Damp cellulose drying", "336")
+  expect tab.count(errors) == 0
+
+  tab.reload()
+  tab.click("Waiting times")
+  expect tab.value("Damp cellulose drying") == "336"
+}
+
+test "a notice can be dismissed, and comes back if the mistake is made again" {
+  tab = open_tab("/")
+  tab.click("Waiting times")
+  for _ in 0..2 {
+    enter(tab, "Damp cellulose drying", "337")
+    tab.click("OK")
+    expect tab.count(css(".toast")) == 0 and tab.count(css("dialog")) == 1
+  }
+}
