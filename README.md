@@ -21,6 +21,11 @@ The page opens on three sample houses, whose plan has three mistakes in it.
 - **Edit house** has the layer orders, the inspections and the hours that residents have agreed to
   be away. **Waiting times** has the drying and re-entry hours, which are only examples.
   **Job list** is a table to filter by crew and print. Undo takes back a change.
+- **Save a copy** downloads the whole plan as one file. **Open a copy** replaces the plan with one, as
+  one step of Undo. A file that isn't a readable plan is refused, and changes nothing. The page asks
+  before it removes a house or replaces the plan.
+- **If the browser's own save can't be read,** the page shows the sample, and offers that text as a
+  download. Help goes on offering it after a new plan has been saved.
 
 ## The rules, and what's proved
 
@@ -108,7 +113,7 @@ or drop one. Only Help's "Replace my plan with the sample" can use `store.start_
   last month's paint clash. Old houses stay until they're removed, and a plan with 40 houses and 200
   clashes is very slow.
 - **The plan is only in this browser,** which can lose a minute of saves if it's killed. Undo ends at a
-  reload.
+  reload. So save a copy now and then.
 
 ## The code
 
