@@ -1,3 +1,4 @@
+import widgets/dialog
 import widgets/shortcuts
 import widgets/toasts
 import widgets/tooltips
@@ -31,6 +32,10 @@ claim never uses store.change except [edits.make, store.start_over]
 // Starting over loses the waits too, so only the button that says "Replace my plan" does it.
 claim never uses store.start_over except [help.replace_plan]
 
+// No house is removed, and no plan replaced, until she has said yes.
+claim before Plan.remove_house(_, _) { dialog.confirm returned true }
+claim before store.start_over() { dialog.confirm returned true }
+
 // Only `edits.rebook` uses this on a saved job. The others book a new one, or work on a copy.
 claim never uses Plan.rebook except [
   edits.rebook,
@@ -61,6 +66,7 @@ view Page() {
     </main>
     <Legend/>
     <HouseEditor/>
+    <dialog.ConfirmDialog/>
     <toasts.ToastList/>
     if desk.held is none { <tooltips.Tooltips/> }
   </div>

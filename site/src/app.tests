@@ -7,9 +7,21 @@ test "starting over can be undone" {
   tab.click("Move to Mon Mar 15, 2 pm")
   tab.click("Help")
   tab.click("Replace my plan with the sample")
+  tab.click("Replace")
   expect tab.texts(css("h2")) == ["4 jobs clash"]
   tab.click("Undo")
   expect tab.texts(css("h2")) == ["3 jobs clash"]
+}
+
+test "the plan isn't replaced if she says no" {
+  tab = open_tab("/")
+  tab.click("Move to Mon Mar 15, 2 pm")
+  before = tab.stored(:local, "plan")
+  tab.click("Help")
+  tab.click("Replace my plan with the sample")
+  expect tab.is_visible("Replace your plan with the sample?")
+  if each(true, false) { tab.click("Cancel") } else { tab.press("escape") }
+  expect tab.stored(:local, "plan") == before and tab.is_visible("How it works")
 }
 
 test "the page fits a phone" {

@@ -6,7 +6,8 @@ import ./timeline/moving
 
 pub type Action = undo | redo | play | put_back
 
-pub const all: List<Command<Action>> = [
+// If this was a const, app.stet's claims would need a proof that each of its keys parses.
+pub live all: List<Command<Action>> = [
   Command { id: Action.undo, label: "Undo", keys: "mod+z" },
   Command { id: Action.redo, label: "Redo", keys: "mod+shift+z" },
   Command { id: Action.play, label: "Play or pause the two weeks", keys: "p" },

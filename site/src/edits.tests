@@ -113,6 +113,7 @@ test "each control of the second house changes just its own part of the saved pl
   expect saved_in(tab) == expected
 
   tab.click("Remove this house")
+  tab.click("Remove")
   expected.remove_house(birch)
   expect saved_in(tab) == expected
 }

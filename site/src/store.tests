@@ -19,6 +19,7 @@ test "Undo brings back a removed house, and its weeks, after another tab has sho
   (tab, other) = (open_tab("/"), open_tab("/"))
   tab.click("Edit house")
   tab.click("Remove this house")
+  tab.click("Remove")
   other.click("A week later")
   expect tab.is_enabled("Undo")
   tab.click("Undo")

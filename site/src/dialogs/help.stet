@@ -1,18 +1,29 @@
+import widgets/dialog
 import widgets/shortcuts
 import widgets/toasts
 import ../commands
 import ../store
 import ./frame { Frame }
 
-pub fn replace_plan() {
+// Returns false if she'd rather keep her plan.
+pub fn replace_plan() -> Bool {
+  is_sure = await dialog.confirm(
+    "Replace your plan with the sample?",
+    detail: "Your houses, jobs and waiting times will all be replaced.",
+    accept: "Replace",
+    is_destructive: true,
+  )
+  if not is_sure { return false }
   store.start_over()
   toasts.show("These are the sample houses. Undo brings back your plan.")
+  true
 }
 
 pub view Help(on.close) {
-  fn start_over() {
-    replace_plan()
-    on.close()
+  action start_over() {
+    skip if running
+
+    if await replace_plan() { await on.close() }
   }
 
   <Frame title="How it works" width_in_rem={38} on.close={on.close()}>

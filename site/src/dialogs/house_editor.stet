@@ -1,4 +1,5 @@
 // A house's name, its layer orders and its residents' absences.
+import widgets/dialog
 import widgets/toasts
 import ../desk
 import ../edits
@@ -27,6 +28,13 @@ pub fn add_house() {
 }
 
 fn remove(take house: House) {
+  is_sure = await dialog.confirm(
+    "Remove {house.name}?",
+    detail: "Its jobs and its residents' agreed hours will go too.",
+    accept: "Remove",
+    is_destructive: true,
+  )
+  if not is_sure { return }
   @editing = none
   edits.make(plan => plan.remove_house(house.id))
   toasts.show("Removed {house.name}. Undo brings it back.")
@@ -58,6 +66,20 @@ pub view HouseEditor() {
       for zone in Zone.all { <LayerOrder house={house.id} zone={zone}/> }
     </div>
     <Absences house={house}/>
-    <p><button class="danger" on.click={remove(house)}>"Remove this house"</button></p>
+    <p><RemoveButton key={house.id} house={house}/></p>
   </Frame>
+}
+
+view RemoveButton(house: House) {
+  var is_asking = false
+
+  // A task stops with its view, so the question goes if another tab removes the house first.
+  task ask {
+    run while @is_asking
+
+    await remove(house)
+    @is_asking = false
+  }
+
+  <button class="danger" on.click={@is_asking = true}>"Remove this house"</button>
 }

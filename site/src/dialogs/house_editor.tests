@@ -65,6 +65,7 @@ test "with every house removed, the page offers a new start" {
   for _ in 0..3 {
     tab.click("Edit house")
     tab.click("Remove this house")
+    tab.click("Remove")
   }
 
   tab.reload()
@@ -90,9 +91,31 @@ test "bringing back the sample houses keeps the waiting times" {
   for _ in 0..3 {
     tab.click("Edit house")
     tab.click("Remove this house")
+    tab.click("Remove")
   }
 
   tab.click("Bring back the sample houses")
   tab.click("Waiting times")
   expect tab.value("Spray foam re-entry") == "72"
+}
+
+test "a house isn't removed if she says no" {
+  tab = open_tab("/")
+  tab.click("Edit house")
+  tab.click("Remove this house")
+  expect tab.is_visible("Remove 14 Alder Street?")
+  if each(true, false) { tab.click("Cancel") } else { tab.press("escape") }
+  expect tab.stored(:local, "plan") is none and tab.value("Address") == "14 Alder Street"
+}
+
+test "the question goes if another tab removes the house first" {
+  (tab, other) = (open_tab("/"), open_tab("/"))
+  for asked in [tab, other] {
+    asked.click("Edit house")
+    asked.click("Remove this house")
+  }
+
+  other.click("Remove")
+  expect tab.count(css("dialog")) == 0
+  expect tab.texts(css("[role=tab]")) == ["8 Birch Lane", "230 Cedar Court"]
 }
