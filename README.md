@@ -65,20 +65,23 @@ The rules are in site/src/rules. These are proved for every plan:
 - **The cutaway is given** the house's layers in order, each with its progress and whether it gets
   buried or torn out. The hours in which residents must be away, or are caught at home, are exact, and
   so are those in which a row's bookings overlap.
+- **A saved copy's text reads back as exactly the plan that was saved.**
+- **No house is removed, and the plan isn't replaced by the sample or a copy,** until she has said yes
+  to a question. That this is the right question is only tested. Undo and Redo don't ask.
 
 The compiler also checks that a handler can only change the plan through `edits.make`, which gives the
-warnings, unless it shows other weeks, starts over, undoes or redoes. A handler can only use
-`Plan.rebook` on a saved job through `edits.rebook`, and `Plan.set_inspection` to book a new inspection
-or drop one. Only Help's "Replace my plan with the sample" can use `store.start_over`.
+warnings, unless it shows other weeks, starts over, opens a copy, undoes or redoes. A handler can only
+use `Plan.rebook` on a saved job through `edits.rebook`, and `Plan.set_inspection` to book a new
+inspection or drop one. Only Help's "Replace my plan with the sample" can use `store.start_over`.
 
 ### Where the proofs stop
 
 - **They end at the rules.** It's only tested that the page hands them the right plan, job and time,
   and that each control asks for its own change and no other (edits.tests). So is all that the page
   draws and says, including the hours of work lost and the text of a warning.
-- **These are only tested too:** dates, dragging, undo and saving; which bookings go in a crew's, the
-  machine's or the inspector's row, and how they're cut into days; which layers a new house gets, and
-  when; and where new work goes if no slot is clear.
+- **These are only tested too:** dates, dragging, undo, saving and downloads; which entries and files
+  are refused; which bookings go in a crew's, the machine's or the inspector's row, and how they're cut
+  into days; which layers a new house gets, and when; and where new work goes if no slot is clear.
 - **They take as given** the working hours, the example waits and which materials need the machine.
   rules/model.tests compares the verdicts with a plain model that shares no code with the rules.
 - **They're about calls that return.** It isn't proved that the rules never panic, so the ends of the
@@ -118,10 +121,11 @@ or drop one. Only Help's "Replace my plan with the sample" can use `store.start_
 ## The code
 
 In site/src, store.stet has the saved plan and its history, desk.stet has what's selected and held,
-and edits.stet makes changes. The views are in timeline/, house/, jobs/ and dialogs/.
+edits.stet makes changes, and copies.stet saves and opens files. The views are in timeline/, house/,
+jobs/ and dialogs/.
 
-It uses Stet's look, icons, dialog, toasts, tabs, menus, tooltips, shortcuts, data_table, undo and
-sortable, whose `dragging` also moves the bars. It leaves out panes, because the layout has to become
+It uses Stet's look, icons, dialog, toasts, tabs, menus, tooltips, shortcuts, uploads, data_table, undo
+and sortable, whose `dragging` also moves the bars. It leaves out panes, because the layout has to become
 one scrolling column on a phone; zoomable, because the whole cutaway always fits; and combobox,
 because every list to choose from is short. The timeline isn't a data_table, since its bars lie on a
 time axis and not in cells.

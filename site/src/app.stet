@@ -19,7 +19,7 @@ import ./timeline/timeline { Timeline }
 import ./toolbar { Toolbar }
 
 // No handler edits the plan without looking for the jobs that it has upset, except to show other
-// weeks, start over, undo or redo.
+// weeks, start over, open a copy, undo or redo.
 claim never uses store.update except [
   store.change,
   store.show_week,
@@ -27,7 +27,7 @@ claim never uses store.update except [
   store.redo_change,
 ]
 
-claim never uses store.change except [edits.make, store.start_over]
+claim never uses store.change except [edits.make, store.start_over, store.restore]
 
 // Starting over loses the waits too, so only the button that says "Replace my plan" does it.
 claim never uses store.start_over except [help.replace_plan]
@@ -35,6 +35,7 @@ claim never uses store.start_over except [help.replace_plan]
 // No house is removed, and no plan replaced, until she has said yes.
 claim before Plan.remove_house(_, _) { dialog.confirm returned true }
 claim before store.start_over() { dialog.confirm returned true }
+claim before store.restore(_) { dialog.confirm returned true }
 
 // Only `edits.rebook` uses this on a saved job. The others book a new one, or work on a copy.
 claim never uses Plan.rebook except [

@@ -33,6 +33,8 @@ pub fn show_week(week: Int) {
 
 pub fn start_over() { change(newest => newest = sample.plan(@next_week)) }
 
+pub fn restore(opened: Plan) { change(newest => newest = opened) }
+
 pub fn undo_change() {
   update(newest => { _ = @history.undo(edit newest) })
 }

@@ -1,6 +1,8 @@
 import icons { Icon }
+import uploads
 import ./calendar
 import ./commands
+import ./copies
 import ./desk
 import ./dialogs/waiting_times { WaitingTimes }
 import ./dialogs/job_list { JobList }
@@ -22,6 +24,18 @@ pub view Toolbar() {
       <button class="ghost" aria-label="Waiting times" on.click={@open = :waits}>
         <Icon name={icons.hourglass}/><span class="wide-only">"Waiting times"</span>
       </button>
+      <button class="ghost" aria-label="Save a copy" on.click={copies.save()}>
+        <Icon name={icons.download}/><span class="wide-only">"Save a copy"</span>
+      </button>
+      <uploads.FileButton
+        class="ghost"
+        aria-label="Open a copy"
+        accept=".json"
+        multiple={false}
+        on.files={for file in value { copies.open(file) }}
+      >
+        <Icon name={icons.folder_open}/><span class="wide-only">"Open a copy"</span>
+      </uploads.FileButton>
       <button
         class="ghost icon"
         aria-label="Undo"

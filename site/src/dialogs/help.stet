@@ -50,7 +50,7 @@ pub view Help(on.close) {
     </ul>
     <p>"The left and right arrows move a job's bar by a working hour, or with Shift by a day."</p>
     <shortcuts.Sheet commands={commands.all}/>
-    <p class="muted">"Your plan is saved in this browser only."</p>
+    <p class="muted">"Your plan is saved in this browser only, so save a copy now and then."</p>
     <p><button class="danger" on.click={start_over()}>"Replace my plan with the sample"</button></p>
   </Frame>
 }
