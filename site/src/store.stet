@@ -11,6 +11,10 @@ import ./sample
 pub var now = current_hour()
 pub live next_week: Week = calendar.week_of(@now) + 1
 
+// The text of the last save that couldn't be read. The slot keeps it here once it has saved over
+// it.
+pub var unread_save: Text? = Storage.get(:local, "plan.unread")
+
 var history = undo.History<Plan>.new(max_steps: 200)
 var last_saved_here: Plan? = none
 
@@ -74,9 +78,24 @@ task follow_the_clock {
 task warn_of_a_damaged_save {
   run while @slot.is_unreadable
 
-  toasts.show(
+  @unread_save = Storage.get(:local, "plan")
+  offer_unread_save()
+}
+
+// This is an action so that its notice outlasts the next save, which stops the task.
+action offer_unread_save() {
+  restart if running
+
+  is_wanted = await toasts.show_with_button(
     "Your saved plan couldn't be read, so these are the sample houses.",
+    "Download its text",
     kind: :error,
     duration: 0s,
   )
+  if is_wanted { download_unread_save() }
+}
+
+pub fn download_unread_save() {
+  text = @unread_save else return
+  Files.download(Files.from_bytes("unreadable-plan.txt", "text/plain", text))
 }

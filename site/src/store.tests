@@ -61,3 +61,30 @@ test "Undo and Redo follow the changes alone, whatever is looked at meanwhile" {
     expect tab.is_enabled("Redo") == (hours < most_hours)
   }
 }
+
+const damaged_save = `{"first_week":2984,"houses":[{"id":1,"name":"1 Érable`
+
+test "a save that can't be read can be downloaded from its notice, even after a change" {
+  tab = open_tab("/")
+  tab.store(:local, "plan", damaged_save)
+  if each(true, false) { tab.reload() }
+  tab.set_storage_full(each(true, false))
+  if each(true, false) { tab.click("Move to Mon Mar 15, 2 pm") }
+  tab.click("Download its text")
+  expect tab.downloads().map(it => it.text()) == [damaged_save]
+}
+
+test "Help has a save that couldn't be read, after it has been saved over and the page reloaded" {
+  button = "Download the save that couldn't be read"
+  tab = open_tab("/")
+  tab.click("Help")
+  expect not tab.is_visible(button)
+
+  tab.store(:local, "plan", damaged_save)
+  tab.reload()
+  tab.click("Move to Mon Mar 15, 2 pm")
+  tab.reload()
+  tab.click("Help")
+  tab.click(button)
+  expect tab.downloads().map(it => it.text()) == [damaged_save]
+}

@@ -51,6 +51,11 @@ pub view Help(on.close) {
     <p>"The left and right arrows move a job's bar by a working hour, or with Shift by a day."</p>
     <shortcuts.Sheet commands={commands.all}/>
     <p class="muted">"Your plan is saved in this browser only, so save a copy now and then."</p>
+    if store.unread_save is not none {
+      <p>
+        <button on.click={store.download_unread_save()}>"Download the save that couldn't be read"</button>
+      </p>
+    }
     <p><button class="danger" on.click={start_over()}>"Replace my plan with the sample"</button></p>
   </Frame>
 }
