@@ -8,5 +8,3 @@ input {
   min-height: 28px;
   padding-block: 0;
 }
-
-input:invalid { border-color: var(--alarm) }

@@ -25,8 +25,8 @@ pub view WaitingTimes(on.close) {
   <Frame title="Waiting times" width_in_rem={38} on.close={on.close()}>
     <p class="muted">
       "Both waits start when the work ends, and run through nights and weekends. "
-      "Add an hour to a wait that crosses the spring change to daylight saving time. "
-      "These are only examples, so go by each product's data sheet."
+      "These are only examples, so go by each product's data sheet. "
+      "Add an hour to a wait that crosses the spring change to daylight saving time."
     </p>
     <data_table.Table table={@table} label="Waits by material" class="waits">
       view cell(row, field) { <Cell material={row.material} field={field}/> }

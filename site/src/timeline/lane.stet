@@ -6,7 +6,7 @@ import ../rules/hours { Span }
 import ../rules/layers { Layer }
 import ../rules/materials { Zone }
 import ../rules/offers { earliest_clear }
-import ../rules/review { Reviewed, tear_out }
+import ../rules/review { Reviewed, buried_by }
 import ../store
 import ../words
 import ./axis { stack }
@@ -94,7 +94,7 @@ view Bar(job: Reviewed) {
     class="plain bar material-{job.layer.material.name}"
     class.inspection={job.job.part == :inspection}
     class.clashing={job.has_clash()}
-    class.buried={job.job.part == :work and not tear_out(desk.shown, job.at).is_empty()}
+    class.buried={job.job.part == :work and buried_by(desk.shown, job.at) is not none}
     class.held={@is_held}
     class.chosen={desk.selected?.job == job.job}
     aria-label="{words.title(job)}, {words.place(desk.shown, job.layer)}"
