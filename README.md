@@ -67,7 +67,8 @@ The rules are in site/src/rules. These are proved for every plan:
   so are those in which a row's bookings overlap.
 - **A saved copy's text reads back as exactly the plan that was saved.**
 - **No house is removed, and the plan isn't replaced by the sample or a copy,** until she has said yes
-  to a question. That this is the right question is only tested. Undo and Redo don't ask.
+  to a question. Undo and Redo don't ask. This rests on Stet's experimental model of a page, and it's
+  only tested that the question is the right one.
 
 The compiler also checks that a handler can only change the plan through `edits.make`, which gives the
 warnings, unless it shows other weeks, starts over, opens a copy, undoes or redoes. A handler can only
@@ -82,7 +83,8 @@ inspection or drop one. Only Help's "Replace my plan with the sample" can use `s
 - **These are only tested too:** dates, dragging, undo, saving and downloads; which entries and files
   are refused; which bookings go in a crew's, the machine's or the inspector's row, and how they're cut
   into days; which layers a new house gets, and when; and where new work goes if no slot is clear.
-- **They take as given** the working hours, the example waits and which materials need the machine.
+- **They take as given** the working hours, the example waits, which materials need the machine, and
+  that a closed house shuts out no more than it has to, since `shuts_out` serves both code and claims.
   rules/model.tests compares the verdicts with a plain model that shares no code with the rules.
 - **They're about calls that return.** It isn't proved that the rules never panic, so the ends of the
   calendar, for instance, are checked at run time.
