@@ -53,7 +53,9 @@ pub view Help(on.close) {
     <p class="muted">"Your plan is saved in this browser only, so save a copy now and then."</p>
     if store.unread_save is not none {
       <p>
-        <button on.click={store.download_unread_save()}>"Download the save that couldn't be read"</button>
+        <button on.click={store.download_unread_save()}>
+          "Download the save that couldn't be read"
+        </button>
       </p>
     }
     <p><button class="danger" on.click={start_over()}>"Replace my plan with the sample"</button></p>

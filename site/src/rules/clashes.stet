@@ -120,14 +120,31 @@ pub fn find(plan: Plan, at: Size, part: Part, booking: Booking) -> List<Clash> {
     if is_real(plan, at, part, booking, clash) { result.has(clash) }
   }
 
-  closed = closures(plan, at, part, booking)
-  if part == :inspection { return inspection_clashes(plan, at, booking) + closed }
-  var found = burials(plan, at, booking) + double_bookings(plan, at, booking) + closed
+  others = match part {
+    :work => work_clashes(plan, at, booking)
+    :inspection => inspection_clashes(plan, at, booking)
+  }
+
+  others + closures(plan, at, part, booking)
+}
+
+fn work_clashes(plan: Plan, at: Size, booking: Booking) -> List<Clash> {
+  require at < plan.layers.size
+  claim result.is_empty()
+    == (is_all_beneath_fit(plan, at, booking)
+      and has_crew_and_machine(plan, at, booking)
+      and is_house_empty(plan, plan.layers[at], booking))
+  claim every clash in result { is_real(plan, at, :work, booking, clash) }
+  claim every clash: Clash {
+    if is_real(plan, at, :work, booking, clash) { result.has(clash) or clash is :house_closed(_) }
+  }
+
+  var found = burials(plan, at, booking) + double_bookings(plan, at, booking)
   if are_residents_home(plan, plan.layers[at], booking) { found.push(:residents_home) }
 
   // Taking one kind of clash at a time keeps the proof short.
   prove every clash: Clash {
-    if is_real(plan, at, part, booking, clash) { found.has(clash) }
+    if is_real(plan, at, :work, booking, clash) { found.has(clash) or clash is :house_closed(_) }
   } by {
     cases clash
   }
@@ -234,6 +251,12 @@ fn inspection_clashes(plan: Plan, at: Size, booking: Booking) -> List<Clash> {
   claim every clash in result { is_real(plan, at, :inspection, booking, clash) }
   claim every i in 0..plan.layers.size {
     result.has(:inspector_taken(i)) == is_real(plan, at, :inspection, booking, :inspector_taken(i))
+  }
+
+  claim every clash: Clash {
+    if is_real(plan, at, :inspection, booking, clash) {
+      result.has(clash) or clash is :house_closed(_)
+    }
   }
 
   var found = List<Clash>()

@@ -98,11 +98,11 @@ fn Model.work_clashes(self, at: Size) -> List<Clash> {
     if other.is_blown() and layer.is_blown() { found.push(:blower_taken(i)) }
   }
 
+  if @is_anyone_home(layer) { found.push(:residents_home) }
   for i in @closers(layer, layer.hours()) {
     if @layers[i].pick != layer.pick { found.push(:house_closed(i)) }
   }
 
-  if @is_anyone_home(layer) { found.push(:residents_home) }
   found
 }
 
