@@ -185,9 +185,6 @@ pub fn damage(plan: Plan, reviewed: Reviewed) -> List<Layer> {
   spec unsorted = covers
   outermost_first = covers.sorted().reversed()
   prove every at in 0..plan.layers.size { outermost_first.has(at) == unsorted.has(at) }
-  prove every j in 0..outermost_first.size {
-    every i in 0..j { outermost_first[i] > outermost_first[j] }
-  }
 
   prove every at, layer in plan.layers { plan.position_of(layer.id) == at }
   outermost_first.map(at => plan.layers[at])

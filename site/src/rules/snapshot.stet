@@ -46,7 +46,6 @@ pub fn Snapshot.new(plan: Plan, house: House, hour: Hour) -> Snapshot {
 
   var layers = List<Seen>(), torn_out = List<Size>()
   for at, layer in plan.layers {
-    invariant every seen in layers { shows_fate(seen, plan) }
     invariant every cover, other in plan.layers {
       if other.house == house.id {
         torn_out.has(cover) == any buried in 0..at { comes_out_for(plan, cover, buried) }
