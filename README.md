@@ -27,6 +27,36 @@ The page opens on three sample houses, whose plan has three mistakes in it.
 - **If the browser's own save can't be read,** the page shows the sample, and offers that text as a
   download. Help goes on offering it after a new plan has been saved.
 
+## Recording what happened
+
+A job *rests on* the work and inspections of every layer beneath it. An inspection also rests on the
+work that it inspects, and a repair on its layer's earlier work and visits.
+
+- **Mark work Finished, and an inspection Passed or Failed,** on its card or in the list to confirm.
+  That's allowed once its end has come by the real clock, and all that it rests on is recorded. If it
+  clashes, the page gives the reasons and asks. Records are part of the plan, and older plans have none.
+- **A job that has ended with no record is due.** "3 to confirm" lists those of every week, oldest
+  first. A job that would have read "Clear" reads "Unconfirmed" if it's due, or else "On hold" if it
+  rests on one that is. Neither is a clash. "All went as planned" asks, and then records each
+  unconfirmed job that may by then be recorded, as one step of Undo.
+- **A failure books two hours of repair, and then a new two-hour inspection.** They're placed like new
+  work, but from now, and nothing else moves. The repair is work with that material in every way, so the
+  layer dries afresh, and can't be covered until the new visit ends. That visit can fail too.
+- **Recorded jobs are closed off.** They have no clash, bury nothing, and a pass always counts. They
+  still take up their crew, machine or inspector, and dry and close the house by today's waits.
+- **These are refused, with the reason:** changing a recorded job's time, length or crew, or its layer's
+  place in the order; removing its layer; dropping an inspection that has passed or failed; and anything
+  that would leave a recorded job resting on an unrecorded one. A whole house can still be removed.
+- **A record that no other rests on can be taken back.** Taking back a failure removes its repair and
+  new visit, so it's refused once the repair is recorded.
+- **A house whose jobs are all recorded and outside the weeks shown** keeps its tab and has no lanes.
+
+These must always hold:
+
+- No job reads "Clear" if it rests on one that's due, or covers a failed layer before it's inspected again.
+- Everything that a recorded job rests on is recorded.
+- While its record stands, no edit changes a job's hours or crew.
+
 ## The rules, and what's proved
 
 The rules are in site/src/rules. These are proved for every plan:
