@@ -13,7 +13,7 @@ pub fn make(change: fn(edit Plan), subject: Job? = none) {
   store.change(change)
   upset = newly_clashing(before, store.saved).filter(it => it.job != subject)
   if not upset.is_empty() {
-    toasts.show("Not moved, and now clashing: {words.jobs(store.saved, upset)}.", kind: :warning)
+    toasts.show("That made a clash for the {words.jobs(store.saved, upset)}.", kind: :warning)
   }
 }
 

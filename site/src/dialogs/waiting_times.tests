@@ -17,7 +17,7 @@ test "one more hour of drying makes the paint clash, and doesn't move it" {
   expect tab.count(css(".clashing.material-paint")) == 0
   enter(tab, "Joint compound drying", "45")
   expect tab.count(css(".clashing.material-paint")) == 1
-  expect tab.is_visible("Not moved, and now clashing: paint in the 14 Alder Street wall.")
+  expect tab.is_visible("That made a clash for the paint in the 14 Alder Street wall.")
   expect booked(tab, "Paint, 14 Alder Street wall") == "Fri Mar 19, 8 am to noon"
 
   tab.click("Restore the examples")
@@ -30,7 +30,7 @@ test "a wait that upsets the selected job says so too, since its card is behind 
   tab.click("Waiting times")
   enter(tab, "Paint re-entry", "0")
   expect tab.is_visible(
-    "Not moved, and now clashing: paint in the 14 Alder Street wall, and 2 other jobs."
+    "That made a clash for the paint in the 14 Alder Street wall, and 2 other jobs."
   )
   enter(tab, "Paint re-entry", "")
   expect tab.count(css(".clashing.material-paint")) == 0

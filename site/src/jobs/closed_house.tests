@@ -79,7 +79,7 @@ test "foam's offer warns of the job that it would shut out, and doesn't move it"
   expect card(tab, "Spray foam, A crawl space")[1..]
     == ["Move to Wed Mar 10, 8 am", "That would make a clash for the vent baffles in the A attic."]
   tab.click("Move to Wed Mar 10, 8 am")
-  expect tab.is_visible("Not moved, and now clashing: vent baffles in the A attic.")
+  expect tab.is_visible("That made a clash for the vent baffles in the A attic.")
   expect card(tab, "Spray foam, A crawl space") == ["Clear: Wed Mar 10, 8 am to noon."]
   expect card(tab, "Vent baffles, A attic")
     == ["{closed_for_foam} crawl space until Thu Mar 11, noon.", "Move to Mon Mar 8, 8 am"]

@@ -80,6 +80,6 @@ test "a move that upsets another job says so, and leaves that job alone" {
     tab.press_in(bar("Borate wash, 14 Alder Street crawl space"), "left")
   }
 
-  expect tab.is_visible("Not moved, and now clashing: air sealing in the 8 Birch Lane attic.")
+  expect tab.is_visible("That made a clash for the air sealing in the 8 Birch Lane attic.")
   expect booked(tab, "Air sealing, 8 Birch Lane attic") == "Wed Mar 10, 10 am to 4 pm"
 }
