@@ -8,7 +8,7 @@
 
 main {
   display: grid;
-  grid-template: minmax(21rem, 1fr) minmax(0, 26.5rem) / minmax(0, 1fr) clamp(21rem, 29%, 30rem);
+  grid-template: minmax(19.5rem, 1fr) minmax(0, 26.5rem) / minmax(0, 1fr) clamp(21rem, 29%, 30rem);
   gap: 1px;
   background: var(--border);
 }

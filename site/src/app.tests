@@ -1,4 +1,4 @@
-import test_tabs { css, open_blank_tab, open_tab }
+import test_tabs { BrowserTab, css, open_blank_tab, open_tab, role }
 
 with test_tabs
 
@@ -28,6 +28,34 @@ test "the page fits a phone" {
   tab = open_tab("/")
   tab.resize(390, 800)
   expect not tab.overflows_horizontally(css("html"))
+}
+
+fn bottom(tab: BrowserTab, selector: Str) -> F64 {
+  box = tab.bounding_boxes(css(selector)).last() else panic("nothing matches")
+  box.y + box.height
+}
+
+test "a laptop shows the layer list's end, every lane of the sample, and the shared rows" {
+  tab = open_tab("/")
+  (width, height) = each((1366, 768), (1280, 800))
+  tab.resize(width, height)
+  expect bottom(tab, ".layer") <= bottom(tab, ".panel")
+  expect bottom(tab, ".lane") <= tab.bounding_box(css(".shared")).y
+  expect bottom(tab, ".shared") <= bottom(tab, ".timeline") <= F64(height)
+
+  tab.click("Add a house")
+  tab.click(role(:button, "Done"))
+  expect bottom(tab, ".lane") > tab.bounding_box(css(".shared")).y
+  expect bottom(tab, ".shared") <= bottom(tab, ".timeline")
+}
+
+test "no layer's name is cut short, and nothing in the job list" {
+  tab = open_tab("/")
+  tab.resize(1280, 800)
+  expect not tab.overflows_horizontally(css(".layer, .layer .material"))
+  expect tab.bounding_boxes(css(".layer")).all(row => row.height < 20.0)
+  tab.click("Job list")
+  expect not tab.overflows_horizontally(css(".job-table, .job-table td, .job-table td *"))
 }
 
 test "a damaged save is reported, and the page goes on with the sample" {

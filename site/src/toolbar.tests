@@ -19,7 +19,7 @@ test "a week earlier, the past is shaded, and a later job's card leads back to i
   tab = open_tab("/")
   expect tab.count(css(".past")) == 0
   tab.click("A week earlier")
-  expect tab.count(css(".past")) == 1
+  expect tab.count(css(".sheet > * > .past")) == 1 and tab.count(css(".pinned .past")) == 1
   expect tab.texts(css("[aria-label='14 Alder Street'] .elsewhere")) == ["3›", "3›"]
 
   tab.click(css(".layer.material-paint"))

@@ -37,7 +37,7 @@ pub view JobList(on.close) {
     row => row.id,
     [
       column("begins", "When", width: 300, also_shows: ["when"]),
-      column("who", "Who", filter: true, width: 135),
+      column("who", "Who", filter: true, width: 185),
       column("house", "House", filter: true, width: 190),
       column("task", "Job", width: 290),
       column("state", "State", width: 95),
@@ -46,7 +46,7 @@ pub view JobList(on.close) {
     is_paged: false,
   )
 
-  <Frame title="Job list" width_in_rem={68} on.close={on.close()}>
+  <Frame title="Job list" width_in_rem={72} on.close={on.close()}>
     <DataTable
       table={@table}
       label="Jobs"

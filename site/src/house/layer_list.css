@@ -1,13 +1,18 @@
+/* Each zone's name is beside its layers, which leaves the height for those. */
 .layers {
+  display: grid;
+  grid-template-columns: min-content minmax(0, 1fr);
+  align-content: start;
+  gap: 7px 2px;
   overflow: auto;
-  padding: 0 8px 8px;
+  padding: 6px 4px 4px 10px;
   font-size: 12.5px;
 }
 
 h3 {
-  margin: 10px 6px 2px;
+  margin: 0;
   color: var(--muted-foreground);
-  font: 600 10.5px var(--font-sans);
+  font: 600 10.5px/19px var(--font-sans);
   letter-spacing: 0.07em;
   text-transform: uppercase;
 }
@@ -27,10 +32,11 @@ li { margin: 0 }
   align-items: center;
   gap: 6px;
   width: 100%;
-  min-height: 22px;
+  min-height: 19px;
   padding: 0 6px;
   border-radius: 4px;
   font-size: inherit;
+  line-height: 17px;
   white-space: nowrap;
 }
 
@@ -50,8 +56,8 @@ li { margin: 0 }
 }
 
 .material {
-  overflow: hidden;
-  text-overflow: ellipsis;
+  text-align: start;
+  white-space: normal;
 }
 
 .fate {

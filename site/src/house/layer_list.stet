@@ -10,10 +10,13 @@ pub view LayerList(snapshot: Snapshot) {
     for zone in Zone.all {
       lane = snapshot.lane(zone)
       <h3>{zone.label}</h3>
-      if lane.is_empty() { <p class="muted">"No work is planned here."</p> }
-      <ol class="layers-{zone.name}">
-        for i, seen in lane key seen.layer.id { <li><LayerRow number={i + 1} seen={seen}/></li> }
-      </ol>
+      if lane.is_empty() {
+        <p class="muted">"No work is planned here."</p>
+      } else {
+        <ol class="layers-{zone.name}">
+          for i, seen in lane key seen.layer.id { <li><LayerRow number={i + 1} seen={seen}/></li> }
+        </ol>
+      }
     }
   </div>
 }

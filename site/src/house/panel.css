@@ -22,7 +22,7 @@ header {
 
 .body {
   display: grid;
-  grid-template: minmax(0, 1fr) / minmax(0, 1fr) clamp(17.5rem, 31%, 24rem);
+  grid-template: minmax(0, 1fr) / minmax(0, 1fr) clamp(22.5rem, 42%, 26rem);
   margin: 0;
   padding: 0;
 }

@@ -1,5 +1,5 @@
 .agreed {
-  inset-block: 3px 1px;
+  inset-block: 1px;
   border: 1px dashed var(--away);
   border-radius: 9px;
   background: color-mix(in srgb, var(--away) 12%, transparent);
@@ -16,7 +16,7 @@
 }
 
 .needed {
-  inset-block: 5px 3px;
+  inset-block: 3px;
   border-radius: 7px;
   background: var(--away);
 }
@@ -26,16 +26,16 @@
 .shared {
   position: relative;
   font-size: 11px;
-  line-height: 16px;
+  line-height: 14px;
 }
 
 .busy {
-  inset-block: 5px;
+  inset-block: 4px;
   border-radius: 3px;
   background: light-dark(#a9b4b8, #59666b);
 }
 
 .doubled {
-  inset-block: 1px;
+  inset-block: 0;
   border-radius: 3px;
 }

@@ -13,7 +13,7 @@ import ./axis { stack }
 import ./moving
 import ./stretch { Line, Stretch }
 
-const row_pixels = 26
+const row_pixels = 24
 
 pub view Lane(house: Int, zone: Zone) {
   live jobs = desk.jobs.filter(it => it.layer.house == house and it.layer.zone == zone)

@@ -2,6 +2,7 @@
   --names: 9rem;
   grid-column: 1 / -1;
   overflow: auto;
+  scroll-padding-block: 34px 71px;
   background: var(--card);
   font-size: 12px;
   user-select: none;
@@ -55,7 +56,7 @@
   border-bottom: 1px solid var(--border);
 }
 
-.heading { height: 22px }
+.heading { height: 20px }
 
 .heading button {
   display: block;
@@ -66,6 +67,14 @@
   font-weight: 700;
   text-overflow: ellipsis;
   white-space: nowrap;
+}
+
+/* The shared rows stay in sight, however many houses scroll past beneath them. */
+.pinned {
+  position: sticky;
+  bottom: 0;
+  z-index: 5;
+  box-shadow: 0 -1px var(--border);
 }
 
 .current { --name-background: var(--selected) }

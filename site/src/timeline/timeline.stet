@@ -15,12 +15,16 @@ pub view Timeline() {
       <Backdrop/>
       <Ruler/>
       for house in desk.shown.houses { <HouseLanes house={house}/> }
-      <Shared/>
-      <div class="overlay">
-        <div class="cursor" style.left="{desk.fortnight.percent(desk.cursor)}%"></div>
-      </div>
+      <div class="pinned"><Backdrop/><Shared/><Cursor/></div>
+      <Cursor/>
     </div>
   </section>
+}
+
+view Cursor() {
+  <div class="overlay">
+    <div class="cursor" style.left="{desk.fortnight.percent(desk.cursor)}%"></div>
+  </div>
 }
 
 view Backdrop() {

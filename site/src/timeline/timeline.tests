@@ -49,8 +49,9 @@ test "the cursor and the outline of the offered slot are drawn at their hours" {
   tab = open_tab("/")
   expect edges(tab, css(".opening")) == ["504-584"]
 
-  // The cursor is two pixels wide, and its middle is at 376, which is Friday at 2 pm.
-  expect edges(tab, css(".cursor")) == ["375-377"]
+  // The cursor is two pixels wide, and its middle is at 376, which is Friday at 2 pm. The
+  // pinned rows have their own.
+  expect edges(tab, css(".cursor")) == ["375-377", "375-377"]
 }
 
 test "a bar can be clicked through the tip of the bar above it" {
