@@ -29,7 +29,11 @@ pub live house: House? =
   @shown.houses.first_where(it => it.id == @chosen_house) else @shown.houses.first()
 
 fn as_if_dropped(take saved: Plan, carried: Held?) -> Plan {
-  if carried is some(move) { saved.rebook(move.job, move.booking) }
+  // Another tab may record the job while it's held. It then stays put, and the drop is refused.
+  if carried is some(move) {
+    saved.rebook(move.job, move.booking) catch _ {}
+  }
+
   saved
 }
 

@@ -2,19 +2,23 @@
 import widgets/toasts
 import ./desk
 import ./rules/hours { Booking }
-import ./rules/plan { Job, Plan }
+import ./rules/plan { Job, Plan, Refusal }
 import ./rules/review { newly_clashing }
 import ./store
 import ./words
 
 // `subject` is the job that's being changed, whose own card will say if it clashes.
-pub fn make(change: fn(edit Plan), subject: Job? = none) {
+pub fn make(change: fn(edit Plan) fails Refusal, subject: Job? = none) {
   before = copy store.saved
-  store.change(change)
+  store.change(change) catch refusal { return refuse(refusal) }
   upset = newly_clashing(before, store.saved).filter(it => it.job != subject)
   if not upset.is_empty() {
     toasts.show("That made a clash for the {words.jobs(store.saved, upset)}.", kind: :warning)
   }
+}
+
+pub fn refuse(refusal: Refusal) {
+  toasts.show(words.why_refused(store.saved, refusal), kind: :error, duration: 10s)
 }
 
 pub fn rebook(job: Job, booking: Booking) {

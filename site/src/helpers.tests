@@ -1,8 +1,8 @@
 // A test's clock starts on Monday, March 1, 2027, so the sample's two weeks begin on March 8.
 import json
 import test_tabs { BrowserTab, css, open_blank_tab }
-import ./rules/hours { Booking, Span }
-import ./rules/plan { Plan }
+import ./rules/hours { Booking, Hour, Span }
+import ./rules/plan { Job, Plan }
 
 pub const this_week = 2983
 pub const alder_board = "Wallboard, 14 Alder Street wall"
@@ -39,6 +39,35 @@ pub fn add_empty_house(edit start: Plan, name: Str) -> Int {
   house = start.add_house(name)
   start.add_absence(house, Span { from: this_week * 168, to: (this_week + 26) * 168 })
   house
+}
+
+// An hour of the clock, on a day of March 2027.
+pub fn march_at(day: Int, hour: Int) -> Hour { this_week * 168 + (day - 1) * 24 + hour }
+
+// The attic of the ticket's cases, in a house called A. Its layers' ids are 2, 3 and 4.
+pub fn the_attic() -> Plan {
+  var attic = Plan(this_week + 1)
+  house = attic.add_house("A")
+  sealing = attic.add_layer(house, :attic, :air_sealing, march(8, 8, 6))
+  attic.set_inspection(sealing, march(9, 8, 2))
+  _ = attic.add_layer(house, :attic, :baffles, march(9, 10, 4))
+  _ = attic.add_layer(house, :attic, :loose_fill, march(10, 9, 5))
+  attic
+}
+
+pub const sealing_job = Job { layer: 2, part: :work }
+pub const visit_job = Job { layer: 2, part: :inspection }
+pub const baffles_job = Job { layer: 3, part: :work }
+pub const fill_job = Job { layer: 4, part: :work }
+
+// The attic with its first few jobs Finished or Passed.
+pub fn recorded_attic(count: Int) -> Plan {
+  var attic = the_attic()
+  for job in [sealing_job, visit_job, baffles_job, fill_job][..count] {
+    attic.confirm(job, march_at(11, 0))
+  }
+
+  attic
 }
 
 // Selects a job, and reads all that its card says of whether it can go ahead.

@@ -108,11 +108,13 @@ fn add_lane(edit sample: Plan, house: Int, zone: Zone, steps: [Step]) {
       labor: each.labor,
     })
 
-    sample.assign(id, each.crew else each.material.crew)
-    sample.set_inspection(id, each.inspected.map(start => Booking {
-      start: monday + start,
-      labor: 2,
-    }))
+    visit = each.inspected.map(start => Booking { start: monday + start, labor: 2 })
+    {
+      sample.assign(id, each.crew else each.material.crew)
+      sample.set_inspection(id, visit)
+    } catch _ {
+      panic("a new layer has no records")
+    }
   }
 }
 

@@ -24,7 +24,7 @@ pub live saved: Plan = @slot.value
 pub live can_undo = @history.can_undo()
 pub live can_redo = @history.can_redo()
 
-pub fn change(make_change: fn(edit Plan)) {
+pub fn change<E>(make_change: fn(edit Plan) fails E) {
   update(newest => @history.change(edit newest, make_change))
 }
 
@@ -47,7 +47,7 @@ pub fn redo_change() {
   update(newest => { _ = @history.redo(edit newest) })
 }
 
-fn update(step: fn(edit Plan)) {
+fn update<E>(step: fn(edit Plan) fails E) {
   @slot.read_again()
   forget_stale_history()
   var newest = copy @slot.value

@@ -5,7 +5,7 @@ import ./rules/hours { Booking, Slot, hour_of }
 import ./rules/layers { Layer, Stage }
 import ./rules/materials { Waits }
 import ./rules/offers { slots_searched }
-import ./rules/plan { Plan }
+import ./rules/plan { Job, Plan, Refusal }
 import ./rules/review { Reviewed, damage }
 
 pub fn list(items: [Text]) -> Text {
@@ -13,9 +13,15 @@ pub fn list(items: [Text]) -> Text {
   if items.size == 1 { last } else { "{items[..items.size - 1].join(", ")} and {last}" }
 }
 
-pub fn title(job: Reviewed) -> Text {
-  material = job.layer.material.label
-  if job.job.part == :work { material } else { "{material} inspection" }
+pub fn title(job: Reviewed) -> Text { title_of(job.layer, job.job) }
+
+fn title_of(layer: Layer, job: Job) -> Text {
+  material = layer.material.label
+  if job.part == :work { material } else { "{material} inspection" }
+}
+
+fn noun_of(plan: Plan, job: Job) -> Text {
+  title_of(plan.layer(job.layer) else panic("that job is in the plan"), job).lower_ascii()
 }
 
 // Names the first of some jobs, and counts the rest.
@@ -109,4 +115,21 @@ pub fn why_no_slot(plan: Plan, job: Reviewed, from: Slot) -> Text {
   }
 
   "No slot is clear {searched}."
+}
+
+pub fn why_refused(plan: Plan, refusal: Refusal) -> Text {
+  match refusal {
+    :closed_off(record) =>
+      "That job is recorded as {record.label}, so its time, length and crew can't change."
+    :layer_stays(material) =>
+      "The work on the {material.noun()} is recorded, so that layer can't be removed."
+    :order_stays(material) =>
+      "The work on the {material.noun()} is recorded, so that layer keeps its place in the order."
+    :inspection_stays(material) =>
+      "An inspection of the {material.noun()} is recorded, so inspecting it can't be dropped."
+    :work_rests_on_it(material) => "The work on the {material.noun()} is recorded, and can't be left resting on a job that isn't."
+    :inspection_rests_on_it(material) => "An inspection of the {material.noun()} is recorded, and can't be left resting on a job that isn't."
+    :not_over(hour) => "That job can't be recorded until it ends, {calendar.day_and_time(hour)}."
+    :rests_on_unrecorded(job) => "Record the {noun_of(plan, job)} first."
+  }
 }

@@ -11,7 +11,13 @@ pub data Layer {
   crew: Crew,
   work: Booking,
   inspection: Booking? = none,
+  is_finished: Bool = false,
+  has_passed: Bool = false,
 }
+
+pub fn Layer.has_record(self) -> Bool { @is_finished }
+
+pub fn Layer.is_all_recorded(self) -> Bool { @is_finished and (@inspection is none or @has_passed) }
 
 pub fn Layer.shares_lane(self, other: Layer) -> Bool {
   @house == other.house and @zone == other.zone

@@ -4,7 +4,7 @@ import ./hours { Booking, Labor, Slot, slots_before }
 import ./layers { Layer }
 import ./materials { Material, Zone }
 import ./offers { earliest_clear, slots_searched }
-import ./plan { House, Job, Part, Plan }
+import ./plan { House, Job, Part, Plan, is_recorded_from }
 
 const inspection_labor = 2
 
@@ -60,7 +60,9 @@ pub fn add_usual_house(edit plan: Plan, name: Str, from: Slot) {
   for zone in Zone.all {
     for material in usual_layers(zone) {
       id = add_layer(edit plan, house, zone, material, from) else panic("the house was just added")
-      if material == usually_inspected(zone) { require_inspection(edit plan, id, from) }
+      if material == usually_inspected(zone) {
+        require_inspection(edit plan, id, from) catch _ { panic("a new house has no records") }
+      }
     }
   }
 }
@@ -89,16 +91,20 @@ pub fn add_layer(
   if not plan.has_house(house) { return none }
   id = plan.add_layer(house, zone, material, Booking { start: from, labor: material.labor })
   work = best_slot(plan, plan.layers.size - 1, :work, material.labor, from)
-  plan.rebook(Job { layer: id, part: :work }, work)
+  plan.rebook(Job { layer: id, part: :work }, work) catch _ { panic("a new layer has no records") }
   id
 }
 
 // An inspection that's already booked, as by another tab, stays where it is.
 pub fn require_inspection(edit plan: Plan, layer_id: Int, from: Slot) {
+  claim fails == any at, was in old plan.layers {
+    was.id == layer_id and was.inspection is none and is_recorded_from(old plan, at + 1, was)
+  }
+
   claim identical(plan.houses, old plan.houses) and identical(plan.waits, old plan.waits)
   claim plan.first_week == old plan.first_week and plan.layers.size == old plan.layers.size
   claim every at, was in old plan.layers {
-    if was.id == layer_id and was.inspection is none {
+    if succeeds and was.id == layer_id and was.inspection is none {
       plan.layers[at].inspection is some(visit)
         and plan.layers[at] == Layer { ..was, inspection: visit }
         and is_earliest(old plan, at, :inspection, visit, from)

@@ -60,7 +60,7 @@ pub data Offer { booking: Booking, upsets: List<Reviewed> }
 
 // Only the claims use this, since they can't edit a plan.
 fn as_if_taken(take plan: Plan, job: Job, booking: Booking) -> Plan {
-  plan.rebook(job, booking)
+  plan.rebook(job, booking) catch _ {}
   plan
 }
 
@@ -96,6 +96,6 @@ pub fn offer_for(plan: Plan, reviewed: Reviewed, from: Slot) -> Offer? {
 
   booking = try earliest_clear(plan, reviewed.at, reviewed.job.part, reviewed.booking.labor, from)
   var after = copy plan
-  after.rebook(reviewed.job, booking)
+  after.rebook(reviewed.job, booking) catch _ { panic("a recorded job has no clash to mend") }
   Offer { booking, upsets: newly_clashing(plan, after) }
 }

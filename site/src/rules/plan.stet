@@ -3,7 +3,7 @@
 // absences and the layer orders, so each change says all that it does, and that the rest is
 // `identical`.
 import json { Json }
-import ./hours { Booking, Span, Week }
+import ./hours { Booking, Hour, Span, Week }
 import ./layers { Layer }
 import ./materials { Crew, Material, Wait, Waits, Zone, usual_wait }
 
@@ -24,6 +24,29 @@ pub fn booking_of(layer: Layer, part: Part) -> Booking? {
   if part == :work { layer.work } else { layer.inspection }
 }
 
+pub table Record | label: Str {
+  finished       | "Finished"
+  passed         | "Passed"
+}
+
+pub fn record_of(layer: Layer, part: Part) -> Record? {
+  match part {
+    :work => if layer.is_finished { :finished } else { none }
+    :inspection => if layer.has_passed { :passed } else { none }
+  }
+}
+
+// Why a change wasn't made. A Material is that of the layer whose record is in the way.
+pub type Refusal =
+  | closed_off(Record)
+  | layer_stays(Material)
+  | order_stays(Material)
+  | inspection_stays(Material)
+  | work_rests_on_it(Material)
+  | inspection_rests_on_it(Material)
+  | not_over(Hour)
+  | rests_on_unrecorded(Job)
+
 // Of two layers in the same lane, the one that's earlier in `layers` lies beneath the other.
 pub type Plan {
   pub readonly first_week: Week,
@@ -42,6 +65,34 @@ pub type Plan {
   claim every i, a in @layers {
     every j, b in @layers { i == j or a.id != b.id }
   }
+  // Everything that a recorded job rests on is recorded.
+  claim every layer in @layers {
+    if layer.has_passed { layer.is_finished and layer.inspection is not none }
+  }
+  // allow(slow-guard): A house has about a dozen layers.
+  claim every j, upper in @layers {
+    every i, lower in @layers {
+      if i < j and upper.has_record() and lower.shares_lane(upper) { lower.is_all_recorded() }
+    }
+  }
+  // No change moves a recorded job, or gives it another crew or record.
+  claim every pub method except [take_back, remove_house] {
+    every was in old @layers {
+      if was.has_record() {
+        any layer in @layers { keeps_records(was, layer) }
+      }
+    }
+  }
+
+spec fn keeps_records(was: Layer, layer: Layer) -> Bool {
+  layer.id == was.id and every part: Part {
+    if record_of(was, part) is some(record) {
+      record_of(layer, part) == record
+        and booking_of(layer, part) == booking_of(was, part)
+        and layer.crew == was.crew
+    }
+  }
+}
 
 pub Plan is Json
 
@@ -85,6 +136,26 @@ pub fn Plan.booking(self, job: Job) -> Booking? {
   booking_of(try @layer(job.layer), job.part)
 }
 
+pub fn Plan.record(self, job: Job) -> Record? { record_of(try @layer(job.layer), job.part) }
+
+// Some layer of this one's lane has a record, at this position or later.
+pub spec fn is_recorded_from(plan: Plan, from: Int, layer: Layer) -> Bool {
+  any i, other in plan.layers {
+    i >= from and other.shares_lane(layer) and other.has_record()
+  }
+}
+
+// The material of the deepest such layer.
+fn Plan.recorded_from(self, from: Int, layer: Layer) -> Material? {
+  claim (result is not none) == is_recorded_from(self, from, layer)
+
+  for i, other in @layers {
+    if i >= from and other.shares_lane(layer) and other.has_record() { return other.material }
+  }
+
+  none
+}
+
 // The layers of one attic, wall or crawl space, from the deepest outward.
 pub fn Plan.lane(self, house: Int, zone: Zone) -> List<Layer> {
   @layers.filter(layer => layer.house == house and layer.zone == zone)
@@ -93,11 +164,15 @@ pub fn Plan.lane(self, house: Int, zone: Zone) -> List<Layer> {
 // Moves a job or changes its length. Clashes are reported and never refused, since a plan often has
 // to pass through one on the way to something better.
 pub fn Plan.rebook(edit self, job: Job, booking: Booking) {
+  claim fails == ((old self).record(job) is not none)
+
   // That job gets the booking, and nothing else in the plan changes.
   claim identical(self, Plan { ..old self, layers: @layers })
   claim @layers.size == old @layers.size
   claim every i, was in old @layers {
-    if was.id == job.layer and job.part == :work {
+    if fails {
+      @layers[i] == was
+    } else if was.id == job.layer and job.part == :work {
       @layers[i] == Layer { ..was, work: booking }
     } else if was.id == job.layer and was.inspection is not none {
       @layers[i] == Layer { ..was, inspection: booking }
@@ -106,6 +181,7 @@ pub fn Plan.rebook(edit self, job: Job, booking: Booking) {
     }
   }
 
+  if @record(job) is some(record) { fail Refusal.closed_off(record) }
   edit layer = @layers[@position_of(job.layer) else return]
   match job.part {
     :work => layer.work = booking
@@ -114,10 +190,16 @@ pub fn Plan.rebook(edit self, job: Job, booking: Booking) {
 }
 
 pub fn Plan.assign(edit self, layer_id: Int, crew: Crew) {
+  spec job = Job { layer: layer_id, part: :work }
+  claim fails == ((old self).record(job) is not none)
   claim identical(self, Plan { ..old self, layers: @layers })
   claim @layers.size == old @layers.size
   claim every i, was in old @layers {
-    @layers[i] == if was.id == layer_id { Layer { ..was, crew } } else { was }
+    @layers[i] == if succeeds and was.id == layer_id { Layer { ..was, crew } } else { was }
+  }
+
+  if @record(Job { layer: layer_id, part: :work }) is some(record) {
+    fail Refusal.closed_off(record)
   }
 
   @layers[@position_of(layer_id) else return].crew = crew
@@ -125,13 +207,24 @@ pub fn Plan.assign(edit self, layer_id: Int, crew: Crew) {
 
 // With none, the layer no longer has to be inspected.
 pub fn Plan.set_inspection(edit self, layer_id: Int, inspection: Booking?) {
+  claim fails == any at, was in old @layers {
+    was.id == layer_id
+      and (was.has_passed or (inspection is not none and is_recorded_from(old self, at + 1, was)))
+  }
+
   claim identical(self, Plan { ..old self, layers: @layers })
   claim @layers.size == old @layers.size
   claim every i, was in old @layers {
-    @layers[i] == if was.id == layer_id { Layer { ..was, inspection } } else { was }
+    @layers[i] == if succeeds and was.id == layer_id { Layer { ..was, inspection } } else { was }
   }
 
-  @layers[@position_of(layer_id) else return].inspection = inspection
+  at = @position_of(layer_id) else return
+  if @layers[at].has_passed { fail Refusal.inspection_stays(@layers[at].material) }
+  if inspection is not none and @recorded_from(at + 1, @layers[at]) is some(cover) {
+    fail Refusal.work_rests_on_it(cover)
+  }
+
+  @layers[at].inspection = inspection
 }
 
 // Unlike `set_inspection`, this can't move a job, so any handler may use it.
@@ -175,8 +268,14 @@ pub fn Plan.add_layer(edit self, house: Int, zone: Zone, material: Material, wor
 
 pub fn Plan.remove_layer(edit self, id: Int) {
   claim identical(self, Plan { ..old self, layers: @layers })
-  claim @layers == (old @layers).filter(layer => layer.id != id)
+  claim fails == any was in old @layers { was.id == id and was.has_record() }
+  claim if fails {
+    identical(self, old self)
+  } else {
+    @layers == (old @layers).filter(layer => layer.id != id)
+  }
 
+  if @layer(id) is some(layer) and layer.has_record() { fail Refusal.layer_stays(layer.material) }
   @layers.retain(layer => layer.id != id)
 }
 
@@ -191,17 +290,124 @@ pub fn Plan.restack(edit self, id: Int, beneath: Int?) {
   // It ends up just before the layer that's named, or last if no other layer has that id.
   spec has_cover = any other in old @layers { other.id != id and other.id == beneath }
   claim every i, layer in @layers {
-    if layer.id == id {
+    if succeeds and layer.id == id {
       @layers.get(i + 1)?.id == if has_cover { beneath } else { none }
     }
   }
 
+  // No recorded layer changes its place, or has another put beneath it.
+  claim fails == any was in old @layers {
+    was.id == id
+      and (was.has_record() or any at, cover in old @layers {
+        cover.id == beneath and is_recorded_from(old self, at, was)
+      })
+  }
+
+  claim if fails { identical(self, old self) }
+
   from = @position_of(id) else return
+  if @layers[from].has_record() { fail Refusal.order_stays(@layers[from].material) }
+  if beneath is some(cover_id)
+      and @position_of(cover_id) is some(at)
+      and @recorded_from(at, @layers[from]) is some(cover) {
+    fail Refusal.work_rests_on_it(cover)
+  }
+
   proof same_without(@layers, from, id)
   layer = @layers.remove(from)
   to = @layers.find_where(other => other.id == beneath) else @layers.size
   @layers.insert(to, layer)
   proof same_without(@layers, to, id)
+}
+
+// The first job with no record, of those that this one rests on.
+fn Plan.first_unrecorded_under(self, at: Size, part: Part) -> Job? {
+  require at < @layers.size
+  claim (result is none) == rests_on_records(self, at, part)
+
+  layer = @layers[at]
+  for lower in @layers[..at] {
+    if lower.shares_lane(layer) and not lower.is_all_recorded() {
+      return Job { layer: lower.id, part: if lower.is_finished { :inspection } else { :work } }
+    }
+  }
+
+  if part == :inspection and not layer.is_finished {
+    Job { layer: layer.id, part: :work }
+  } else {
+    none
+  }
+}
+
+pub spec fn rests_on_records(plan: Plan, at: Size, part: Part) -> Bool {
+  require at < plan.layers.size
+
+  layer = plan.layers[at]
+  (part == :work or layer.is_finished) and every i, lower in plan.layers {
+    if i < at and lower.shares_lane(layer) { lower.is_all_recorded() }
+  }
+}
+
+// `reached` is the last whole hour that has come by the real clock.
+pub fn Plan.why_not_record(self, job: Job, reached: Hour) -> Refusal? {
+  claim every at, layer in @layers {
+    if layer.id == job.layer and @booking(job) is some(booking) {
+      (result is none)
+        == (@record(job) is none
+          and booking.ends() <= reached
+          and rests_on_records(self, at, job.part))
+    }
+  }
+
+  at = try @position_of(job.layer)
+  booking = try @booking(job)
+  if @record(job) is some(record) { return :closed_off(record) }
+  if booking.ends() > reached { return :not_over(booking.ends()) }
+  :rests_on_unrecorded(try @first_unrecorded_under(at, job.part))
+}
+
+// Marks work Finished, or an inspection Passed.
+pub fn Plan.confirm(edit self, job: Job, reached: Hour) {
+  claim fails == ((old self).why_not_record(job, reached) is not none)
+  claim identical(self, Plan { ..old self, layers: @layers })
+  claim @layers.size == old @layers.size
+  claim every i, was in old @layers {
+    is_marked = succeeds and was.id == job.layer and booking_of(was, job.part) is not none
+    @layers[i] == if is_marked { marked(was, job.part, true) } else { was }
+  }
+
+  if @why_not_record(job, reached) is some(refusal) { fail refusal }
+  at = @position_of(job.layer) else return
+  if @booking(job) is not none { @layers[at] = marked(@layers[at], job.part, true) }
+}
+
+pub fn Plan.take_back(edit self, job: Job) {
+  // It's refused exactly when another record rests on this one.
+  claim fails == any at, was in old @layers {
+    was.id == job.layer
+      and record_of(was, job.part) is not none
+      and (is_recorded_from(old self, at + 1, was) or (job.part == :work and was.has_passed))
+  }
+
+  claim identical(self, Plan { ..old self, layers: @layers })
+  claim @layers.size == old @layers.size
+  claim every i, was in old @layers {
+    @layers[i] == if succeeds and was.id == job.layer { marked(was, job.part, false) } else { was }
+  }
+
+  at = @position_of(job.layer) else return
+  layer = @layers[at]
+  if record_of(layer, job.part) is none { return }
+  if job.part == :work and layer.has_passed { fail Refusal.inspection_rests_on_it(layer.material) }
+  if @recorded_from(at + 1, layer) is some(cover) { fail Refusal.work_rests_on_it(cover) }
+  @layers[at] = marked(layer, job.part, false)
+}
+
+fn marked(layer: Layer, part: Part, is_recorded: Bool) -> Layer {
+  match part {
+    :work => Layer { ..layer, is_finished: is_recorded }
+    :inspection => Layer { ..layer, has_passed: is_recorded }
+  }
 }
 
 // Taking a layer out, or putting it in, leaves the others in order.

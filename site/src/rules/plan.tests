@@ -1,3 +1,7 @@
+import ../helpers {
+  baffles_job, fill_job, march_at, recorded_attic, sealing_job, the_attic, visit_job,
+}
+
 const monday = Booking { start: 0, labor: 8 }
 const tuesday = Booking { start: 8, labor: 8 }
 const friday = Booking { start: 32, labor: 8 }
@@ -63,4 +67,54 @@ test "hours away belong to one house, even if its neighbor has the same ones" {
   plan.add_absence(b, day)
   plan.remove_absence(a, day)
   expect plan.houses.map(it => it.away.size) == [0, 1]
+}
+
+test "a job can be recorded once it has ended and all that it rests on is recorded" {
+  var attic = the_attic()
+  expect attic.confirm(sealing_job, march_at(8, 13)) fails Refusal.not_over(march_at(8, 14))
+  expect attic.confirm(visit_job, march_at(11, 0)) fails Refusal.rests_on_unrecorded(sealing_job)
+  expect attic == the_attic()
+
+  attic.confirm(sealing_job, march_at(8, 14))
+  expect attic.confirm(fill_job, march_at(11, 0)) fails Refusal.rests_on_unrecorded(visit_job)
+  attic.confirm(visit_job, march_at(9, 10))
+  expect [sealing_job, visit_job, baffles_job].map(job => attic.record(job))
+    == [:finished, :passed, none]
+}
+
+test "records are taken back from the top down" {
+  var attic = recorded_attic(3)
+  expect attic.take_back(visit_job) fails Refusal.work_rests_on_it(:baffles)
+  attic.take_back(baffles_job)
+  expect attic.take_back(sealing_job) fails Refusal.inspection_rests_on_it(:air_sealing)
+  attic.take_back(visit_job)
+  attic.take_back(sealing_job)
+  expect attic == the_attic()
+}
+
+test "what has no record can still change, over and beside what has" {
+  var attic = recorded_attic(1)
+  attic.rebook(visit_job, friday)
+  attic.drop_inspection(sealing_job.layer)
+  attic.set_inspection(sealing_job.layer, friday)
+  attic.restack(fill_job.layer, baffles_job.layer)
+  attic.remove_layer(baffles_job.layer)
+  expect attic.restack(fill_job.layer, sealing_job.layer) fails Refusal.work_rests_on_it(
+    :air_sealing
+  )
+  expect attic.restack(sealing_job.layer, none) fails Refusal.order_stays(:air_sealing)
+  expect attic.layers.map(it => it.material) == [:air_sealing, :loose_fill]
+
+  attic.remove_house(attic.houses[0].id)
+  expect attic.layers == []
+}
+
+test "a saved plan isn't read if a record rests on a job that has none" {
+  saved = json.encode(recorded_attic(3))
+  expect json.try_decode<Plan>(saved) == recorded_attic(3)
+  (sound, damaged) = each(
+    (`"has_passed":true`, `"has_passed":false`),
+    (`"is_finished":true,"has_passed":true`, `"has_passed":true`),
+  )
+  expect json.try_decode<Plan>(saved.replace(sound, damaged)) is none
 }
