@@ -34,8 +34,9 @@ pub fn Layer.keeps_out(self, waits: Waits) -> Span? {
 }
 
 // An inspector can only pass a layer that's finished and dry, so an earlier visit is worth nothing.
+// But a pass that's recorded always counts.
 pub fn Layer.is_inspected_too_soon(self, waits: Waits) -> Bool {
-  @inspection is some(visit) and visit.begins() < @dry_at(waits)
+  not @has_passed and @inspection is some(visit) and visit.begins() < @dry_at(waits)
 }
 
 pub type Stage = planned | under_way | drying | uninspected | done
@@ -46,7 +47,7 @@ pub spec fn is_fit_to_cover(layer: Layer, waits: Waits, hour: Int) -> Bool {
   finished = layer.work.ends()
   drying = waits.after(layer.material).drying
   is_inspected = if layer.inspection is some(visit) {
-    visit.ends() <= hour and visit.begins() - finished >= drying
+    visit.ends() <= hour and (layer.has_passed or visit.begins() - finished >= drying)
   } else {
     true
   }

@@ -33,6 +33,19 @@ test "an inspection of a wet layer never counts" {
   expect layer.stage_at(waits, 1000) == :uninspected
 }
 
+test "a pass counts whatever the wait becomes, though the layer dries by that wait" {
+  passed = Layer {
+    ..cellulose,
+    inspection: Booking { start: 40, labor: 2 },
+    is_finished: true,
+    has_passed: true,
+  }
+
+  var waits = Waits {}
+  waits.changed[:cellulose] = Wait { drying: 100 }
+  expect passed.stage_at(waits, 211) == :drying and passed.stage_at(waits, 212) == :done
+}
+
 test "foam keeps the residents out from its start until a day after its end" {
   expect Layer { ..cellulose, material: :foam }.keeps_out(Waits {}) == Span { from: 106, to: 136 }
   expect cellulose.keeps_out(Waits {}) is none

@@ -5,7 +5,7 @@ import ./demand
 import ./hours { Booking, Span, last_week }
 import ./layers { Stage }
 import ./materials { Crew, Material, Wait, Zone }
-import ./plan { Plan }
+import ./plan { Job, Part, Plan }
 import ./review { review }
 import ./standing { standing_of }
 
@@ -26,7 +26,13 @@ data Sketch {
   visit: Start?,
 }
 
-data Model { layers: [Sketch; 6], waits: [(Delay, Delay?); 4], away: [(Bool, u8, u8); 3] }
+// `recorded` says how many of each lane's jobs have a record, counting from the deepest.
+data Model {
+  layers: [Sketch; 6],
+  waits: [(Delay, Delay?); 4],
+  away: [(Bool, u8, u8); 3],
+  recorded: [Pick; 4],
+}
 
 // The hours of the clock in which a job is worked on.
 fn worked(start: Int, labor: Int) -> List<Int> {
@@ -48,14 +54,39 @@ fn Sketch.finished(self) -> Int { @hours()[@labor - 1] + 1 }
 
 fn Sketch.is_blown(self) -> Bool { picks[@pick] is :cellulose | :loose_fill }
 
+fn Sketch.lane(self) -> Size {
+  (if @is_next_door { 2 } else { 0 }) + (if @is_attic { 1 } else { 0 })
+}
+
+fn Sketch.parts(self) -> List<Part> {
+  if @visit is none { [:work] } else { [:work, :inspection] }
+}
+
+// The jobs that this one rests on, from the deepest.
+fn Model.under(self, at: Size, part: Part) -> List<(Size, Part)> {
+  var found = List<(Size, Part)>()
+  for i, other in @layers[..at] {
+    if other.lane() == @layers[at].lane() { found.extend(other.parts().map(it => (i, it))) }
+  }
+
+  if part == :inspection { found.push((at, :work)) }
+  found
+}
+
+fn Model.is_recorded(self, at: Size, part: Part) -> Bool {
+  @under(at, part).size < @recorded[@layers[at].lane()]
+}
+
 fn meet(a: [Int], b: [Int]) -> Bool { a.any(hour => b.has(hour)) }
 
-fn Model.stage(self, layer: Sketch, hour: Int) -> Stage {
+fn Model.stage(self, at: Size, hour: Int) -> Stage {
+  layer = @layers[at]
   dry = layer.finished() + @waits[layer.pick].0
   if layer.hours().all(it => it >= hour) { return :planned }
   if layer.hours().any(it => it >= hour) { return :under_way }
   if hour < dry { return :drying }
-  if layer.visit_hours().all(it => dry <= it < hour) { :done } else { :uninspected }
+  counts = @is_recorded(at, :inspection) or layer.visit_hours().all(it => it >= dry)
+  if counts and layer.visit_hours().all(it => it < hour) { :done } else { :uninspected }
 }
 
 fn Model.is_anyone_home(self, layer: Sketch) -> Bool {
@@ -84,10 +115,11 @@ fn Model.closers(self, layer: Sketch, hours: [Int]) -> List<Size> {
 }
 
 fn Model.work_clashes(self, at: Size) -> List<Clash> {
+  if @is_recorded(at, :work) { return [] }
   layer = @layers[at]
   var found = List<Clash>()
   for i, other in @layers[..at] {
-    stage = @stage(other, layer.hours()[0])
+    stage = @stage(i, layer.hours()[0])
     is_same_lane = other.is_next_door == layer.is_next_door and other.is_attic == layer.is_attic
     if is_same_lane and stage != :done { found.push(:buries(i, stage)) }
   }
@@ -107,9 +139,10 @@ fn Model.work_clashes(self, at: Size) -> List<Clash> {
 }
 
 fn Model.visit_clashes(self, at: Size) -> List<Clash> {
+  if @is_recorded(at, :inspection) { return [] }
   layer = @layers[at]
   var found = List<Clash>()
-  if @stage(layer, layer.visit_hours()[0]) != :uninspected { found.push(:too_soon_to_inspect) }
+  if @stage(at, layer.visit_hours()[0]) != :uninspected { found.push(:too_soon_to_inspect) }
   for i, other in @layers {
     if i != at and meet(layer.visit_hours(), other.visit_hours()) {
       found.push(:inspector_taken(i))
@@ -129,7 +162,7 @@ fn Model.as_plan(self, week: Int) -> Plan {
     plan.add_absence(if is_next_door { next_door } else { here }, Span { from, to: from + hours })
   }
 
-  for layer in @layers {
+  for at, layer in @layers {
     house = if layer.is_next_door { next_door } else { here }
     zone = if layer.is_attic { Zone.attic } else { :wall }
     id = plan.add_layer(house, zone, picks[layer.pick], Booking {
@@ -142,12 +175,21 @@ fn Model.as_plan(self, week: Int) -> Plan {
       start: week * 40 + start,
       labor: 2,
     }))
+
+    for part in layer.parts() {
+      if @is_recorded(at, part) { plan.confirm(Job { layer: id, part }, (week + 3) * 168) }
+    }
   }
 
   plan
 }
 
 test "every verdict agrees with the model, at either end of the calendar" (model: Model) {
+  expect_same_verdicts(model)
+  expect_same_verdicts(Model { ..model, recorded: [0; 4] })
+}
+
+fn expect_same_verdicts(model: Model) {
   var expected = List<List<Clash>>()
   for at, layer in model.layers {
     expected.push(model.work_clashes(at))

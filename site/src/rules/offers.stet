@@ -65,7 +65,7 @@ fn as_if_taken(take plan: Plan, job: Job, booking: Booking) -> Plan {
 }
 
 pub fn offer_for(plan: Plan, reviewed: Reviewed, from: Slot) -> Offer? {
-  require reviewed.at < plan.layers.size
+  require reviewed.at < plan.layers.size and reviewed.record() is none
 
   spec part = reviewed.job.part
   spec labor = reviewed.booking.labor

@@ -2,12 +2,14 @@
 import ./clashes { Clash, is_clear, is_real, lies_beneath, would_bury }
 import ./hours { Booking }
 import ./layers { Layer, is_fit_to_cover }
-import ./plan { Job, Part, Plan, booking_of }
+import ./plan { Job, Part, Plan, Record, booking_of, record_of }
 
 // A job with the verdict on it. `at` is the position of its layer in the plan.
 pub data Reviewed { key job: Job, at: Size, layer: Layer, booking: Booking, clashes: List<Clash> }
 
 pub fn Reviewed.has_clash(self) -> Bool { not @clashes.is_empty() }
+
+pub fn Reviewed.record(self) -> Record? { record_of(@layer, @job.part) }
 
 // The verdict names one of this plan's jobs, and has that job's layer and booking.
 pub spec fn is_job_of(plan: Plan, reviewed: Reviewed) -> Bool {
@@ -17,9 +19,10 @@ pub spec fn is_job_of(plan: Plan, reviewed: Reviewed) -> Bool {
     and reviewed.booking == booking_of(reviewed.layer, reviewed.job.part)
 }
 
-// It also lists just the clashes that the job has.
+// It also lists just the clashes that the job has, and a recorded job has none.
 pub spec fn is_verdict_on(plan: Plan, reviewed: Reviewed) -> Bool {
   if not is_job_of(plan, reviewed) { return false }
+  if reviewed.record() is not none { return not reviewed.has_clash() }
   (at, part, booking) = (reviewed.at, reviewed.job.part, reviewed.booking)
   reviewed.has_clash() != is_clear(plan, at, part, booking) and every clash: Clash {
     reviewed.clashes.has(clash) == is_real(plan, at, part, booking, clash)
@@ -31,7 +34,8 @@ pub fn review_job(plan: Plan, at: Size, part: Part) -> Reviewed? {
   claim (result is none) == (booking_of(plan.layers[at], part) is none)
   claim if result is some(reviewed) {
     reviewed.booking == booking_of(plan.layers[at], part)
-      and reviewed.has_clash() != is_clear(plan, at, part, reviewed.booking)
+      and reviewed.has_clash()
+        == (reviewed.record() is none and not is_clear(plan, at, part, reviewed.booking))
   }
 
   claim if result is some(reviewed) {
@@ -41,7 +45,13 @@ pub fn review_job(plan: Plan, at: Size, part: Part) -> Reviewed? {
   layer = plan.layers[at]
   booking = try booking_of(layer, part)
   job = Job { layer: layer.id, part }
-  Reviewed { job, at, layer, booking, clashes: clashes.find(plan, at, part, booking) }
+  found: List<Clash> = if record_of(layer, part) is none {
+    clashes.find(plan, at, part, booking)
+  } else {
+    []
+  }
+
+  Reviewed { job, at, layer, booking, clashes: found }
 }
 
 // Every job, in the order of the layers.
@@ -69,8 +79,10 @@ pub fn review(plan: Plan) -> List<Reviewed> {
   jobs
 }
 
+// Work that's recorded buries nothing.
 pub spec fn covers_too_soon(plan: Plan, cover: Int, buried: Int) -> Bool {
   lies_beneath(plan, buried, cover)
+    and not plan.layers[cover].is_finished
     and not is_fit_to_cover(plan.layers[buried], plan.waits, plan.layers[cover].work.begins())
 }
 
@@ -85,7 +97,7 @@ pub fn buried_by(plan: Plan, buried: Size) -> Size? {
   claim every at in 0..(result else plan.layers.size) { not covers_too_soon(plan, at, buried) }
 
   for at, cover in plan.layers {
-    if would_bury(plan, at, cover.work, buried) { return at }
+    if not cover.is_finished and would_bury(plan, at, cover.work, buried) { return at }
   }
 
   none
@@ -95,6 +107,9 @@ pub fn buried_by(plan: Plan, buried: Size) -> Size? {
 pub fn tear_out(plan: Plan, buried: Size) -> List<Size> {
   claim every at in 0..plan.layers.size { result.has(at) == comes_out_for(plan, at, buried) }
   claim every at in result { at < plan.layers.size }
+
+  // Nobody is told to tear out work that's recorded.
+  claim every at in result { not plan.layers[at].is_finished }
   claim every j in 0..result.size {
     every i in 0..j { result[i] > result[j] }
   }
@@ -117,7 +132,7 @@ pub fn tear_out(plan: Plan, buried: Size) -> List<Size> {
 
 // The layer at `cover` has to come out to get back to something that this job buries.
 spec fn is_lost_to(plan: Plan, reviewed: Reviewed, cover: Int) -> Bool {
-  reviewed.job.part == :work and any buried in 0..plan.layers.size {
+  reviewed.job.part == :work and reviewed.record() is none and any buried in 0..plan.layers.size {
     covers_too_soon(plan, reviewed.at, buried) and comes_out_for(plan, cover, buried)
   }
 }
@@ -170,7 +185,9 @@ pub fn damage(plan: Plan, reviewed: Reviewed) -> List<Layer> {
     covers.append(tear_out(plan, buried).filter(at => not covers.has(at)))
   }
 
-  prove if is_verdict_on(plan, reviewed) and reviewed.job.part == :work {
+  prove if is_verdict_on(plan, reviewed)
+      and reviewed.job.part == :work
+      and reviewed.record() is none {
     every i, other in plan.layers {
       if covers_too_soon(plan, reviewed.at, i) {
         reviewed.clashes.has(:buries(i, other.stage_at(plan.waits, reviewed.booking.begins())))
