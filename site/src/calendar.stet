@@ -12,6 +12,11 @@ pub fn hour_from(moment: Moment, offset: Duration) -> Hour {
   (moment + offset).ms().ceil_div(ms_per_hour) + hours_before_1970
 }
 
+// The last whole hour at or before it.
+pub fn hour_reached(moment: Moment, offset: Duration) -> Hour {
+  (moment + offset).ms().floor_div(ms_per_hour) + hours_before_1970
+}
+
 pub fn week_of(hour: Int) -> Int { hour / hours_per_week }
 
 fn format(pattern: Str, hour: Int) -> Text {
@@ -50,6 +55,13 @@ test "a moment is rounded up to a local hour" {
   expect day_and_time(hour_from(moment, 0h)) == "Fri Jan 8, 4 am"
   expect day_and_time(hour_from(moment, 0h - 5h)) == "Thu Jan 7, 11 pm"
   expect day(week_of(hour_from(moment, 0h)) * hours_per_week) == "Mon Jan 4"
+}
+
+test "an hour is reached at its stroke, and not a moment before" {
+  two = time.parse("2027-03-08T14:00:00Z") else panic("that's a valid time")
+  expect day_and_time(hour_reached(two, 0h)) == "Mon Mar 8, 2 pm"
+  expect day_and_time(hour_reached(two - 1ms, 0h)) == "Mon Mar 8, 1 pm"
+  expect day_and_time(hour_reached(two, 5h + 30m)) == "Mon Mar 8, 7 pm"
 }
 
 expect span(Span { from: 8, to: 12 }) == "Mon Dec 29, 8 am to noon"

@@ -1,6 +1,6 @@
 // A test's clock starts on Monday, March 1, 2027, so the sample's two weeks begin on March 8.
 import json
-import test_tabs { BrowserTab, css, open_blank_tab }
+import test_tabs { BrowserTab, css, open_blank_tab, role, wait }
 import ./rules/hours { Booking, Hour, Span }
 import ./rules/plan { Job, Plan }
 
@@ -74,4 +74,20 @@ pub fn recorded_attic(count: Int) -> Plan {
 pub fn card(tab: BrowserTab, label: Str) -> List<Text> {
   tab.press_in(bar(label), "enter")
   tab.texts(css(".selected > p:not(.wait):not(.offer), .selected .offer button"))
+}
+
+// The job list's last column, in order of time.
+pub fn listed_states(tab: BrowserTab) -> List<Text> {
+  tab.click("Job list")
+  states = tab.texts(css(".job-table .badge"))
+  tab.click(role(:button, "Done"))
+  states
+}
+
+// Opens a plan at a time on a day in March. It's for a test whose clock hasn't moved yet.
+pub fn open_at(start: Plan, day: Int, hour: Int, past: Duration = 0s) -> BrowserTab {
+  // A page's clock counts a wait twice if no tab has been opened before it.
+  open_blank_tab().close()
+  wait(24h * (day - 1) + 1h * (hour - 9) + past)
+  open_with(start)
 }

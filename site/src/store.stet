@@ -8,7 +8,10 @@ import ./rules/hours { Hour, Week }
 import ./rules/plan { Plan }
 import ./sample
 
-pub var now = current_hour()
+// Work can be booked from `now`, and recorded up to `reached`. At 1:30 those are 2 and 1 o'clock.
+var clock = read_clock()
+pub live now: Hour = @clock.0
+pub live reached: Hour = @clock.1
 pub live next_week: Week = calendar.week_of(@now) + 1
 
 // The text of the last save that couldn't be read. The slot keeps it here once it has saved over
@@ -63,15 +66,17 @@ fn forget_stale_history() {
   if own != @saved { @history.clear() }
 }
 
-fn current_hour() -> Hour {
+fn read_clock() -> (Hour, Hour) {
   moment = Clock.now()
-  calendar.hour_from(moment, locale.utc_offset(moment) else 0s)
+  offset = locale.utc_offset(moment) else 0s
+  (calendar.hour_from(moment, offset), calendar.hour_reached(moment, offset))
 }
 
 task follow_the_clock {
   loop {
-    await sleep(1m)
-    @now = current_hour()
+    // Waking on the minute makes a job due just as it ends.
+    await sleep(1m - Duration.from_ms(Clock.now().ms().floor_mod(60_000)))
+    @clock = read_clock()
   }
 }
 

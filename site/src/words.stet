@@ -5,8 +5,9 @@ import ./rules/hours { Booking, Slot, hour_of }
 import ./rules/layers { Layer, Stage }
 import ./rules/materials { Waits }
 import ./rules/offers { slots_searched }
-import ./rules/plan { Job, Plan, Refusal }
+import ./rules/plan { Job, Part, Plan, Refusal }
 import ./rules/review { Reviewed, damage }
+import ./rules/standing { Standing }
 
 pub fn list(items: [Text]) -> Text {
   last = items.last() else return ""
@@ -91,6 +92,23 @@ pub fn tear_out(plan: Plan, job: Reviewed) -> Text? {
   if lost.is_empty() { return none }
   labor = lost.sum(layer => Int(layer.work.labor))
   "Tear out the {list(lost.map(layer => layer.material.noun()))}: {labor.with_noun("hour", "hours")} of work lost."
+}
+
+pub fn state(standing: Standing) -> Text {
+  match standing {
+    :clear => "Clear"
+    :unconfirmed => "Unconfirmed"
+    :on_hold(_, _) => "On hold"
+    :at_risk(_, _) => "At risk"
+    :clashing => "Clashes"
+    :recorded(record) => record.label
+  }
+}
+
+pub fn why_on_hold(plan: Plan, at: Size, part: Part) -> Text {
+  due = Job { layer: plan.layers[at].id, part }
+  booking = plan.booking(due) else panic("a job that's due is booked")
+  "Waiting for a record of the {noun_of(plan, due)}, {calendar.span(booking.span())}."
 }
 
 pub fn why_at_risk(plan: Plan, job: Reviewed, cover: Size, buried: Size) -> Text {

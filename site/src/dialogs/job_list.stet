@@ -3,9 +3,11 @@ import fields
 import extra/data_table { DataTable, column }
 import ../calendar
 import ../desk
+import ../rules/hours { Hour }
 import ../rules/plan { Plan }
 import ../rules/review { Reviewed }
 import ../rules/standing { standing_of }
+import ../store
 import ../words
 import ./frame { Frame }
 
@@ -14,7 +16,7 @@ import ./frame { Frame }
 data Row { id: Text, begins: Duration, when: Text, who: Text, house: Text, task: Text, state: Text }
 Row is fields.Fields
 
-fn row_for(plan: Plan, job: Reviewed) -> Row {
+fn row_for(plan: Plan, job: Reviewed, reached: Hour) -> Row {
   Row {
     id: "{job.layer.id}-{job.job.part.name}",
     begins: 1h * job.booking.begins(),
@@ -22,25 +24,21 @@ fn row_for(plan: Plan, job: Reviewed) -> Row {
     who: if job.job.part == :work { job.layer.crew.label } else { "Inspector" },
     house: words.house_name(plan, job.layer),
     task: "{words.title(job)}, {job.layer.zone.noun}",
-    state: match standing_of(plan, job) {
-      :clear => "Clear"
-      :at_risk(_, _) => "At risk"
-      :clashing => "Clashes"
-    },
+    state: words.state(standing_of(plan, job, reached)),
   }
 }
 
 pub view JobList(on.close) {
   live in_sight = desk.jobs.filter(job => job.booking.span().overlaps(desk.fortnight.span()))
   live table = data_table.table(
-    @in_sight.map(job => row_for(desk.shown, job)),
+    @in_sight.map(job => row_for(desk.shown, job, store.reached)),
     row => row.id,
     [
       column("begins", "When", width: 300, also_shows: ["when"]),
       column("who", "Who", filter: true, width: 185),
       column("house", "House", filter: true, width: 190),
       column("task", "Job", width: 290),
-      column("state", "State", width: 95),
+      column("state", "State", width: 130),
     ],
     default_sort: "begins",
     is_paged: false,
@@ -59,7 +57,8 @@ pub view JobList(on.close) {
           "begins" => "{row.when}"
           "state" => <span
             class="badge"
-            class.warning={row.state == "At risk"}
+            class.success={row.state is "Finished" | "Passed"}
+            class.warning={row.state is "At risk" | "Unconfirmed" | "On hold"}
             class.danger={row.state == "Clashes"}
           >
             {row.state}

@@ -4,6 +4,8 @@ import ../desk
 import ../rules/materials { Waits, Zone }
 import ../rules/plan { Job }
 import ../rules/snapshot { Seen, Snapshot }
+import ../rules/standing { has_due_job }
+import ../store
 
 pub view LayerList(snapshot: Snapshot) {
   <div class="layers">
@@ -22,9 +24,12 @@ pub view LayerList(snapshot: Snapshot) {
 }
 
 view LayerRow(number: Int, seen: Seen) {
+  live is_due = has_due_job(seen.layer, store.reached)
+
   <button
     class="plain layer stage-{seen.stage.name} material-{seen.layer.material.name}"
     class.buried={seen.gets_buried}
+    class.due={@is_due}
     on.click={desk.select(Job { layer: seen.layer.id, part: :work })}
   >
     <span class="pin">"{number}"</span>
@@ -34,17 +39,18 @@ view LayerRow(number: Int, seen: Seen) {
     } else if seen.gets_torn_out {
       <span class="fate torn">"Tear out"</span>
     }
-    <span class="progress">{progress(seen, desk.shown.waits)}</span>
+    <span class="progress">{progress(seen, desk.shown.waits, @is_due)}</span>
   </button>
 }
 
-fn progress(seen: Seen, waits: Waits) -> Text {
+fn progress(seen: Seen, waits: Waits, is_due: Bool) -> Text {
   match seen.stage {
     :planned => "From {calendar.short_day(seen.layer.work.begins())}"
     :under_way => "{seen.labor_done} of {seen.layer.work.labor} hours"
     :drying => "Wet till {calendar.short_day(seen.layer.dry_at(waits))}"
     :uninspected => "Not inspected"
     :done if seen.gets_buried => "Too late"
+    :done if is_due => "Unconfirmed"
     :done => if seen.layer.inspection is none { "Done" } else { "Inspected" }
   }
 }

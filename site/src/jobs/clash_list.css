@@ -42,7 +42,7 @@ p { margin: 0 }
 
 .selected { border-color: var(--alarm) }
 .selected.clear { border-color: var(--success-mark) }
-.selected.at-risk { border-color: var(--warning) }
+.selected.in-doubt { border-color: var(--warning) }
 
 .heading {
   display: flex;
@@ -77,7 +77,7 @@ p { margin: 0 }
   gap: 4px;
 }
 
-.caution, .at-risk .verdict { color: var(--warning) }
+.caution, .in-doubt .verdict { color: var(--warning) }
 
 /* In one column the cards go last, or they'd push the timeline about in the middle of a drag. */
 @media (max-width: 1000px) {

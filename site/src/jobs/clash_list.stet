@@ -6,6 +6,7 @@ import ../edits
 import ../rules/offers { Offer, offer_for }
 import ../rules/review { Reviewed }
 import ../rules/standing { standing_of }
+import ../store
 import ../words
 import ./job_fields { JobFields }
 
@@ -42,14 +43,14 @@ pub view ClashList() {
 }
 
 view Card(job: Reviewed, is_selected: Bool) {
-  live standing = standing_of(desk.shown, job)
-  live when = calendar.span(job.booking.span())
+  live standing = standing_of(desk.shown, job, store.reached)
+  live verdict = "{words.state(@standing)}: {calendar.span(job.booking.span())}."
 
   <article
     class="job-card"
     class.selected={is_selected}
-    class.clear={@standing == :clear}
-    class.at-risk={@standing is :at_risk(_, _)}
+    class.clear={@standing is :clear | :recorded(_)}
+    class.in-doubt={@standing is :at_risk(_, _) | :unconfirmed | :on_hold(_, _)}
     tabindex="-1"
   >
     <button class="plain heading" on.click={desk.select(job.job)}>
@@ -63,9 +64,13 @@ view Card(job: Reviewed, is_selected: Bool) {
       <p class="damage"><Icon name={icons.hammer}/>{damage}</p>
     }
     match @standing {
-      :clear => <p class="verdict">"Clear: {@when}."</p>
+      :clear | :unconfirmed | :recorded(_) => <p class="verdict">{@verdict}</p>
+      :on_hold(at, part) => {
+        <p class="verdict">{@verdict}</p>
+        <p>{words.why_on_hold(desk.shown, at, part)}</p>
+      }
       :at_risk(cover, buried) => {
-        <p class="verdict">"At risk: {@when}."</p>
+        <p class="verdict">{@verdict}</p>
         <p>{words.why_at_risk(desk.shown, job, cover, buried)}</p>
       }
       :clashing => <WaysOut job={job}/>

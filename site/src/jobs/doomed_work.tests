@@ -1,7 +1,7 @@
 // What the page says of work that would be buried or torn out.
 import random
-import test_tabs { BrowserTab, css, role }
-import ../helpers { add_empty_house, bar, card, march, open_with, this_week }
+import test_tabs { css }
+import ../helpers { add_empty_house, bar, card, listed_states, march, open_with, this_week }
 import ../rules/hours { Booking }
 import ../rules/materials { Crew, Material, Wait, Zone }
 import ../rules/plan { Plan }
@@ -21,14 +21,6 @@ fn spoiled_wall() -> Plan {
   _ = wall.add_layer(house, :wall, :compound, march(17, 8, 4))
   _ = wall.add_layer(house, :wall, :paint, march(19, 8, 4))
   wall
-}
-
-// The job list's last column, in order of time.
-fn listed_states(tab: BrowserTab) -> List<Text> {
-  tab.click("Job list")
-  states = tab.texts(css(".job-table .badge"))
-  tab.click(role(:button, "Done"))
-  states
 }
 
 test "the compound and the paint are torn out with the wallboard" {

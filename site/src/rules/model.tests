@@ -7,7 +7,7 @@ import ./layers { Stage }
 import ./materials { Crew, Material, Wait, Zone }
 import ./plan { Job, Part, Plan }
 import ./review { review }
-import ./standing { standing_of }
+import ./standing { Standing, standing_of }
 
 type Start = Int where 0 <= it < 80
 type Hours = Int where 1 <= it <= 12
@@ -221,8 +221,39 @@ fn Model.is_doomed(self, at: Size) -> Bool {
 test "the jobs that are at risk agree with the model" (model: Model) {
   plan = model.as_plan(0)
   for job in review(plan) {
-    is_at_risk = standing_of(plan, job) is :at_risk(_, _)
-    expect is_at_risk == (job.clashes.is_empty() and model.is_doomed(job.at))
+    is_at_risk = standing_of(plan, job, 0) is :at_risk(_, _)
+    is_open = not model.is_recorded(job.at, job.job.part)
+    expect is_at_risk == (is_open and job.clashes.is_empty() and model.is_doomed(job.at))
+  }
+}
+
+fn Model.hours_of(self, at: Size, part: Part) -> List<Int> {
+  if part == :work { @layers[at].hours() } else { @layers[at].visit_hours() }
+}
+
+fn Model.is_due(self, at: Size, part: Part, reached: Int) -> Bool {
+  not @is_recorded(at, part) and @hours_of(at, part).all(hour => hour < reached)
+}
+
+test "what would have been clear is unconfirmed or on hold just as in the model" (
+  model: Model,
+  reached: u8,
+) {
+  plan = model.as_plan(0)
+  for job in review(plan) {
+    (at, part) = (job.at, job.job.part)
+    due = model.under(at, part).filter(it => model.is_due(it.0, it.1, reached))
+    expected = if standing_of(plan, job, 0) != :clear {
+      standing_of(plan, job, 0)
+    } else if model.is_due(at, part, reached) {
+      Standing.unconfirmed
+    } else if due.min_by(it => model.hours_of(it.0, it.1)[0]) is some(oldest) {
+      Standing.on_hold(oldest.0, oldest.1)
+    } else {
+      Standing.clear
+    }
+
+    expect standing_of(plan, job, reached) == expected
   }
 }
 

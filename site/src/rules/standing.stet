@@ -1,10 +1,34 @@
-// What a job is called. One with no clash of its own can still be spoiled by another in its lane.
-// That's only for showing, so offers and warnings know nothing of it.
-import ./plan { Plan }
+// What a job is called. One with no clash of its own can still be spoiled by another in its lane,
+// or be waiting for a record. That's only for showing, so offers and warnings know nothing of it.
+// `reached` is the last whole hour that has come by the real clock.
+import ./clashes { lies_beneath }
+import ./hours { Hour }
+import ./layers { Layer }
+import ./plan { Part, Plan, Record, booking_of, record_of }
 import ./review { Reviewed, buried_by, comes_out_for, covers_too_soon }
 
-// A job is at risk because the layer at `cover` goes over the one at `buried` too soon.
-pub type Standing = clear | at_risk(cover: Size, buried: Size) | clashing
+// A job is at risk because the layer at `cover` goes over the one at `buried` too soon. One that's
+// on hold names the oldest due job that it rests on.
+pub type Standing =
+  | clear
+  | unconfirmed
+  | on_hold(at: Size, part: Part)
+  | at_risk(cover: Size, buried: Size)
+  | clashing
+  | recorded(Record)
+
+pub fn is_due(layer: Layer, part: Part, reached: Hour) -> Bool {
+  claim result == match part {
+    :work => not layer.is_finished and layer.work.ends() <= reached
+    :inspection => not layer.has_passed and layer.inspection is some(visit) and visit.ends() <= reached
+  }
+
+  record_of(layer, part) is none and booking_of(layer, part) is some(booking) and booking.ends() <= reached
+}
+
+pub fn has_due_job(layer: Layer, reached: Hour) -> Bool {
+  is_due(layer, :work, reached) or is_due(layer, :inspection, reached)
+}
 
 spec fn is_doomed(plan: Plan, at: Int) -> Bool {
   any other in 0..plan.layers.size {
@@ -12,12 +36,38 @@ spec fn is_doomed(plan: Plan, at: Int) -> Bool {
   }
 }
 
-pub fn standing_of(plan: Plan, job: Reviewed) -> Standing {
-  require job.at < plan.layers.size
-  claim (result == :clashing) == job.has_clash()
+// The job rests on this part of the layer at `lower`, which is due.
+spec fn waits_for(plan: Plan, job: Reviewed, lower: Size, part: Part, reached: Hour) -> Bool {
+  inspects_it = lower == job.at and part == :work and job.job.part == :inspection
+  lower < plan.layers.size
+    and (lies_beneath(plan, lower, job.at) or inspects_it)
+    and is_due(plan.layers[lower], part, reached)
+}
 
-  // The harm: nothing is called clear if its layer gets buried or would be torn out.
-  claim (result == :clear) == (not job.has_clash() and not is_doomed(plan, job.at))
+spec fn start_of(plan: Plan, at: Size, part: Part) -> Int {
+  require at < plan.layers.size
+
+  booking_of(plan.layers[at], part)?.start else 0
+}
+
+pub fn standing_of(plan: Plan, job: Reviewed, reached: Hour) -> Standing {
+  require job.at < plan.layers.size
+
+  spec is_open = job.record() is none
+  spec is_sound = is_open and not job.has_clash() and not is_doomed(plan, job.at)
+  spec has_ended = job.booking.ends() <= reached
+  spec is_waiting = any lower in 0..=job.at {
+    any part: Part { waits_for(plan, job, lower, part, reached) }
+  }
+
+  claim if job.record() is some(record) { result == :recorded(record) } else { result is not :recorded(_) }
+  claim (result == :clashing) == (is_open and job.has_clash())
+  claim (result == :unconfirmed) == (is_sound and has_ended)
+  claim (result is :on_hold(_, _)) == (is_sound and not has_ended and is_waiting)
+
+  // The harm: nothing is called clear if its layer gets buried or would be torn out, or if it's due
+  // or rests on a job that is.
+  claim (result == :clear) == (is_sound and not has_ended and not is_waiting)
 
   // The burial that's named is real, and is of this job's layer or has it torn out.
   claim if result is :at_risk(cover, buried) {
@@ -25,6 +75,9 @@ pub fn standing_of(plan: Plan, job: Reviewed) -> Standing {
       and (buried == job.at or (cover <= job.at and comes_out_for(plan, job.at, buried)))
   }
 
+  claim if result is :on_hold(at, part) { is_oldest_due(plan, job, at, part, reached) }
+
+  if job.record() is some(record) { return :recorded(record) }
   if job.has_clash() { return :clashing }
   if buried_by(plan, job.at) is some(cover) { return :at_risk(cover, job.at) }
   for lower in 0..job.at {
@@ -32,5 +85,44 @@ pub fn standing_of(plan: Plan, job: Reviewed) -> Standing {
     if buried_by(plan, lower) is some(cover) and cover <= job.at { return :at_risk(cover, lower) }
   }
 
-  :clear
+  if job.booking.ends() <= reached { return :unconfirmed }
+  (at, part) = oldest_due_under(plan, job, reached) else return :clear
+  :on_hold(at, part)
+}
+
+spec fn is_oldest_due(plan: Plan, job: Reviewed, at: Size, part: Part, reached: Hour) -> Bool {
+  waits_for(plan, job, at, part, reached) and every lower in 0..plan.layers.size {
+    every other: Part {
+      if waits_for(plan, job, lower, other, reached) {
+        start_of(plan, at, part) <= start_of(plan, lower, other)
+      }
+    }
+  }
+}
+
+fn oldest_due_under(plan: Plan, job: Reviewed, reached: Hour) -> (Size, Part)? {
+  require job.at < plan.layers.size
+  claim if result is some((at, part)) {
+    is_oldest_due(plan, job, at, part, reached)
+  } else {
+    every lower in 0..=job.at {
+      every part: Part { not waits_for(plan, job, lower, part, reached) }
+    }
+  }
+
+  var due = List<(Size, Part, Int)>()
+  for at in 0..=job.at {
+    layer = plan.layers[at]
+    if not layer.shares_lane(plan.layers[job.at]) { continue }
+    if (at < job.at or job.job.part == :inspection) and is_due(layer, :work, reached) {
+      due.push((at, :work, layer.work.start))
+    }
+
+    if at < job.at and layer.inspection is some(visit) and is_due(layer, :inspection, reached) {
+      due.push((at, :inspection, visit.start))
+    }
+  }
+
+  oldest = try due.min_by(it => it.2)
+  (oldest.0, oldest.1)
 }
