@@ -17,8 +17,11 @@ pub fn make(change: fn(edit Plan) fails Refusal, subject: Job? = none) {
   }
 }
 
-pub fn refuse(refusal: Refusal) {
-  toasts.show(words.why_refused(store.saved, refusal), kind: :error, duration: 10s)
+// Each notice takes the place of the last, or an arrow key that's held down would pile them up.
+pub action refuse(refusal: Refusal) {
+  restart if running
+
+  _ = await toasts.show_with_button(words.why_refused(store.saved, refusal), "OK", kind: :error)
 }
 
 pub fn rebook(job: Job, booking: Booking) {

@@ -76,6 +76,17 @@ pub fn card(tab: BrowserTab, label: Str) -> List<Text> {
   tab.texts(css(".selected > p:not(.wait):not(.offer), .selected .offer button"))
 }
 
+// Presses Finished, Passed or Failed on a job's card.
+pub fn mark(tab: BrowserTab, label: Str, record: Str) {
+  tab.press_in(bar(label), "enter")
+  tab.click("{record}: {label}")
+}
+
+pub fn take_back(tab: BrowserTab, label: Str) {
+  tab.press_in(bar(label), "enter")
+  tab.click("Take back the record")
+}
+
 // The job list's last column, in order of time.
 pub fn listed_states(tab: BrowserTab) -> List<Text> {
   tab.click("Job list")

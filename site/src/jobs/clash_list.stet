@@ -9,6 +9,7 @@ import ../rules/standing { standing_of }
 import ../store
 import ../words
 import ./job_fields { JobFields }
+import ./record_buttons { RecordButtons }
 
 pub view ClashList() {
   live selected_job = desk.selected?.job
@@ -75,7 +76,10 @@ view Card(job: Reviewed, is_selected: Bool) {
       }
       :clashing => <WaysOut job={job}/>
     }
-    if is_selected { <JobFields job={job}/> }
+    if is_selected {
+      <RecordButtons job={job}/>
+      <JobFields job={job}/>
+    }
     if is_selected and job.job.part == :work { <Waits job={job}/> }
   </article>
 }

@@ -73,6 +73,15 @@
   text-align: center;
 }
 
+.recorded { cursor: pointer }
+
+.recorded .flag {
+  display: grid;
+  place-items: center;
+  height: 14px;
+  background: #1e8449;
+}
+
 .buried .shift {
   background-image: repeating-linear-gradient(135deg, #d92d2050 0 3px, transparent 3px 7px);
 }

@@ -89,16 +89,19 @@ view Bar(job: Reviewed) {
   live shifts = job.booking.shifts().filter(shift => shift.overlaps(desk.fortnight.span()))
   live longest = @shifts.max_by(shift => shift.to - shift.from)
   live is_held = desk.held?.job == job.job
+  live aside = job.record().map(record => " ({record.label})") else ""
 
   <button
     class="plain bar material-{job.layer.material.name}"
     class.inspection={job.job.part == :inspection}
     class.clashing={job.has_clash()}
     class.buried={job.job.part == :work and buried_by(desk.shown, job.at) is not none}
+    class.recorded={job.record() is not none}
     class.held={@is_held}
     class.chosen={desk.selected?.job == job.job}
     aria-label="{words.title(job)}, {words.place(desk.shown, job.layer)}"
-    data-tip="{words.title(job)}: {calendar.span(job.booking.span())}"
+    aria-description={job.record()?.label}
+    data-tip="{words.title(job)}{@aside}: {calendar.span(job.booking.span())}"
     on.click={desk.select(job.job)}
     on.keydown={moving.nudge(job.job, event)}
     on.pointerdown={moving.grab(job.job, event)}
@@ -116,6 +119,7 @@ view Bar(job: Reviewed) {
       </span>
     }
     if job.has_clash() { <span class="flag">"!"</span> }
+    if job.record() is some(record) { <span class="flag {record.name}"><Icon name={icons.check}/></span> }
     if @is_held {
       <span class="landing">{calendar.day_and_time(job.booking.begins())}</span>
     }

@@ -32,6 +32,7 @@ li, .key {
 
 .drying { height: 7px; background: var(--drying-stripes) }
 .inspection { background: #34495e; color: white; font-size: 9px }
+.recorded { width: 13px; border-radius: 50%; background: #1e8449; color: white; font-size: 9px }
 .hatched { background: repeating-linear-gradient(135deg, #d92d2070 0 3px, #e0ddd3 3px 7px) }
 .clear-slot { border: 2px dashed var(--success-mark) }
 .absent { border: 1px dashed var(--away); border-radius: 7px; background: #8b5cc920 }

@@ -11,7 +11,7 @@ import ../store
 var grabbed_slot = 0
 
 live drag = dragging.drag<Job>(
-  on.lift: carry(value),
+  on.lift: lift(value),
   on.follow: if desk.held is some(held) { carry(held.job) },
   on.drop: put_down(),
   on.cancel: desk.let_go(),
@@ -24,6 +24,12 @@ pub fn grab(job: Job, event: PointerEvent) {
 fn slot_under(client_x: F64) -> Int {
   days = page.rect("#days") else panic("the timeline always has its days")
   slots_before(desk.fortnight.nearest_hour((client_x - days.x) * 100.0 / days.width))
+}
+
+fn lift(job: Job) {
+  record = store.saved.record(job) else return carry(job)
+  desk.select(job)
+  edits.refuse(:closed_off(record))
 }
 
 fn carry(job: Job) {

@@ -1,0 +1,4 @@
+.recording {
+  display: flex;
+  gap: 6px;
+}
