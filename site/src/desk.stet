@@ -1,4 +1,5 @@
 // What the coordinator is looking at. None of this is saved.
+import ./rules/confirming { due_jobs }
 import ./rules/hours { Booking, Hour, Slot, hour_of, is_working_hour }
 import ./rules/offers { first_open_slot, first_slot_to_offer }
 import ./rules/plan { House, Job, Plan }
@@ -20,6 +21,7 @@ pub var held: Held? = none
 pub live shown: Plan = as_if_dropped(store.saved, @held)
 pub live jobs = review(@shown)
 pub live clashing = @jobs.filter(it => it.has_clash()).sorted_by(it => it.booking.start)
+pub live due = due_jobs(@jobs, store.reached)
 pub live fortnight = Axis.from_week(@shown.first_week)
 pub live first_open = first_open_slot(@shown, store.now)
 pub live cursor: Hour = @chosen_hour.clamp(@fortnight.first_hour, @fortnight.last_hour())

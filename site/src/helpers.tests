@@ -87,6 +87,13 @@ pub fn take_back(tab: BrowserTab, label: Str) {
   tab.click("Take back the record")
 }
 
+pub fn confirm_all(tab: BrowserTab) {
+  tab.click(css(".to-confirm"))
+  tab.click("All went as planned")
+  tab.click("Record them")
+  tab.click(role(:button, "Done"))
+}
+
 // The job list's last column, in order of time.
 pub fn listed_states(tab: BrowserTab) -> List<Text> {
   tab.click("Job list")
@@ -95,10 +102,14 @@ pub fn listed_states(tab: BrowserTab) -> List<Text> {
   states
 }
 
-// Opens a plan at a time on a day in March. It's for a test whose clock hasn't moved yet.
-pub fn open_at(start: Plan, day: Int, hour: Int, past: Duration = 0s) -> BrowserTab {
+// Moves the clock to a time on a day in March. It's for a test whose clock hasn't moved yet.
+pub fn skip_to(day: Int, hour: Int, past: Duration = 0s) {
   // A page's clock counts a wait twice if no tab has been opened before it.
   open_blank_tab().close()
   wait(24h * (day - 1) + 1h * (hour - 9) + past)
+}
+
+pub fn open_at(start: Plan, day: Int, hour: Int, past: Duration = 0s) -> BrowserTab {
+  skip_to(day, hour, past: past)
   open_with(start)
 }

@@ -2,6 +2,7 @@
 import widgets/dialog
 import ./desk
 import ./edits
+import ./rules/confirming { confirm_as_planned }
 import ./rules/plan { Job, Record }
 import ./rules/review { Reviewed }
 import ./store
@@ -29,3 +30,18 @@ pub action mark(job: Job, record: Record) {
 fn verdict_on(job: Job) -> Reviewed? { desk.jobs.first_where(it => it.job == job) }
 
 pub fn take_back(job: Job) { edits.make(plan => plan.take_back(job), subject: job) }
+
+pub action all_went_as_planned() {
+  skip if running
+
+  // A job that ends while she's being asked isn't among those that she has vouched for.
+  reached = store.reached
+  var trial = copy store.saved
+  count = confirm_as_planned(edit trial, reached)
+  is_sure = await dialog.confirm(
+    "Did it all go as planned?",
+    detail: "{count.with_noun("job", "jobs")} will be marked Finished or Passed. Any that clash or are at risk stay in the list, with all that rests on them.",
+    accept: "Record them",
+  )
+  if is_sure { edits.make(plan => { confirm_as_planned(edit plan, reached) }) }
+}

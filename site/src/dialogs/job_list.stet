@@ -4,7 +4,7 @@ import extra/data_table { DataTable, column }
 import ../calendar
 import ../desk
 import ../rules/hours { Hour }
-import ../rules/plan { Plan }
+import ../rules/plan { Job, Plan }
 import ../rules/review { Reviewed }
 import ../rules/standing { standing_of }
 import ../store
@@ -16,9 +16,11 @@ import ./frame { Frame }
 data Row { id: Text, begins: Duration, when: Text, who: Text, house: Text, task: Text, state: Text }
 Row is fields.Fields
 
+pub fn row_id(job: Job) -> Text { "{job.layer}-{job.part.name}" }
+
 fn row_for(plan: Plan, job: Reviewed, reached: Hour) -> Row {
   Row {
-    id: "{job.layer.id}-{job.job.part.name}",
+    id: row_id(job.job),
     begins: 1h * job.booking.begins(),
     when: calendar.span(job.booking.span()),
     who: if job.job.part == :work { job.layer.crew.label } else { "Inspector" },
@@ -55,17 +57,21 @@ pub view JobList(on.close) {
       view cell(row, field) {
         match field {
           "begins" => "{row.when}"
-          "state" => <span
-            class="badge"
-            class.success={row.state is "Finished" | "Passed"}
-            class.warning={row.state is "At risk" | "Unconfirmed" | "On hold"}
-            class.danger={row.state == "Clashes"}
-          >
-            {row.state}
-          </span>
+          "state" => <StateBadge state={row.state}/>
           else => "{@table.cell_text(row, field)}"
         }
       }
     </DataTable>
   </Frame>
+}
+
+pub view StateBadge(state: Str) {
+  <span
+    class="badge"
+    class.success={state is "Finished" | "Passed"}
+    class.warning={state is "At risk" | "Unconfirmed" | "On hold"}
+    class.danger={state == "Clashes"}
+  >
+    {state}
+  </span>
 }

@@ -4,6 +4,19 @@
   background: var(--background);
 }
 
+.counts {
+  display: flex;
+  align-items: center;
+  justify-content: space-between;
+  padding-right: 12px;
+}
+
+.to-confirm {
+  background: color-mix(in srgb, var(--warning) 14%, transparent);
+  color: var(--warning);
+  font-weight: 700;
+}
+
 h2 {
   display: flex;
   align-items: center;

@@ -2,6 +2,7 @@
 import icons { Icon }
 import ../calendar
 import ../desk
+import ../dialogs/to_confirm { ToConfirm }
 import ../edits
 import ../rules/offers { Offer, offer_for }
 import ../rules/review { Reviewed }
@@ -12,6 +13,7 @@ import ./job_fields { JobFields }
 import ./record_buttons { RecordButtons }
 
 pub view ClashList() {
+  var is_confirming = false
   live selected_job = desk.selected?.job
   live cards = desk.jobs.filter(it => it.job == @selected_job)
     + desk.clashing.filter(it => it.job != @selected_job)
@@ -23,15 +25,22 @@ pub view ClashList() {
   }
 
   <section class="clashes" aria-label="Clashes">
-    <h2 class.all-clear={desk.clashing.is_empty()} aria-live="polite">
-      if desk.clashing.is_empty() {
-        <Icon name={icons.circle_check}/>
-        "No clashes"
-      } else {
-        <Icon name={icons.triangle_alert}/>
-        "{desk.clashing.size.with_noun("job clashes", "jobs clash")}"
+    <div class="counts">
+      <h2 class.all-clear={desk.clashing.is_empty()} aria-live="polite">
+        if desk.clashing.is_empty() {
+          <Icon name={icons.circle_check}/>
+          "No clashes"
+        } else {
+          <Icon name={icons.triangle_alert}/>
+          "{desk.clashing.size.with_noun("job clashes", "jobs clash")}"
+        }
+      </h2>
+      if not desk.due.is_empty() {
+        <button class="small to-confirm" on.click={@is_confirming = true}>
+          <Icon name={icons.list_checks}/>"{desk.due.size} to confirm"
+        </button>
       }
-    </h2>
+    </div>
     <div id="cards" tabindex="-1">
       for job in @cards { <Card job={job} is_selected={job.job == @selected_job}/> }
       if desk.clashing.is_empty() and not desk.jobs.is_empty() {
@@ -41,6 +50,7 @@ pub view ClashList() {
       }
     </div>
   </section>
+  if @is_confirming { <ToConfirm on.close={@is_confirming = false}/> }
 }
 
 view Card(job: Reviewed, is_selected: Bool) {

@@ -13,8 +13,11 @@ test "at the stroke of its end a job is unconfirmed, and what rests on it is on 
   expect listed_states(tab) == ["Clear", "Clear", "Clear", "Clear"]
   expect tab.texts(css(".layer .progress")) == ["Inspected", "Done", "Done"]
 
+  expect tab.count(css(".to-confirm")) == 0
+
   wait(10s)
   expect tab.texts(css("h2")) == ["No clashes"]
+    and tab.texts(css(".to-confirm")) == ["1 to confirm"]
   expect tab.texts(css(".layer .progress")) == ["Unconfirmed", "Done", "Done"]
   expect listed_states(tab) == ["Unconfirmed", "On hold", "On hold", "On hold"]
   expect card(tab, "Air sealing, A attic") == ["Unconfirmed: Mon Mar 8, 8 am to 2 pm."]

@@ -1,4 +1,5 @@
 .recording {
   display: flex;
+  align-items: center;
   gap: 6px;
 }

@@ -11,6 +11,7 @@ pub view RecordButtons(job: Reviewed) {
 
   match desk.shown.why_not_record(job.job, store.reached) {
     none => <div class="recording">
+      <span class="muted">"Mark it"</span>
       for record in @choices {
         <button
           class="small"

@@ -1,6 +1,7 @@
 // A plain model of the brief, which walks along the clock. It calls none of the rules' code, so it
 // doesn't share a slip in a helper that both the code and its claims rely on.
 import ./clashes { Clash }
+import ./confirming { confirm_as_planned }
 import ./demand
 import ./hours { Booking, Span, last_week }
 import ./layers { Stage }
@@ -273,4 +274,24 @@ test "the rows for crews, the machine and the inspector agree with the model" (
   expect hours_drawn(demand.of_blower(plan))
     == model.layers.filter(it => it.is_blown()).flat_map(it => it.hours())
   expect hours_drawn(demand.of_inspector(plan)) == model.layers.flat_map(it => it.visit_hours())
+}
+
+test "all went as planned records what going down the list by hand would" (
+  model: Model,
+  reached: u8,
+) {
+  var by_hand = model.as_plan(0), at_one_go = model.as_plan(0), count = 0
+  listed = review(by_hand).sorted_by(it => it.booking.start).map(it => it.job)
+  for job in listed {
+    now = review(by_hand).first_where(it => it.job == job) else panic("no job has gone")
+    may = model.under(now.at, job.part)
+      .all(it => by_hand.record(Job { layer: by_hand.layers[it.0].id, part: it.1 }) is not none)
+    if may and standing_of(by_hand, now, 2 * Int(reached)) == :unconfirmed {
+      by_hand.confirm(job, 2 * Int(reached))
+      count += 1
+    }
+  }
+
+  expect confirm_as_planned(edit at_one_go, 2 * Int(reached)) == count
+  expect at_one_go == by_hand
 }

@@ -78,7 +78,9 @@
 .recorded .flag {
   display: grid;
   place-items: center;
-  height: 14px;
+  left: -4px;
+  width: 12px;
+  height: 12px;
   background: #1e8449;
 }
 

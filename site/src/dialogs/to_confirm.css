@@ -1,0 +1,3 @@
+@media screen {
+  .due-table { max-height: 62dvh }
+}

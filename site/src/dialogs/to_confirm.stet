@@ -1,0 +1,57 @@
+// The jobs of every week that have ended with no record, oldest first, to record there.
+import fields
+import extra/data_table { column }
+import ../calendar
+import ../desk
+import ../jobs/record_buttons { RecordButtons }
+import ../records
+import ../rules/standing { standing_of }
+import ../store
+import ../words
+import ./frame { Frame }
+import ./job_list { StateBadge, row_id }
+
+data Row { id: Text }
+Row is fields.Fields
+
+pub view ToConfirm(on.close) {
+  live jobs = Map.of(desk.due, it => (row_id(it.job), it))
+  live table = data_table.table(
+    @jobs.keys().map(id => Row { id }),
+    row => row.id,
+    [
+      column("when", "When", width: 300, has_data: false),
+      column("house", "House", width: 170, has_data: false),
+      column("task", "Job", width: 280, has_data: false),
+      column("state", "State", width: 125, has_data: false),
+      column("record", "Record", width: 290, has_data: false),
+    ],
+    is_paged: false,
+  )
+
+  <Frame title="To confirm" width_in_rem={77} on.close={on.close()}>
+    <data_table.Table
+      table={@table}
+      label="Jobs to confirm"
+      class="due-table"
+      empty="Every job that has ended is recorded."
+      tabindex="-1"
+    >
+      view cell(row, field) {
+        job = @jobs.get(row.id) else return
+        match field {
+          "when" => "{calendar.span(job.booking.span())}"
+          "house" => "{words.house_name(desk.shown, job.layer)}"
+          "task" => "{words.title(job)}, {job.layer.zone.noun}"
+          "state" => <StateBadge state={words.state(standing_of(desk.shown, job, store.reached))}/>
+          else => <RecordButtons job={job}/>
+        }
+      }
+    </data_table.Table>
+    <p>
+      <button disabled={desk.due.is_empty()} on.click={records.all_went_as_planned()}>
+        "All went as planned"
+      </button>
+    </p>
+  </Frame>
+}
