@@ -1,5 +1,5 @@
 // The jobs that are waiting for a record, and recording at one go those that went as planned.
-import ./hours { Hour }
+import ./hours { Hour, Span }
 import ./layers { Layer }
 import ./plan { Job, Part, Plan, record_of }
 import ./review { Reviewed, review }
@@ -49,4 +49,10 @@ fn unconfirmed(plan: Plan, reached: Hour) -> List<Reviewed> {
   }
 
   due_jobs(review(plan), reached).filter(job => standing_of(plan, job, reached) == :unconfirmed)
+}
+
+// Whether a house has jobs, and they're all recorded and outside these hours.
+pub fn is_put_away(jobs: [Reviewed], house: Int, shown: Span) -> Bool {
+  own = jobs.filter(it => it.layer.house == house)
+  not own.is_empty() and own.all(it => it.record() is not none and not it.booking.span().overlaps(shown))
 }

@@ -1,6 +1,7 @@
 // The two weeks, with a lane for each attic, wall and crawl space.
 import ../calendar
 import ../desk
+import ../rules/confirming { is_put_away }
 import ../rules/hours { Span, day_starts, is_working_hour, slots_per_day }
 import ../rules/materials { Zone }
 import ../rules/plan { House }
@@ -14,7 +15,11 @@ pub view Timeline() {
     <div class="sheet">
       <Backdrop/>
       <Ruler/>
-      for house in desk.shown.houses { <HouseLanes house={house}/> }
+      for house in desk.shown.houses {
+        if not is_put_away(desk.jobs, house.id, desk.fortnight.span()) {
+          <HouseLanes house={house}/>
+        }
+      }
       <div class="pinned"><Backdrop/><Shared/><Cursor/></div>
       <Cursor/>
     </div>

@@ -1,5 +1,5 @@
 import test_tabs { BrowserTab, css, open_tab, role, wait }
-import ../helpers { alder_board, bar, booked }
+import ../helpers { alder_board, bar, booked, confirm_all, open_at, recorded_attic }
 import ../rules/review { review }
 import ../sample
 import ../words
@@ -77,4 +77,39 @@ test "every job can be clicked after the pointer has rested on another" {
     tab.click(bar(label))
     expect tab.attribute(css(".bar.chosen"), "aria-label") == label
   }
+}
+
+test "a house whose jobs are all recorded and out of sight keeps its tab and loses its lanes" {
+  set_time_limit(120s)
+  first = open_tab("/")
+  for offer in [
+    "Move to Mon Mar 15, 2 pm",
+    "Move to Wed Mar 17, 2 pm",
+    "Move to Mon Mar 15, 8 am",
+  ] {
+    first.click(offer)
+  }
+
+  first.close()
+  wait(24h * 21)
+  tab = open_tab("/")
+  for _ in 0..2 { tab.click("A week later") }
+  expect tab.count(css(".lane")) == 9 and tab.texts(css(".to-confirm")) == ["40 to confirm"]
+
+  confirm_all(tab)
+  expect tab.count(css(".to-confirm")) == 0 and tab.texts(css(".weeks")) == ["Mar 22 to Apr 4"]
+  expect tab.count(css(".lane, .house")) == 0 and tab.count(css("[role=tab]")) == 3
+
+  tab.click("A week earlier")
+  expect tab.count(css(".lane")) == 9
+}
+
+test "a house keeps its lanes if it has no layers, or one job with no record" {
+  recorded = each(3, 4)
+  var start = recorded_attic(recorded)
+  _ = start.add_house("B")
+  start.show_from(start.first_week + 2)
+  tab = open_at(start, 22, 9)
+  expect tab.count(css("[aria-label='B'] .lane")) == 3
+  expect tab.count(css("[aria-label='A'] .lane")) == if recorded == 4 { 0 } else { 3 }
 }
