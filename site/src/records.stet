@@ -43,5 +43,7 @@ pub action all_went_as_planned() {
     detail: "{count.with_noun("job", "jobs")} will be marked Finished or Passed. Any that clash or are at risk stay in the list, with all that rests on them.",
     accept: "Record them",
   )
-  if is_sure { edits.make(plan => { confirm_as_planned(edit plan, reached) }) }
+  if is_sure {
+    edits.make(plan => { confirm_as_planned(edit plan, reached) })
+  }
 }

@@ -7,10 +7,15 @@ import ./standing { standing_of }
 
 // Oldest first.
 pub fn due_jobs(jobs: [Reviewed], reached: Hour) -> List<Reviewed> {
-  claim is_permutation(result, jobs.filter(it => it.record() is none and it.booking.ends() <= reached))
+  claim is_permutation(
+    result,
+    jobs.filter(it => it.record() is none and it.booking.ends() <= reached),
+  )
   claim every i in 1..result.size { result[i - 1].booking.start <= result[i].booking.start }
 
-  jobs.filter(it => it.record() is none and it.booking.ends() <= reached).sorted_by(it => it.booking.start)
+  jobs
+    .filter(it => it.record() is none and it.booking.ends() <= reached)
+    .sorted_by(it => it.booking.start)
 }
 
 spec fn is_same_but_for_records(was: Layer, layer: Layer) -> Bool {
@@ -54,5 +59,6 @@ fn unconfirmed(plan: Plan, reached: Hour) -> List<Reviewed> {
 // Whether a house has jobs, and they're all recorded and outside these hours.
 pub fn is_put_away(jobs: [Reviewed], house: Int, shown: Span) -> Bool {
   own = jobs.filter(it => it.layer.house == house)
-  not own.is_empty() and own.all(it => it.record() is not none and not it.booking.span().overlaps(shown))
+  not own.is_empty()
+    and own.all(it => it.record() is not none and not it.booking.span().overlaps(shown))
 }

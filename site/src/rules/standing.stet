@@ -20,10 +20,13 @@ pub type Standing =
 pub fn is_due(layer: Layer, part: Part, reached: Hour) -> Bool {
   claim result == match part {
     :work => not layer.is_finished and layer.work.ends() <= reached
-    :inspection => not layer.has_passed and layer.inspection is some(visit) and visit.ends() <= reached
+    :inspection =>
+      not layer.has_passed and layer.inspection is some(visit) and visit.ends() <= reached
   }
 
-  record_of(layer, part) is none and booking_of(layer, part) is some(booking) and booking.ends() <= reached
+  record_of(layer, part) is none
+    and booking_of(layer, part) is some(booking)
+    and booking.ends() <= reached
 }
 
 pub fn has_due_job(layer: Layer, reached: Hour) -> Bool {
@@ -60,7 +63,12 @@ pub fn standing_of(plan: Plan, job: Reviewed, reached: Hour) -> Standing {
     any part: Part { waits_for(plan, job, lower, part, reached) }
   }
 
-  claim if job.record() is some(record) { result == :recorded(record) } else { result is not :recorded(_) }
+  claim if job.record() is some(record) {
+    result == :recorded(record)
+  } else {
+    result is not :recorded(_)
+  }
+
   claim (result == :clashing) == (is_open and job.has_clash())
   claim (result == :unconfirmed) == (is_sound and has_ended)
   claim (result is :on_hold(_, _)) == (is_sound and not has_ended and is_waiting)

@@ -119,7 +119,9 @@ view Bar(job: Reviewed) {
       </span>
     }
     if job.has_clash() { <span class="flag">"!"</span> }
-    if job.record() is some(record) { <span class="flag {record.name}"><Icon name={icons.check}/></span> }
+    if job.record() is some(record) {
+      <span class="flag {record.name}"><Icon name={icons.check}/></span>
+    }
     if @is_held {
       <span class="landing">{calendar.day_and_time(job.booking.begins())}</span>
     }
