@@ -5,7 +5,7 @@ import ./rules/hours { Booking, Slot, hour_of }
 import ./rules/layers { Layer, Stage }
 import ./rules/materials { Waits }
 import ./rules/offers { slots_searched }
-import ./rules/plan { Job, Part, Plan, Refusal }
+import ./rules/plan { Job, Part, Plan, Refusal, latest_job }
 import ./rules/review { Reviewed, damage }
 import ./rules/standing { Standing }
 
@@ -18,7 +18,13 @@ pub fn title(job: Reviewed) -> Text { title_of(job.layer, job.job) }
 
 fn title_of(layer: Layer, job: Job) -> Text {
   material = layer.material.label
-  if job.part == :work { material } else { "{material} inspection" }
+  match (job.part, job.round) {
+    (:work, 0) => material
+    (:work, 1) => "{material} repair"
+    (:work, _) => "{material} repair {job.round}"
+    (:inspection, 0) => "{material} inspection"
+    (:inspection, _) => "{material} inspection {job.round + 1}"
+  }
 }
 
 fn noun_of(plan: Plan, job: Job) -> Text {
@@ -106,7 +112,7 @@ pub fn state(standing: Standing) -> Text {
 }
 
 pub fn why_on_hold(plan: Plan, at: Size, part: Part) -> Text {
-  due = Job { layer: plan.layers[at].id, part }
+  due = latest_job(plan.layers[at], part)
   booking = plan.booking(due) else panic("a job that's due is booked")
   "Waiting for a record of the {noun_of(plan, due)}, {calendar.span(booking.span())}."
 }
@@ -147,6 +153,8 @@ pub fn why_refused(plan: Plan, refusal: Refusal) -> Text {
       "An inspection of the {material.noun()} is recorded, so inspecting it can't be dropped."
     :work_rests_on_it(material) => "The work on the {material.noun()} is recorded, and can't be left resting on a job that isn't."
     :inspection_rests_on_it(material) => "An inspection of the {material.noun()} is recorded, and can't be left resting on a job that isn't."
+    :repair_rests_on_it(material) =>
+      "The repair of the {material.noun()} is recorded, so this failure can't be taken back."
     :not_over(hour) => "That job can't be recorded until it ends, {calendar.day_and_time(hour)}."
     :rests_on_unrecorded(job) => "Record the {noun_of(plan, job)} first."
   }

@@ -16,14 +16,14 @@ import ./frame { Frame }
 data Row { id: Text, begins: Duration, when: Text, who: Text, house: Text, task: Text, state: Text }
 Row is fields.Fields
 
-pub fn row_id(job: Job) -> Text { "{job.layer}-{job.part.name}" }
+pub fn row_id(job: Job) -> Text { "{job.layer}-{job.round}-{job.part.name}" }
 
 fn row_for(plan: Plan, job: Reviewed, reached: Hour) -> Row {
   Row {
     id: row_id(job.job),
     begins: 1h * job.booking.begins(),
     when: calendar.span(job.booking.span()),
-    who: if job.job.part == :work { job.layer.crew.label } else { "Inspector" },
+    who: if job.job.part == :work { job.crew().label } else { "Inspector" },
     house: words.house_name(plan, job.layer),
     task: "{words.title(job)}, {job.layer.zone.noun}",
     state: words.state(standing_of(plan, job, reached)),

@@ -40,8 +40,11 @@ pub view JobFields(job: Reviewed) {
     if job.job.part == :work {
       <select
         aria-label="Crew"
-        value={job.layer.crew}
-        on.change={edits.make(plan => plan.assign(job.layer.id, value), subject: job.job)}
+        value={job.crew()}
+        on.change={edits.make(
+          plan => plan.assign(job.layer.id, value, round: job.job.round),
+          subject: job.job,
+        )}
       >
         for crew in Crew.all { <option value={crew.name}>{crew.label}</option> }
       </select>

@@ -1,7 +1,7 @@
 // The jobs that are waiting for a record, and recording at one go those that went as planned.
 import ./hours { Hour, Span }
 import ./layers { Layer }
-import ./plan { Job, Part, Plan, record_of }
+import ./plan { Part, Plan, latest_job, record_of }
 import ./review { Reviewed, review }
 import ./standing { standing_of }
 
@@ -31,8 +31,9 @@ pub fn confirm_as_planned(edit plan: Plan, reached: Hour) -> ignorable Int {
   // The harm: no job is recorded unasked if it clashes, is at risk or hasn't ended.
   claim every at, was in old plan.layers {
     every part: Part {
-      if record_of(plan.layers[at], part) != record_of(was, part) {
-        any job in unconfirmed(old plan, reached) { job.job == Job { layer: was.id, part } }
+      if record_of(plan.layers[at], part, was.last_round())
+          != record_of(was, part, was.last_round()) {
+        any job in unconfirmed(old plan, reached) { job.job == latest_job(was, part) }
       }
     }
   }

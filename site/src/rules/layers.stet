@@ -2,7 +2,14 @@
 import ./hours { Booking, Hour, Span }
 import ./materials { Crew, Material, Waits, Zone }
 
+// Work that's recorded as finished, and the visit at which it failed.
+pub data Failure { crew: Crew, work: Booking, visit: Booking }
+
 // A layer that has to be inspected always has a visit booked, so none can be forgotten.
+//
+// It's worked on in *rounds*. Round 0 puts it in, and each failure begins another, with a repair
+// and a new visit. The earlier rounds are in `failures`, and the other fields are about the last,
+// which is the only one that can have a job with no record.
 pub data Layer {
   key id: Int,
   house: Int,
@@ -13,9 +20,26 @@ pub data Layer {
   inspection: Booking? = none,
   is_finished: Bool = false,
   has_passed: Bool = false,
+  failures: List<Failure> = [],
 }
 
-pub fn Layer.has_record(self) -> Bool { @is_finished }
+pub fn Layer.last_round(self) -> Size { @failures.size }
+
+pub fn Layer.crew_in(self, round: Size) -> Crew {
+  if round < @failures.size { @failures[round].crew } else { @crew }
+}
+
+pub fn Layer.work_in(self, round: Size) -> Booking {
+  if round < @failures.size { @failures[round].work } else { @work }
+}
+
+pub fn Layer.visit_in(self, round: Size) -> Booking? {
+  if round < @failures.size { @failures[round].visit } else { @inspection }
+}
+
+pub fn Layer.has_failed(self) -> Bool { not @failures.is_empty() }
+
+pub fn Layer.has_record(self) -> Bool { @is_finished or @has_failed() }
 
 pub fn Layer.is_all_recorded(self) -> Bool { @is_finished and (@inspection is none or @has_passed) }
 

@@ -72,6 +72,6 @@ test "taking an offer clears the job" (jobs: [(Material, Start, Labor, Start?); 
     offer = offer_for(plan, reviewed, 0) else continue
     var after = copy plan
     after.rebook(reviewed.job, offer.booking)
-    expect review_job(after, reviewed.at, reviewed.job.part)?.has_clash() == false
+    expect review_job(after, reviewed.at, reviewed.job.part, 0)?.has_clash() == false
   }
 }

@@ -4,7 +4,7 @@
 // `identical`.
 import json { Json }
 import ./hours { Booking, Hour, Span, Week }
-import ./layers { Layer }
+import ./layers { Failure, Layer }
 import ./materials { Crew, Material, Wait, Waits, Zone, usual_wait }
 
 // `away` has the hours for which the residents have agreed to be out.
@@ -16,20 +16,31 @@ pub fn House.is_empty_at(self, hour: Int) -> Bool {
   @away.any(span => span.has(hour))
 }
 
-// A job is the work on a layer, or its inspection. `layer` is the layer's id.
+// A job is the work on a layer, or its inspection, in one of its rounds. `layer` is the layer's id.
 pub type Part = work | inspection
-pub data Job { layer: Int, part: Part }
+pub data Job { layer: Int, part: Part, round: Size = 0 }
 
-pub fn booking_of(layer: Layer, part: Part) -> Booking? {
-  if part == :work { layer.work } else { layer.inspection }
+pub fn latest_job(layer: Layer, part: Part) -> Job {
+  Job { layer: layer.id, part, round: layer.last_round() }
+}
+
+pub fn booking_of(layer: Layer, part: Part, round: Size) -> Booking? {
+  if round > layer.last_round() { return none }
+  if part == :work { layer.work_in(round) } else { layer.visit_in(round) }
 }
 
 pub table Record | label: Str {
   finished       | "Finished"
   passed         | "Passed"
+  failed         | "Failed"
 }
 
-pub fn record_of(layer: Layer, part: Part) -> Record? {
+pub fn record_of(layer: Layer, part: Part, round: Size) -> Record? {
+  if round > layer.last_round() { return none }
+  if round < layer.last_round() {
+    return if part == :work { :finished } else { :failed }
+  }
+
   match part {
     :work => if layer.is_finished { :finished } else { none }
     :inspection => if layer.has_passed { :passed } else { none }
@@ -44,6 +55,7 @@ pub type Refusal =
   | inspection_stays(Material)
   | work_rests_on_it(Material)
   | inspection_rests_on_it(Material)
+  | repair_rests_on_it(Material)
   | not_over(Hour)
   | rests_on_unrecorded(Job)
 
@@ -65,6 +77,10 @@ pub type Plan {
   claim every i, a in @layers {
     every j, b in @layers { i == j or a.id != b.id }
   }
+  // A layer that has failed is always inspected again.
+  claim every layer in @layers {
+    if layer.has_failed() { layer.inspection is not none }
+  }
   // Everything that a recorded job rests on is recorded.
   claim every layer in @layers {
     if layer.has_passed { layer.is_finished and layer.inspection is not none }
@@ -85,11 +101,13 @@ pub type Plan {
   }
 
 spec fn keeps_records(was: Layer, layer: Layer) -> Bool {
-  layer.id == was.id and every part: Part {
-    if record_of(was, part) is some(record) {
-      record_of(layer, part) == record
-        and booking_of(layer, part) == booking_of(was, part)
-        and layer.crew == was.crew
+  layer.id == was.id and every round in 0..=was.last_round() {
+    every part: Part {
+      if record_of(was, part, round) is some(record) {
+        record_of(layer, part, round) == record
+          and booking_of(layer, part, round) == booking_of(was, part, round)
+          and layer.crew_in(round) == was.crew_in(round)
+      }
     }
   }
 }
@@ -126,17 +144,19 @@ pub fn Plan.house(self, id: Int) -> House? {
 
 pub fn Plan.booking(self, job: Job) -> Booking? {
   claim every layer in @layers {
-    if job == Job { layer: layer.id, part: :work } { result == layer.work }
+    if job == latest_job(layer, :work) { result == layer.work }
   }
 
   claim every layer in @layers {
-    if job == Job { layer: layer.id, part: :inspection } { result == layer.inspection }
+    if job == latest_job(layer, :inspection) { result == layer.inspection }
   }
 
-  booking_of(try @layer(job.layer), job.part)
+  booking_of(try @layer(job.layer), job.part, job.round)
 }
 
-pub fn Plan.record(self, job: Job) -> Record? { record_of(try @layer(job.layer), job.part) }
+pub fn Plan.record(self, job: Job) -> Record? {
+  record_of(try @layer(job.layer), job.part, job.round)
+}
 
 // Some layer of this one's lane has a record, at this position or later.
 pub spec fn is_recorded_from(plan: Plan, from: Int, layer: Layer) -> Bool {
@@ -172,9 +192,9 @@ pub fn Plan.rebook(edit self, job: Job, booking: Booking) {
   claim every i, was in old @layers {
     if fails {
       @layers[i] == was
-    } else if was.id == job.layer and job.part == :work {
+    } else if job == latest_job(was, :work) {
       @layers[i] == Layer { ..was, work: booking }
-    } else if was.id == job.layer and was.inspection is not none {
+    } else if job == latest_job(was, :inspection) and was.inspection is not none {
       @layers[i] == Layer { ..was, inspection: booking }
     } else {
       @layers[i] == was
@@ -182,26 +202,27 @@ pub fn Plan.rebook(edit self, job: Job, booking: Booking) {
   }
 
   if @record(job) is some(record) { fail Refusal.closed_off(record) }
+  if @booking(job) is none { return }
   edit layer = @layers[@position_of(job.layer) else return]
   match job.part {
     :work => layer.work = booking
-    :inspection => if layer.inspection is not none { layer.inspection = booking }
+    :inspection => layer.inspection = booking
   }
 }
 
-pub fn Plan.assign(edit self, layer_id: Int, crew: Crew) {
-  spec job = Job { layer: layer_id, part: :work }
-  claim fails == ((old self).record(job) is not none)
+pub fn Plan.assign(edit self, layer_id: Int, crew: Crew, round: Size = 0) {
+  spec work = Job { layer: layer_id, part: :work, round }
+  claim fails == ((old self).record(work) is not none)
   claim identical(self, Plan { ..old self, layers: @layers })
   claim @layers.size == old @layers.size
   claim every i, was in old @layers {
-    @layers[i] == if succeeds and was.id == layer_id { Layer { ..was, crew } } else { was }
+    @layers[i]
+      == if succeeds and work == latest_job(was, :work) { Layer { ..was, crew } } else { was }
   }
 
-  if @record(Job { layer: layer_id, part: :work }) is some(record) {
-    fail Refusal.closed_off(record)
-  }
-
+  job = Job { layer: layer_id, part: :work, round }
+  if @record(job) is some(record) { fail Refusal.closed_off(record) }
+  if @booking(job) is none { return }
   @layers[@position_of(layer_id) else return].crew = crew
 }
 
@@ -209,7 +230,9 @@ pub fn Plan.assign(edit self, layer_id: Int, crew: Crew) {
 pub fn Plan.set_inspection(edit self, layer_id: Int, inspection: Booking?) {
   claim fails == any at, was in old @layers {
     was.id == layer_id
-      and (was.has_passed or (inspection is not none and is_recorded_from(old self, at + 1, was)))
+      and (was.has_passed
+        or was.has_failed()
+        or (inspection is not none and is_recorded_from(old self, at + 1, was)))
   }
 
   claim identical(self, Plan { ..old self, layers: @layers })
@@ -219,7 +242,10 @@ pub fn Plan.set_inspection(edit self, layer_id: Int, inspection: Booking?) {
   }
 
   at = @position_of(layer_id) else return
-  if @layers[at].has_passed { fail Refusal.inspection_stays(@layers[at].material) }
+  if @layers[at].has_passed or @layers[at].has_failed() {
+    fail Refusal.inspection_stays(@layers[at].material)
+  }
+
   if inspection is not none and @recorded_from(at + 1, @layers[at]) is some(cover) {
     fail Refusal.work_rests_on_it(cover)
   }
@@ -328,15 +354,11 @@ fn Plan.first_unrecorded_under(self, at: Size, part: Part) -> Job? {
   layer = @layers[at]
   for lower in @layers[..at] {
     if lower.shares_lane(layer) and not lower.is_all_recorded() {
-      return Job { layer: lower.id, part: if lower.is_finished { :inspection } else { :work } }
+      return latest_job(lower, if lower.is_finished { :inspection } else { :work })
     }
   }
 
-  if part == :inspection and not layer.is_finished {
-    Job { layer: layer.id, part: :work }
-  } else {
-    none
-  }
+  if part == :inspection and not layer.is_finished { latest_job(layer, :work) } else { none }
 }
 
 pub spec fn rests_on_records(plan: Plan, at: Size, part: Part) -> Bool {
@@ -372,7 +394,8 @@ pub fn Plan.confirm(edit self, job: Job, reached: Hour) {
   claim identical(self, Plan { ..old self, layers: @layers })
   claim @layers.size == old @layers.size
   claim every i, was in old @layers {
-    is_marked = succeeds and was.id == job.layer and booking_of(was, job.part) is not none
+    is_marked =
+      succeeds and was.id == job.layer and booking_of(was, job.part, job.round) is not none
     @layers[i] == if is_marked { marked(was, job.part, true) } else { was }
   }
 
@@ -381,26 +404,102 @@ pub fn Plan.confirm(edit self, job: Job, reached: Hour) {
   if @booking(job) is not none { @layers[at] = marked(@layers[at], job.part, true) }
 }
 
+// Marks an inspection Failed, and begins the layer's next round with these two bookings.
+pub fn Plan.fail_inspection(edit self, job: Job, reached: Hour, repair: Booking, visit: Booking) {
+  require job.part == :inspection
+  claim fails == ((old self).why_not_record(job, reached) is not none)
+  claim identical(self, Plan { ..old self, layers: @layers })
+  claim @layers.size == old @layers.size
+  claim every i, was in old @layers {
+    if succeeds and job == latest_job(was, :inspection) and was.inspection is not none {
+      is_repair_of(was, @layers[i]) and @layers[i].work == repair and @layers[i].inspection == visit
+    } else {
+      @layers[i] == was
+    }
+  }
+
+  if @why_not_record(job, reached) is some(refusal) { fail refusal }
+  failed = @booking(job) else return
+  edit layer = @layers[@position_of(job.layer) else return]
+  layer.failures.push(Failure { crew: layer.crew, work: layer.work, visit: failed })
+  (layer.work, layer.inspection, layer.is_finished) = (repair, visit, false)
+}
+
+// `layer` is `was` with its last visit failed, and a new round that has no records.
+pub spec fn is_repair_of(was: Layer, layer: Layer) -> Bool {
+  failed = was.inspection else return false
+  layer.failures == was.failures + [Failure { crew: was.crew, work: was.work, visit: failed }]
+    and layer == Layer {
+      ..was,
+      work: layer.work,
+      inspection: layer.inspection,
+      is_finished: false,
+      failures: layer.failures,
+    }
+}
+
+// Whether another job of the layer has a record, and comes after this one.
+spec fn has_later_record(layer: Layer, job: Job) -> Bool {
+  record_of(layer, :work, job.round + 1) is not none
+    or (job.part == :work and record_of(layer, :inspection, job.round) is not none)
+}
+
+// Taking back a failure removes its repair and its new visit.
 pub fn Plan.take_back(edit self, job: Job) {
   // It's refused exactly when another record rests on this one.
   claim fails == any at, was in old @layers {
     was.id == job.layer
-      and record_of(was, job.part) is not none
-      and (is_recorded_from(old self, at + 1, was) or (job.part == :work and was.has_passed))
+      and record_of(was, job.part, job.round) is not none
+      and (is_recorded_from(old self, at + 1, was) or has_later_record(was, job))
   }
 
   claim identical(self, Plan { ..old self, layers: @layers })
   claim @layers.size == old @layers.size
   claim every i, was in old @layers {
-    @layers[i] == if succeeds and was.id == job.layer { marked(was, job.part, false) } else { was }
+    if fails or was.id != job.layer or record_of(was, job.part, job.round) is none {
+      @layers[i] == was
+    } else if job.round == was.last_round() {
+      @layers[i] == marked(was, job.part, false)
+    } else {
+      @layers[i].is_finished
+        and was == Layer {
+          ..@layers[i],
+          crew: was.crew,
+          work: was.work,
+          inspection: was.inspection,
+          is_finished: false,
+          failures: was.failures,
+        }
+        and was.failures == @layers[i].failures + [was.failures[job.round]]
+        and @layers[i].crew == was.crew_in(job.round)
+        and @layers[i].work == was.work_in(job.round)
+        and @layers[i].inspection == was.visit_in(job.round)
+    }
   }
 
   at = @position_of(job.layer) else return
   layer = @layers[at]
-  if record_of(layer, job.part) is none { return }
-  if job.part == :work and layer.has_passed { fail Refusal.inspection_rests_on_it(layer.material) }
+  record = record_of(layer, job.part, job.round) else return
+  if job.part == :work and record_of(layer, :inspection, job.round) is not none {
+    fail Refusal.inspection_rests_on_it(layer.material)
+  }
+
+  if record_of(layer, :work, job.round + 1) is not none {
+    fail Refusal.repair_rests_on_it(layer.material)
+  }
+
   if @recorded_from(at + 1, layer) is some(cover) { fail Refusal.work_rests_on_it(cover) }
-  @layers[at] = marked(layer, job.part, false)
+  if record == :failed {
+    undo_failure(edit @layers[at])
+  } else {
+    @layers[at] = marked(layer, job.part, false)
+  }
+}
+
+fn undo_failure(edit layer: Layer) {
+  last = layer.failures.pop() else panic("the layer has failed")
+  (layer.crew, layer.work, layer.inspection) = (last.crew, last.work, last.visit)
+  layer.is_finished = true
 }
 
 fn marked(layer: Layer, part: Part, is_recorded: Bool) -> Layer {

@@ -1,5 +1,5 @@
 import ../helpers {
-  baffles_job, fill_job, march_at, recorded_attic, sealing_job, the_attic, visit_job,
+  baffles_job, fill_job, march, march_at, recorded_attic, sealing_job, the_attic, visit_job,
 }
 
 const monday = Booking { start: 0, labor: 8 }
@@ -117,4 +117,53 @@ test "a saved plan isn't read if a record rests on a job that has none" {
     (`"is_finished":true,"has_passed":true`, `"has_passed":true`),
   )
   expect json.try_decode<Plan>(saved.replace(sound, damaged)) is none
+}
+
+const repair_job = Job { layer: 2, part: :work, round: 1 }
+const second_visit = Job { layer: 2, part: :inspection, round: 1 }
+
+fn failed_attic() -> Plan {
+  var attic = recorded_attic(1)
+  attic.fail_inspection(visit_job, march_at(9, 10), march(9, 14, 2), march(10, 8, 2))
+  attic
+}
+
+test "a failure keeps its work and its visit as they were, whatever becomes of the repair" {
+  var attic = failed_attic()
+  attic.assign(2, :finishers, round: 1)
+  attic.rebook(repair_job, friday)
+  expect attic.booking(sealing_job) == march(8, 8, 6) and attic.booking(visit_job) == march(9, 8, 2)
+  expect attic.layers[0].crew_in(0) == :sealers and attic.layers[0].crew_in(1) == :finishers
+  expect attic.rebook(visit_job, friday) fails Refusal.closed_off(:failed)
+  expect attic.assign(2, :finishers) fails Refusal.closed_off(:finished)
+  expect attic.drop_inspection(2) fails Refusal.inspection_stays(:air_sealing)
+  expect attic.remove_layer(2) fails Refusal.layer_stays(:air_sealing)
+  expect attic.restack(3, 2) fails Refusal.work_rests_on_it(:air_sealing)
+  expect attic.confirm(baffles_job, march_at(11, 0)) fails Refusal.rests_on_unrecorded(repair_job)
+  expect json.try_decode<Plan>(json.encode(attic)) == attic
+
+  attic.take_back(visit_job)
+  expect attic == recorded_attic(1)
+}
+
+test "a failure can't be taken back once its repair is recorded" {
+  var attic = failed_attic()
+  expect attic.take_back(sealing_job) fails Refusal.inspection_rests_on_it(:air_sealing)
+  attic.confirm(repair_job, march_at(11, 0))
+  expect attic.take_back(visit_job) fails Refusal.repair_rests_on_it(:air_sealing)
+  attic.fail_inspection(second_visit, march_at(11, 0), march(11, 8, 2), march(12, 8, 2))
+  expect attic.take_back(visit_job) fails Refusal.repair_rests_on_it(:air_sealing)
+
+  for job in [second_visit, repair_job, visit_job] { attic.take_back(job) }
+  expect attic == recorded_attic(1)
+}
+
+test "a change to a repair that another tab has removed doesn't fall on the work before it" {
+  var attic = recorded_attic(1)
+  attic.rebook(repair_job, friday)
+  attic.rebook(second_visit, friday)
+  attic.assign(2, :finishers, round: 1)
+  attic.confirm(second_visit, march_at(11, 0))
+  attic.take_back(repair_job)
+  expect attic == recorded_attic(1)
 }

@@ -2,6 +2,7 @@
 import ./clashes { Clash, is_clear, is_real, lies_beneath, would_bury }
 import ./hours { Booking }
 import ./layers { Layer, is_fit_to_cover }
+import ./materials { Crew }
 import ./plan { Job, Part, Plan, Record, booking_of, record_of }
 
 // A job with the verdict on it. `at` is the position of its layer in the plan.
@@ -9,14 +10,16 @@ pub data Reviewed { key job: Job, at: Size, layer: Layer, booking: Booking, clas
 
 pub fn Reviewed.has_clash(self) -> Bool { not @clashes.is_empty() }
 
-pub fn Reviewed.record(self) -> Record? { record_of(@layer, @job.part) }
+pub fn Reviewed.record(self) -> Record? { record_of(@layer, @job.part, @job.round) }
+
+pub fn Reviewed.crew(self) -> Crew { @layer.crew_in(@job.round) }
 
 // The verdict names one of this plan's jobs, and has that job's layer and booking.
 pub spec fn is_job_of(plan: Plan, reviewed: Reviewed) -> Bool {
   reviewed.at < plan.layers.size
     and reviewed.layer == plan.layers[reviewed.at]
     and reviewed.job.layer == reviewed.layer.id
-    and reviewed.booking == booking_of(reviewed.layer, reviewed.job.part)
+    and reviewed.booking == booking_of(reviewed.layer, reviewed.job.part, reviewed.job.round)
 }
 
 // It also lists just the clashes that the job has, and a recorded job has none.
@@ -29,23 +32,26 @@ pub spec fn is_verdict_on(plan: Plan, reviewed: Reviewed) -> Bool {
   }
 }
 
-pub fn review_job(plan: Plan, at: Size, part: Part) -> Reviewed? {
+pub fn review_job(plan: Plan, at: Size, part: Part, round: Size) -> Reviewed? {
   require at < plan.layers.size
-  claim (result is none) == (booking_of(plan.layers[at], part) is none)
+  claim (result is none) == (booking_of(plan.layers[at], part, round) is none)
   claim if result is some(reviewed) {
-    reviewed.booking == booking_of(plan.layers[at], part)
+    reviewed.booking == booking_of(plan.layers[at], part, round)
       and reviewed.has_clash()
         == (reviewed.record() is none and not is_clear(plan, at, part, reviewed.booking))
   }
 
   claim if result is some(reviewed) {
-    reviewed.at == at and reviewed.job.part == part and is_verdict_on(plan, reviewed)
+    reviewed.at == at
+      and reviewed.job.part == part
+      and reviewed.job.round == round
+      and is_verdict_on(plan, reviewed)
   }
 
   layer = plan.layers[at]
-  booking = try booking_of(layer, part)
-  job = Job { layer: layer.id, part }
-  found: List<Clash> = if record_of(layer, part) is none {
+  booking = try booking_of(layer, part, round)
+  job = Job { layer: layer.id, part, round }
+  found: List<Clash> = if record_of(layer, part, round) is none {
     clashes.find(plan, at, part, booking)
   } else {
     []
@@ -57,8 +63,10 @@ pub fn review_job(plan: Plan, at: Size, part: Part) -> Reviewed? {
 // Every job, in the order of the layers.
 pub fn review(plan: Plan) -> List<Reviewed> {
   claim every at in 0..plan.layers.size {
-    every part: Part {
-      if review_job(plan, at, part) is some(job) { result.has(job) }
+    every round in 0..=plan.layers[at].last_round() {
+      every part: Part {
+        if review_job(plan, at, part, round) is some(job) { result.has(job) }
+      }
     }
   }
 
@@ -72,8 +80,14 @@ pub fn review(plan: Plan) -> List<Reviewed> {
   for at in 0..plan.layers.size {
     invariant every reviewed in jobs { reviewed.at < at }
 
-    if review_job(plan, at, :work) is some(work) { jobs.push(work) }
-    if review_job(plan, at, :inspection) is some(visit) { jobs.push(visit) }
+    for round in 0..=plan.layers[at].last_round() {
+      invariant every reviewed in jobs {
+        reviewed.at < at or (reviewed.at == at and reviewed.job.round < round)
+      }
+
+      if review_job(plan, at, :work, round) is some(work) { jobs.push(work) }
+      if review_job(plan, at, :inspection, round) is some(visit) { jobs.push(visit) }
+    }
   }
 
   jobs

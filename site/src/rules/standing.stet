@@ -17,16 +17,19 @@ pub type Standing =
   | clashing
   | recorded(Record)
 
-pub fn is_due(layer: Layer, part: Part, reached: Hour) -> Bool {
-  claim result == match part {
+// Only a layer's last round can have a job that's due.
+fn is_due(layer: Layer, part: Part, reached: Hour) -> Bool {
+  claim result == any round in 0..=layer.last_round() {
+    record_of(layer, part, round) is none
+      and booking_of(layer, part, round) is some(booking)
+      and booking.ends() <= reached
+  }
+
+  match part {
     :work => not layer.is_finished and layer.work.ends() <= reached
     :inspection =>
       not layer.has_passed and layer.inspection is some(visit) and visit.ends() <= reached
   }
-
-  record_of(layer, part) is none
-    and booking_of(layer, part) is some(booking)
-    and booking.ends() <= reached
 }
 
 pub fn has_due_job(layer: Layer, reached: Hour) -> Bool {
@@ -50,7 +53,7 @@ spec fn waits_for(plan: Plan, job: Reviewed, lower: Size, part: Part, reached: H
 spec fn start_of(plan: Plan, at: Size, part: Part) -> Int {
   require at < plan.layers.size
 
-  booking_of(plan.layers[at], part)?.start else 0
+  booking_of(plan.layers[at], part, plan.layers[at].last_round())?.start else 0
 }
 
 pub fn standing_of(plan: Plan, job: Reviewed, reached: Hour) -> Standing {
