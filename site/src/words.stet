@@ -1,7 +1,7 @@
 // The sentences in which the page explains its verdicts.
 import ./calendar
 import ./rules/clashes { Clash }
-import ./rules/hours { Booking, Slot, hour_of }
+import ./rules/hours { Booking, Hour, Slot, hour_of }
 import ./rules/layers { Layer, Stage }
 import ./rules/materials { Waits }
 import ./rules/offers { slots_searched }
@@ -50,25 +50,37 @@ pub fn explain(plan: Plan, job: Reviewed, clash: Clash) -> Text {
   match clash {
     :buries(at, stage) => {
       buried = plan.layers[at]
+      if buried.has_failed() {
+        wait = after_failure(buried, plan.waits, job.booking.begins())
+        return "Buries the {buried.material.noun()}, which failed its inspection. {wait}"
+      }
+
       "Buries the {buried.material.noun()}, {unfitness(buried, stage, plan.waits)}."
     }
     :too_soon_to_inspect => {
       dry = calendar.day_and_time(job.layer.dry_at(plan.waits))
       "Too soon to count: the {job.layer.material.noun()} won't be finished and dry until {dry}."
     }
-    :crew_taken(at) => taken(plan, job.layer.crew.label.lower_ascii(), at, plan.layers[at].work)
-    :blower_taken(at) => taken(plan, "blowing machine", at, plan.layers[at].work)
-    :inspector_taken(at) => {
-      visit = plan.layers[at].inspection else panic("only an inspection takes the inspector")
+    :before_failure => {
+      failed =
+        job.layer.failures.map(it => it.visit.ends()).max() else panic("this layer has failed")
+      "Too soon: the {job.layer.material.noun()} didn't fail its inspection until {calendar.day_and_time(failed)}."
+    }
+    :crew_taken(at, round) =>
+      taken(plan, job.crew().label.lower_ascii(), at, plan.layers[at].work_in(round))
+    :blower_taken(at, round) => taken(plan, "blowing machine", at, plan.layers[at].work_in(round))
+    :inspector_taken(at, round) => {
+      visit = plan.layers[at].visit_in(round) else panic("only an inspection takes the inspector")
       taken(plan, "inspector", at, visit)
     }
     :residents_home => {
-      needed = job.layer.keeps_out(plan.waits) else panic("this job keeps nobody out")
+      needed = job.layer.keeps_out(plan.waits, job.booking) else panic("this job keeps nobody out")
       "Residents must be away {calendar.span(needed)}, and haven't agreed to all of that."
     }
-    :house_closed(at) => {
+    :house_closed(at, round) => {
       closer = plan.layers[at]
-      closed = closer.keeps_out(plan.waits) else panic("that job keeps nobody out")
+      closed =
+        closer.keeps_out(plan.waits, closer.work_in(round)) else panic("that job keeps nobody out")
       reopens = calendar.day_and_time(closed.to)
       "The house is closed for the {closer.material.noun()} in the {closer.zone.noun} until {reopens}."
     }
@@ -88,6 +100,21 @@ fn unfitness(layer: Layer, stage: Stage, waits: Waits) -> Text {
   }
 }
 
+// What a layer that has failed is still waiting for at this hour.
+fn after_failure(layer: Layer, waits: Waits, hour: Hour) -> Text {
+  visit = layer.inspection else panic("a layer that has failed is inspected again")
+  if layer.is_inspected_too_soon(waits) { return "Its new inspection is booked too soon to count." }
+  if hour < visit.ends() {
+    return "It won't be inspected again until {calendar.day_and_time(visit.ends())}."
+  }
+
+  if hour < layer.dry_at(waits) {
+    return "Its repair won't be dry until {calendar.day_and_time(layer.dry_at(waits))}."
+  }
+
+  "Its repair is booked before that failure."
+}
+
 fn taken(plan: Plan, who: Str, at: Size, booking: Booking) -> Text {
   "The {who} is also booked for the {place(plan, plan.layers[at])}, {calendar.span(booking.span())}."
 }
@@ -97,7 +124,7 @@ pub fn tear_out(plan: Plan, job: Reviewed) -> Text? {
   lost = damage(plan, job)
   if lost.is_empty() { return none }
   labor = lost.sum(layer => Int(layer.work.labor))
-  "Tear out the {list(lost.map(layer => layer.material.noun()))}: {labor.with_noun("hour", "hours")} of work lost."
+  "Tear out the {list(lost.map(layer => noun_of(plan, latest_job(layer, :work))))}: {labor.with_noun("hour", "hours")} of work lost."
 }
 
 pub fn state(standing: Standing) -> Text {
@@ -134,7 +161,7 @@ pub fn why_no_slot(plan: Plan, job: Reviewed, from: Slot) -> Text {
 
   last = from + slots_searched - 1
   searched = "from {calendar.date(hour_of(from))} to {calendar.date(hour_of(last))}"
-  if job.job.part == :work and job.layer.keeps_out(plan.waits) is not none {
+  if job.job.part == :work and job.layer.keeps_out(plan.waits, job.booking) is not none {
     return "No clear slot {searched} fits the hours that the residents have agreed to be away."
   }
 

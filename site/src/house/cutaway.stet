@@ -69,7 +69,12 @@ view Layers(zone: Zone, lane: [Seen]) {
 }
 
 view InPlace(seen: Seen, area: Area) {
-  done = area.filled(F64(seen.labor_done) / F64(seen.layer.work.labor))
+  // A layer stays in place while it's repaired.
+  done = if seen.round > 0 {
+    area
+  } else {
+    area.filled(F64(seen.labor_done) / F64(seen.layer.work_in(0).labor))
+  }
 
   <Patch class="in-place material-{seen.layer.material.name}" area={done}/>
   <Patch class="shadow" area={Area { ..done, x: done.x - 3.0, width: 3.0 }}/>

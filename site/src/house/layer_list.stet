@@ -30,7 +30,7 @@ view LayerRow(number: Int, seen: Seen) {
     class="plain layer stage-{seen.stage.name} material-{seen.layer.material.name}"
     class.buried={seen.gets_buried}
     class.due={@is_due}
-    on.click={desk.select(Job { layer: seen.layer.id, part: :work })}
+    on.click={desk.select(Job { layer: seen.layer.id, part: :work, round: seen.round })}
   >
     <span class="pin">"{number}"</span>
     <span class="material">{seen.layer.material.label}</span>
@@ -44,11 +44,14 @@ view LayerRow(number: Int, seen: Seen) {
 }
 
 fn progress(seen: Seen, waits: Waits, is_due: Bool) -> Text {
+  work = seen.layer.work_in(seen.round)
   match seen.stage {
-    :planned => "From {calendar.short_day(seen.layer.work.begins())}"
-    :under_way => "{seen.labor_done} of {seen.layer.work.labor} hours"
-    :drying => "Wet till {calendar.short_day(seen.layer.dry_at(waits))}"
+    :planned => "From {calendar.short_day(work.begins())}"
+    :under_way if seen.round > 0 => "Repair, {seen.labor_done} of {work.labor} h"
+    :under_way => "{seen.labor_done} of {work.labor} hours"
+    :drying => "Wet till {calendar.short_day(seen.layer.dries(waits, work).to)}"
     :uninspected => "Not inspected"
+    :failed => "Failed"
     :done if seen.gets_buried => "Too late"
     :done if is_due => "Unconfirmed"
     :done => if seen.layer.inspection is none { "Done" } else { "Inspected" }

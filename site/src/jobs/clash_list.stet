@@ -96,14 +96,15 @@ view Card(job: Reviewed, is_selected: Bool) {
 
 // The timeline only has these hours in tips, which the keyboard can't reach.
 view Waits(job: Reviewed) {
-  drying = job.layer.dries(desk.shown.waits)
+  drying = job.layer.dries(desk.shown.waits, job.booking)
 
   if drying.from < drying.to {
     <p class="wait muted">"{job.layer.material.label} dries {calendar.span(drying)}."</p>
   }
 
   // If they haven't agreed, the clash gives the hours.
-  if job.layer.keeps_out(desk.shown.waits) is some(away) and not job.clashes.has(:residents_home) {
+  if job.layer.keeps_out(desk.shown.waits, job.booking) is some(away)
+      and not job.clashes.has(:residents_home) {
     <p class="wait muted">"Residents must be away {calendar.span(away)}."</p>
   }
 }
@@ -113,7 +114,7 @@ view WaysOut(job: Reviewed) {
   live offer = offer_for(desk.shown, job, @from)
 
   fn record_absence() {
-    needed = job.layer.keeps_out(desk.shown.waits) else return
+    needed = job.layer.keeps_out(desk.shown.waits, job.booking) else return
     desk.select(job.job)
     edits.make(plan => plan.add_absence(job.layer.house, needed))
   }

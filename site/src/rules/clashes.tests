@@ -32,11 +32,11 @@ test "another house shares the crews, the machine and the inspector, but no laye
   var plan = one_wall()
   other = plan.add_layer(plan.add_house("B"), :wall, :cellulose, slots(0, 2))
   expect find(plan, 3, :work, slots(0, 8)) == []
-  expect find(plan, 3, :work, slots(1, 8)) == [:crew_taken(1), :blower_taken(1)]
-  expect find(plan, 3, :inspection, slots(33, 2)) == [:inspector_taken(1)]
+  expect find(plan, 3, :work, slots(1, 8)) == [:crew_taken(1, 0), :blower_taken(1, 0)]
+  expect find(plan, 3, :inspection, slots(33, 2)) == [:inspector_taken(1, 0)]
 
   plan.assign(other, :finishers)
-  expect find(plan, 3, :work, slots(1, 8)) == [:blower_taken(1)]
+  expect find(plan, 3, :work, slots(1, 8)) == [:blower_taken(1, 0)]
 }
 
 test "absences that touch count as one, and a gap of an hour between them doesn't" {
@@ -60,6 +60,7 @@ test "a double booking names every job that it meets, whether earlier or later i
   }
 
   expect find(plan, 2, :work, slots(3, 4))
-    == [:crew_taken(0), :blower_taken(0), :crew_taken(3), :blower_taken(3)]
-  expect find(plan, 2, :inspection, slots(43, 4)) == [:inspector_taken(0), :inspector_taken(3)]
+    == [:crew_taken(0, 0), :blower_taken(0, 0), :crew_taken(3, 0), :blower_taken(3, 0)]
+  expect find(plan, 2, :inspection, slots(43, 4))
+    == [:inspector_taken(0, 0), :inspector_taken(3, 0)]
 }

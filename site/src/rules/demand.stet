@@ -4,15 +4,19 @@ import ./materials { Crew }
 import ./plan { House, Plan }
 
 pub fn of_crew(plan: Plan, crew: Crew) -> List<Booking> {
-  plan.layers.filter(layer => layer.crew == crew).map(layer => layer.work)
+  plan.layers.flat_map(
+    layer => layer.rounds().filter(it => layer.crew_in(it) == crew).map(it => layer.work_in(it))
+  )
 }
 
 pub fn of_blower(plan: Plan) -> List<Booking> {
-  plan.layers.filter(layer => layer.material.needs_blower()).map(layer => layer.work)
+  plan.layers
+    .filter(layer => layer.material.needs_blower())
+    .flat_map(layer => layer.rounds().map(it => layer.work_in(it)))
 }
 
 pub fn of_inspector(plan: Plan) -> List<Booking> {
-  plan.layers.filter_map(layer => layer.inspection)
+  plan.layers.flat_map(layer => layer.rounds().filter_map(it => layer.visit_in(it)))
 }
 
 spec fn takes(booking: Booking, slot: Int) -> Bool {
@@ -37,12 +41,15 @@ pub fn double_booked(bookings: [Booking]) -> List<Booking> {
   doubled
 }
 
-// Some layer of this house is going in at this hour, or its re-entry time isn't up.
+// Some layer of this house is going in or being repaired at this hour, or its re-entry time isn't
+// up.
 pub spec fn is_unsafe(plan: Plan, house: House, hour: Int) -> Bool {
   any layer in plan.layers {
     layer.house == house.id
       and plan.waits.after(layer.material).reentry is some(reentry)
-      and layer.work.begins() <= hour < layer.work.ends() + reentry
+      and any round in 0..=layer.last_round() {
+        layer.work_in(round).begins() <= hour < layer.work_in(round).ends() + reentry
+      }
   }
 }
 
@@ -53,9 +60,15 @@ spec fn includes(spans: [Span], hour: Int) -> Bool {
 pub fn must_be_away(plan: Plan, house: House) -> List<Span> {
   claim every hour: Int { includes(result, hour) == is_unsafe(plan, house, hour) }
 
-  plan.layers
-    .filter(layer => layer.house == house.id)
-    .filter_map(layer => layer.keeps_out(plan.waits))
+  var spans = List<Span>()
+  for layer in plan.layers {
+    if layer.house != house.id { continue }
+    for round in 0..=layer.last_round() {
+      if layer.keeps_out(plan.waits, layer.work_in(round)) is some(span) { spans.push(span) }
+    }
+  }
+
+  spans
 }
 
 // The runs of hours in which the residents must be away, and haven't agreed to be.

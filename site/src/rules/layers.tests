@@ -47,6 +47,7 @@ test "a pass counts whatever the wait becomes, though the layer dries by that wa
 }
 
 test "foam keeps the residents out from its start until a day after its end" {
-  expect Layer { ..cellulose, material: :foam }.keeps_out(Waits {}) == Span { from: 106, to: 136 }
-  expect cellulose.keeps_out(Waits {}) is none
+  expect Layer { ..cellulose, material: :foam }.keeps_out(Waits {}, cellulose.work)
+    == Span { from: 106, to: 136 }
+  expect cellulose.keeps_out(Waits {}, cellulose.work) is none
 }

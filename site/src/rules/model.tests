@@ -6,7 +6,7 @@ import ./demand
 import ./hours { Booking, Span, last_week }
 import ./layers { Stage }
 import ./materials { Crew, Material, Wait, Zone }
-import ./plan { Job, Part, Plan }
+import ./plan { Job, Part, Plan, latest_job }
 import ./review { review }
 import ./standing { Standing, standing_of }
 
@@ -17,6 +17,8 @@ type Pick = Int where 0 <= it < 4
 
 const picks: List<Material> = [:cellulose, :loose_fill, :foam, :wallboard]
 
+// `earlier` is the work and the visit of up to two rounds that failed. A layer only has those if it
+// has a visit, and all that's beneath it is recorded.
 data Sketch {
   is_next_door: Bool,
   is_attic: Bool,
@@ -25,9 +27,11 @@ data Sketch {
   start: Start,
   labor: Hours,
   visit: Start?,
+  earlier: [(Crew, Start, Start)?; 2],
 }
 
-// `recorded` says how many of each lane's jobs have a record, counting from the deepest.
+// `recorded` says how many of each lane's jobs have a record, counting from the deepest and leaving
+// out the rounds that failed.
 data Model {
   layers: [Sketch; 6],
   waits: [(Delay, Delay?); 4],
@@ -78,15 +82,52 @@ fn Model.is_recorded(self, at: Size, part: Part) -> Bool {
   @under(at, part).size < @recorded[@layers[at].lane()]
 }
 
+// Each round as a layer of its own, with the last one last.
+fn Model.rounds(self, at: Size) -> List<Sketch> {
+  layer = @layers[at]
+  if layer.visit is none or @under(at, :work).size > @recorded[layer.lane()] { return [layer] }
+  layer.earlier
+      .filter_map(it => it)
+      .map(it => Sketch { ..layer, crew: it.0, start: it.1, labor: 3, visit: it.2 })
+    + [layer]
+}
+
+// Every round of every layer, with its position and its number.
+fn Model.all_rounds(self) -> List<(Size, Size, Sketch)> {
+  var found = List<(Size, Size, Sketch)>()
+  for at in 0..@layers.size {
+    for round, sketch in @rounds(at) { found.push((at, round, sketch)) }
+  }
+
+  found
+}
+
+fn Model.other_rounds(self, at: Size) -> List<(Size, Size, Sketch)> {
+  @all_rounds().filter(it => it.0 != at or it.1 + 1 < @rounds(at).size)
+}
+
+fn Model.fails_later(self, at: Size, hour: Int) -> Bool {
+  @other_rounds(at).any(it => it.0 == at and it.2.visit_hours().any(visited => visited >= hour))
+}
+
 fn meet(a: [Int], b: [Int]) -> Bool { a.any(hour => b.has(hour)) }
 
 fn Model.stage(self, at: Size, hour: Int) -> Stage {
-  layer = @layers[at]
+  rounds = @rounds(at)
+  var round = 0
+  while round + 1 < rounds.size and rounds[round].visit_hours().all(it => it < hour) {
+    if hour < rounds[round + 1].hours()[0] { return :failed }
+    round += 1
+  }
+
+  layer = rounds[round]
   dry = layer.finished() + @waits[layer.pick].0
-  if layer.hours().all(it => it >= hour) { return :planned }
+  if round == 0 and layer.hours().all(it => it >= hour) { return :planned }
   if layer.hours().any(it => it >= hour) { return :under_way }
   if hour < dry { return :drying }
-  counts = @is_recorded(at, :inspection) or layer.visit_hours().all(it => it >= dry)
+  if round + 1 < rounds.size { return :uninspected }
+  counts = @is_recorded(at, :inspection)
+    or layer.visit_hours().all(it => it >= dry and not @fails_later(at, it))
   if counts and layer.visit_hours().all(it => it < hour) { :done } else { :uninspected }
 }
 
@@ -103,13 +144,13 @@ fn Model.is_anyone_home(self, layer: Sketch) -> Bool {
   false
 }
 
-// The layers that have this one's house closed in any of these hours.
-fn Model.closers(self, layer: Sketch, hours: [Int]) -> List<Size> {
-  var found = List<Size>()
-  for i, other in @layers {
+// The rounds that have this layer's house closed in any of these hours.
+fn Model.closers(self, layer: Sketch, hours: [Int]) -> List<(Size, Size)> {
+  var found = List<(Size, Size)>()
+  for (i, round, other) in @all_rounds() {
     reentry = @waits[other.pick].1 else continue
     is_closed = hours.any(hour => other.hours()[0] <= hour < other.finished() + reentry)
-    if other.is_next_door == layer.is_next_door and is_closed { found.push(i) }
+    if other.is_next_door == layer.is_next_door and is_closed { found.push((i, round)) }
   }
 
   found
@@ -125,15 +166,16 @@ fn Model.work_clashes(self, at: Size) -> List<Clash> {
     if is_same_lane and stage != :done { found.push(:buries(i, stage)) }
   }
 
-  for i, other in @layers {
-    if i == at or not meet(layer.hours(), other.hours()) { continue }
-    if other.crew == layer.crew { found.push(:crew_taken(i)) }
-    if other.is_blown() and layer.is_blown() { found.push(:blower_taken(i)) }
+  for (i, round, other) in @other_rounds(at) {
+    if not meet(layer.hours(), other.hours()) { continue }
+    if other.crew == layer.crew { found.push(:crew_taken(i, round)) }
+    if other.is_blown() and layer.is_blown() { found.push(:blower_taken(i, round)) }
   }
 
   if @is_anyone_home(layer) { found.push(:residents_home) }
-  for i in @closers(layer, layer.hours()) {
-    if @layers[i].pick != layer.pick { found.push(:house_closed(i)) }
+  if @fails_later(at, layer.hours()[0]) { found.push(:before_failure) }
+  for (i, round) in @closers(layer, layer.hours()) {
+    if @layers[i].pick != layer.pick { found.push(:house_closed(i, round)) }
   }
 
   found
@@ -143,18 +185,29 @@ fn Model.visit_clashes(self, at: Size) -> List<Clash> {
   if @is_recorded(at, :inspection) { return [] }
   layer = @layers[at]
   var found = List<Clash>()
-  if @stage(at, layer.visit_hours()[0]) != :uninspected { found.push(:too_soon_to_inspect) }
-  for i, other in @layers {
-    if i != at and meet(layer.visit_hours(), other.visit_hours()) {
-      found.push(:inspector_taken(i))
-    }
+  if layer.visit_hours()[0] < layer.finished() + @waits[layer.pick].0 {
+    found.push(:too_soon_to_inspect)
   }
 
-  for i in @closers(layer, layer.visit_hours()) { found.push(:house_closed(i)) }
+  for (i, round, other) in @other_rounds(at) {
+    if meet(layer.visit_hours(), other.visit_hours()) { found.push(:inspector_taken(i, round)) }
+  }
+
+  if @fails_later(at, layer.visit_hours()[0]) { found.push(:before_failure) }
+  for (i, round) in @closers(layer, layer.visit_hours()) { found.push(:house_closed(i, round)) }
   found
 }
 
+fn Sketch.booked_work(self, week: Int) -> Booking {
+  Booking { start: week * 40 + @start, labor: @labor }
+}
+
+fn Sketch.booked_visit(self, week: Int) -> Booking? {
+  Booking { start: week * 40 + (try @visit), labor: 2 }
+}
+
 fn Model.as_plan(self, week: Int) -> Plan {
+  later = (week + 3) * 168
   var plan = Plan(week)
   (here, next_door) = (plan.add_house("A"), plan.add_house("B"))
   for pick, (drying, reentry) in @waits { plan.set_wait(picks[pick], Wait { drying, reentry }) }
@@ -166,19 +219,26 @@ fn Model.as_plan(self, week: Int) -> Plan {
   for at, layer in @layers {
     house = if layer.is_next_door { next_door } else { here }
     zone = if layer.is_attic { Zone.attic } else { :wall }
-    id = plan.add_layer(house, zone, picks[layer.pick], Booking {
-      start: week * 40 + layer.start,
-      labor: layer.labor,
-    })
-
-    plan.assign(id, layer.crew)
-    plan.set_inspection(id, layer.visit.map(start => Booking {
-      start: week * 40 + start,
-      labor: 2,
-    }))
+    rounds = @rounds(at)
+    id = plan.add_layer(house, zone, picks[layer.pick], rounds[0].booked_work(week))
+    plan.set_inspection(id, rounds[0].booked_visit(week))
+    for round, sketch in rounds {
+      plan.assign(id, sketch.crew, round: round)
+      next = rounds.get(round + 1) else break
+      visit = next.booked_visit(week) else panic("only a layer with a visit has failed")
+      plan.confirm(Job { layer: id, part: :work, round }, later)
+      plan.fail_inspection(
+        Job { layer: id, part: :inspection, round },
+        later,
+        next.booked_work(week),
+        visit,
+      )
+    }
 
     for part in layer.parts() {
-      if @is_recorded(at, part) { plan.confirm(Job { layer: id, part }, (week + 3) * 168) }
+      if @is_recorded(at, part) {
+        plan.confirm(Job { layer: id, part, round: rounds.size - 1 }, later)
+      }
     }
   }
 
@@ -187,12 +247,15 @@ fn Model.as_plan(self, week: Int) -> Plan {
 
 test "every verdict agrees with the model, at either end of the calendar" (model: Model) {
   expect_same_verdicts(model)
-  expect_same_verdicts(Model { ..model, recorded: [0; 4] })
+  var unrecorded = Model { ..model, recorded: [0; 4] }
+  for edit layer in unrecorded.layers { layer.earlier = [none, none] }
+  expect_same_verdicts(unrecorded)
 }
 
 fn expect_same_verdicts(model: Model) {
   var expected = List<List<Clash>>()
   for at, layer in model.layers {
+    for _ in 1..model.rounds(at).size { expected.append([[], []]) }
     expected.push(model.work_clashes(at))
     if layer.visit is not none { expected.push(model.visit_clashes(at)) }
   }
@@ -223,7 +286,8 @@ test "the jobs that are at risk agree with the model" (model: Model) {
   plan = model.as_plan(0)
   for job in review(plan) {
     is_at_risk = standing_of(plan, job, 0) is :at_risk(_, _)
-    is_open = not model.is_recorded(job.at, job.job.part)
+    is_open =
+      job.job.round + 1 == model.rounds(job.at).size and not model.is_recorded(job.at, job.job.part)
     expect is_at_risk == (is_open and job.clashes.is_empty() and model.is_doomed(job.at))
   }
 }
@@ -269,11 +333,12 @@ test "the rows for crews, the machine and the inspector agree with the model" (
   crew: Crew,
 ) {
   plan = model.as_plan(0)
+  rounds = model.all_rounds().map(it => it.2)
   expect hours_drawn(demand.of_crew(plan, crew))
-    == model.layers.filter(it => it.crew == crew).flat_map(it => it.hours())
+    == rounds.filter(it => it.crew == crew).flat_map(it => it.hours())
   expect hours_drawn(demand.of_blower(plan))
-    == model.layers.filter(it => it.is_blown()).flat_map(it => it.hours())
-  expect hours_drawn(demand.of_inspector(plan)) == model.layers.flat_map(it => it.visit_hours())
+    == rounds.filter(it => it.is_blown()).flat_map(it => it.hours())
+  expect hours_drawn(demand.of_inspector(plan)) == rounds.flat_map(it => it.visit_hours())
 }
 
 test "all went as planned records what going down the list by hand would" (
@@ -285,7 +350,7 @@ test "all went as planned records what going down the list by hand would" (
   for job in listed {
     now = review(by_hand).first_where(it => it.job == job) else panic("no job has gone")
     may = model.under(now.at, job.part)
-      .all(it => by_hand.record(Job { layer: by_hand.layers[it.0].id, part: it.1 }) is not none)
+      .all(it => by_hand.record(latest_job(by_hand.layers[it.0], it.1)) is not none)
     if may and standing_of(by_hand, now, 2 * Int(reached)) == :unconfirmed {
       by_hand.confirm(job, 2 * Int(reached))
       count += 1
@@ -294,4 +359,11 @@ test "all went as planned records what going down the list by hand would" (
 
   expect confirm_as_planned(edit at_one_go, 2 * Int(reached)) == count
   expect at_one_go == by_hand
+}
+
+test "each layer's stage agrees with the model at any hour" (model: Model, hour: u8) {
+  plan = model.as_plan(0)
+  for at, layer in plan.layers {
+    expect layer.stage_at(plan.waits, hour) == model.stage(at, hour)
+  }
 }

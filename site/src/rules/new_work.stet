@@ -128,7 +128,7 @@ fn best_slot(plan: Plan, at: Size, part: Part, labor: Labor, from: Slot) -> Book
   for start in from..from + slots_searched {
     booking = Booking { start, labor }
     if clashes.find(plan, at, part, booking) == [:residents_home]
-        and not shuts_out_any(plan, Layer { ..plan.layers[at], work: booking }) {
+        and not shuts_out_any(plan, plan.layers[at], booking) {
       return booking
     }
   }
@@ -138,9 +138,10 @@ fn best_slot(plan: Plan, at: Size, part: Part, labor: Labor, from: Slot) -> Book
   Booking { start: max(from, all_dry), labor }
 }
 
-fn shuts_out_any(plan: Plan, closer: Layer) -> Bool {
+fn shuts_out_any(plan: Plan, closer: Layer, work: Booking) -> Bool {
   plan.layers.any(layer => {
-    if shuts_out(closer, plan.waits, layer, :work, layer.work) { return true }
-    layer.inspection is some(visit) and shuts_out(closer, plan.waits, layer, :inspection, visit)
+    if shuts_out(closer, work, plan.waits, layer, :work, layer.work) { return true }
+    layer.inspection is some(visit)
+      and shuts_out(closer, work, plan.waits, layer, :inspection, visit)
   })
 }

@@ -221,30 +221,32 @@ pub fn damage(plan: Plan, reviewed: Reviewed) -> List<Layer> {
   outermost_first.map(at => plan.layers[at])
 }
 
-// A clash's kind, and the id of the other layer.
-spec fn cause(plan: Plan, clash: Clash) -> (Str, Int?) {
+// A clash's kind, the id of the other layer, and the other job's round.
+spec fn cause(plan: Plan, clash: Clash) -> (Str, Int?, Size) {
   match clash {
-    :buries(i, _) => ("buries", plan.layers.get(i)?.id)
-    :crew_taken(i) => ("crew", plan.layers.get(i)?.id)
-    :blower_taken(i) => ("blower", plan.layers.get(i)?.id)
-    :inspector_taken(i) => ("inspector", plan.layers.get(i)?.id)
-    :house_closed(i) => ("closed", plan.layers.get(i)?.id)
-    :too_soon_to_inspect => ("too soon", none)
-    :residents_home => ("residents", none)
+    :buries(i, _) => ("buries", plan.layers.get(i)?.id, 0)
+    :crew_taken(i, round) => ("crew", plan.layers.get(i)?.id, round)
+    :blower_taken(i, round) => ("blower", plan.layers.get(i)?.id, round)
+    :inspector_taken(i, round) => ("inspector", plan.layers.get(i)?.id, round)
+    :house_closed(i, round) => ("closed", plan.layers.get(i)?.id, round)
+    :too_soon_to_inspect => ("too soon", none, 0)
+    :residents_home => ("residents", none, 0)
+    :before_failure => ("before failure", none, 0)
   }
 }
 
-// Whether clashes in two plans are of the same kind, and with the same layer. A change may have
-// given that layer another position or stage.
+// Whether clashes in two plans are of the same kind, and with the same layer and round. A change
+// may have given that layer another position or stage.
 fn is_same_clash(before: Plan, had: Clash, after: Plan, has: Clash) -> Bool {
   claim result == (cause(before, had) == cause(after, has))
 
   match (had, has) {
-    (:buries(i, _), :buries(j, _))
-      | (:crew_taken(i), :crew_taken(j))
-      | (:blower_taken(i), :blower_taken(j))
-      | (:inspector_taken(i), :inspector_taken(j))
-      | (:house_closed(i), :house_closed(j)) => before.layers.get(i)?.id == after.layers.get(j)?.id
+    (:buries(i, _), :buries(j, _)) => before.layers.get(i)?.id == after.layers.get(j)?.id
+    (:crew_taken(i, was), :crew_taken(j, round))
+      | (:blower_taken(i, was), :blower_taken(j, round))
+      | (:inspector_taken(i, was), :inspector_taken(j, round))
+      | (:house_closed(i, was), :house_closed(j, round)) =>
+        was == round and before.layers.get(i)?.id == after.layers.get(j)?.id
     else => had == has
   }
 }

@@ -3,12 +3,14 @@ import ./demand
 import ./hours { Hour }
 import ./layers { Layer, Stage }
 import ./materials { Zone }
-import ./plan { House, Plan }
+import ./plan { House, Part, Plan, booking_of }
 import ./review { buried_by, comes_out_for, covers_too_soon, tear_out }
 
 // `gets_buried` and `gets_torn_out` are about the whole plan, so they show at any hour.
+// `labor_done` is of the round that the layer has reached.
 pub data Seen {
   layer: Layer,
+  round: Size,
   stage: Stage,
   labor_done: Int,
   has_crew: Bool,
@@ -23,9 +25,10 @@ pub data Snapshot { layers: List<Seen>, residents: Residents }
 
 spec fn shows_progress(seen: Seen, plan: Plan, hour: Hour) -> Bool {
   seen.stage == seen.layer.stage_at(plan.waits, hour)
-    and seen.labor_done == seen.layer.work.labor_done_by(hour)
-    and seen.has_crew == seen.layer.work.is_at_work(hour)
-    and seen.has_inspector == (seen.layer.inspection is some(visit) and visit.is_at_work(hour))
+    and seen.round == seen.layer.round_at(hour)
+    and seen.labor_done == seen.layer.work_in(seen.round).labor_done_by(hour)
+    and seen.has_crew == is_attended(seen.layer, :work, hour)
+    and seen.has_inspector == is_attended(seen.layer, :inspection, hour)
 }
 
 spec fn shows_fate(seen: Seen, plan: Plan) -> Bool {
@@ -55,18 +58,32 @@ pub fn Snapshot.new(plan: Plan, house: House, hour: Hour) -> Snapshot {
     if layer.house != house.id { continue }
     prove plan.position_of(layer.id) == at
     torn_out.extend(tear_out(plan, at))
+    round = layer.round_at(hour)
     layers.push(Seen {
       layer,
+      round,
       stage: layer.stage_at(plan.waits, hour),
-      labor_done: layer.work.labor_done_by(hour),
-      has_crew: layer.work.is_at_work(hour),
-      has_inspector: layer.inspection?.is_at_work(hour) else false,
+      labor_done: layer.work_in(round).labor_done_by(hour),
+      has_crew: is_attended(layer, :work, hour),
+      has_inspector: is_attended(layer, :inspection, hour),
       gets_buried: buried_by(plan, at) is not none,
       gets_torn_out: torn_out.has(at),
     })
   }
 
   Snapshot { layers, residents: residents_at(plan, house, hour) }
+}
+
+fn is_attended(layer: Layer, part: Part, hour: Hour) -> Bool {
+  claim result == any round in 0..=layer.last_round() {
+    booking_of(layer, part, round) is some(booking) and booking.is_at_work(hour)
+  }
+
+  for round in 0..=layer.last_round() {
+    if booking_of(layer, part, round) is some(booking) and booking.is_at_work(hour) { return true }
+  }
+
+  false
 }
 
 fn residents_at(plan: Plan, house: House, hour: Hour) -> Residents {

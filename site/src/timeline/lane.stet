@@ -2,7 +2,7 @@
 import icons { Icon }
 import ../calendar
 import ../desk
-import ../rules/hours { Span }
+import ../rules/hours { Booking, Span }
 import ../rules/layers { Layer }
 import ../rules/materials { Zone }
 import ../rules/offers { earliest_clear }
@@ -27,7 +27,7 @@ pub view Lane(house: Int, zone: Zone) {
     if desk.selected is some(job) and @jobs.has(job) and job.has_clash() { <Opening job={job}/> }
     for i, job in @jobs {
       <div class="tier" style.top="{@rows[i] * row_pixels}px" style.height="{row_pixels}px">
-        if job.job.part == :work { <Drying layer={job.layer}/> }
+        if job.job.part == :work { <Drying layer={job.layer} work={job.booking}/> }
         <Stretch span={job.booking.span()}><Bar job={job}/></Stretch>
       </div>
     }
@@ -75,8 +75,8 @@ view Opening(job: Reviewed) {
   ></Stretch>
 }
 
-view Drying(layer: Layer) {
-  span = layer.dries(desk.shown.waits)
+view Drying(layer: Layer, work: Booking) {
+  span = layer.dries(desk.shown.waits, work)
 
   <Stretch
     class="drying"
