@@ -41,6 +41,7 @@ claim before store.restore(_) { dialog.confirm returned true }
 claim never uses Plan.rebook except [
   edits.rebook,
   new_work.add_layer,
+  new_work.record_failure,
   offers.offer_for,
   desk.as_if_dropped,
 ]
@@ -51,6 +52,9 @@ claim never uses Plan.set_inspection except [
   sample.add_houses,
   Plan.drop_inspection,
 ]
+
+// A failure is only recorded along with finding slots for its repair and its new visit.
+claim never uses Plan.fail_inspection except [new_work.record_failure]
 
 view Page() {
   var listener = shortcuts.Listener()

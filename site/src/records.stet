@@ -1,8 +1,11 @@
 // Recording what really happened.
 import widgets/dialog
+import widgets/toasts
 import ./desk
 import ./edits
 import ./rules/confirming { confirm_as_planned }
+import ./rules/hours { slots_before }
+import ./rules/new_work
 import ./rules/plan { Job, Record }
 import ./rules/review { Reviewed }
 import ./store
@@ -23,8 +26,20 @@ pub action mark(job: Job, record: Record) {
     if not is_sure { return }
   }
 
+  if record == :failed { return record_failure(job) }
   reached = store.reached
   edits.make(plan => plan.confirm(job, reached))
+}
+
+fn record_failure(job: Job) {
+  (reached, from) = (store.reached, slots_before(store.now))
+  edits.make(plan => new_work.record_failure(edit plan, job, reached, from))
+
+  // They may be in other weeks, and their cards behind a dialog.
+  repair = verdict_on(Job { ..job, part: :work, round: job.round + 1 }) else return
+  visit = verdict_on(Job { ..job, round: job.round + 1 }) else return
+  kind: toasts.Kind = if repair.has_clash() or visit.has_clash() { :warning } else { :info }
+  toasts.show(words.newly_booked(repair, visit), kind: kind, duration: 10s)
 }
 
 fn verdict_on(job: Job) -> Reviewed? { desk.jobs.first_where(it => it.job == job) }

@@ -186,3 +186,12 @@ pub fn why_refused(plan: Plan, refusal: Refusal) -> Text {
     :rests_on_unrecorded(job) => "Record the {noun_of(plan, job)} first."
   }
 }
+
+pub fn newly_booked(repair: Reviewed, visit: Reviewed) -> Text {
+  "The repair is booked for {when_booked(repair)}, and the new inspection for {when_booked(visit)}."
+}
+
+fn when_booked(job: Reviewed) -> Text {
+  when = calendar.day_and_time(job.booking.begins())
+  if job.has_clash() { "{when}, where it clashes" } else { when }
+}

@@ -46,6 +46,12 @@ pub view Help(on.close) {
       <li>
         "A job with no clash is at risk if its layer gets buried, or would have to be torn out."
       </li>
+      <li>
+        "Once a job has ended, mark it Finished, Passed or Failed. Until then it's unconfirmed, and what rests on it is on hold."
+      </li>
+      <li>
+        "A failed inspection books a repair and a new visit. A recorded job can't be changed unless you take its record back."
+      </li>
       <li>"Moving a job never moves another. If it makes another clash, you're told."</li>
     </ul>
     <p>"The left and right arrows move a job's bar by a working hour, or with Shift by a day."</p>

@@ -70,7 +70,7 @@ pub view StateBadge(state: Str) {
     class="badge"
     class.success={state is "Finished" | "Passed"}
     class.warning={state is "At risk" | "Unconfirmed" | "On hold"}
-    class.danger={state == "Clashes"}
+    class.danger={state is "Clashes" | "Failed"}
   >
     {state}
   </span>

@@ -103,6 +103,9 @@ view Pin(seen: Seen, number: Int, strip: Area) {
     if seen.stage == :uninspected {
       <circle cx="11" cy="-5" r="6" fill="#b45f06"/>
       <text class="sign" x="11" y="-1.5">"?"</text>
+    } else if seen.stage == :failed {
+      <circle cx="11" cy="-5" r="6" fill="#d92d20"/>
+      <text class="sign" x="11" y="-1.5">"×"</text>
     } else if seen.stage == :done and seen.layer.inspection is not none and not seen.gets_buried {
       <circle cx="11" cy="-5" r="6" fill="#1e8449"/>
       <path class="tick" d="M8-5l2 2.5l4-5"/>

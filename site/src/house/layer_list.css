@@ -92,6 +92,7 @@ li { margin: 0 }
 
 .stage-drying .progress { color: light-dark(#17649e, #7cc0f2) }
 .stage-uninspected .progress { color: var(--warning) }
+.stage-failed .progress { color: var(--destructive); font-weight: 600 }
 .stage-done .progress { color: var(--success) }
 .stage-done.due .progress { color: var(--warning) }
 .stage-done.buried .progress { color: var(--destructive) }

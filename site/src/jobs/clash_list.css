@@ -90,6 +90,7 @@ p { margin: 0 }
   gap: 4px;
 }
 
+.failed .verdict { color: var(--destructive) }
 .caution, .in-doubt .verdict { color: var(--warning) }
 
 /* In one column the cards go last, or they'd push the timeline about in the middle of a drag. */

@@ -60,7 +60,8 @@ view Card(job: Reviewed, is_selected: Bool) {
   <article
     class="job-card"
     class.selected={is_selected}
-    class.clear={@standing is :clear | :recorded(_)}
+    class.clear={@standing is :clear | :recorded(:finished | :passed)}
+    class.failed={@standing == :recorded(:failed)}
     class.in-doubt={@standing is :at_risk(_, _) | :unconfirmed | :on_hold(_, _)}
     tabindex="-1"
   >

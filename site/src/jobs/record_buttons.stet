@@ -7,7 +7,7 @@ import ../store
 import ../words
 
 pub view RecordButtons(job: Reviewed) {
-  live choices: List<Record> = if job.job.part == :work { [:finished] } else { [:passed] }
+  live choices: List<Record> = if job.job.part == :work { [:finished] } else { [:passed, :failed] }
 
   match desk.shown.why_not_record(job.job, store.reached) {
     none => <div class="recording">

@@ -1,12 +1,13 @@
 // Fits new layers and houses around the jobs that are already booked.
 import ./clashes { is_clear, shuts_out }
-import ./hours { Booking, Labor, Slot, slots_before }
+import ./hours { Booking, Hour, Labor, Slot, slots_before }
 import ./layers { Layer }
 import ./materials { Material, Zone }
 import ./offers { earliest_clear, slots_searched }
-import ./plan { House, Job, Part, Plan, is_recorded_from }
+import ./plan { House, Job, Part, Plan, is_recorded_from, is_repair_of, latest_job }
 
 const inspection_labor = 2
+const repair_labor = 2
 
 // From the deepest layer outward.
 table usual_layers(zone: Zone) -> List<Material> {
@@ -116,6 +117,42 @@ pub fn require_inspection(edit plan: Plan, layer_id: Int, from: Slot) {
   at = plan.position_of(layer_id) else return
   if plan.layers[at].inspection is not none { return }
   plan.set_inspection(layer_id, best_slot(plan, at, :inspection, inspection_labor, from))
+}
+
+// Marks an inspection Failed, and books a repair and then a new visit.
+pub fn record_failure(edit plan: Plan, job: Job, reached: Hour, from: Slot) {
+  require job.part == :inspection
+  claim fails == ((old plan).why_not_record(job, reached) is not none)
+  claim identical(plan.houses, old plan.houses) and identical(plan.waits, old plan.waits)
+  claim plan.first_week == old plan.first_week and plan.layers.size == old plan.layers.size
+  claim every at, was in old plan.layers {
+    layer = plan.layers[at]
+    if succeeds and job == latest_job(was, :inspection) and was.inspection is not none {
+      is_repair_of(was, layer)
+        and layer.work.labor == 2
+        and is_earliest(plan, at, :work, layer.work, from)
+        and layer.inspection is some(visit)
+        and visit.labor == 2
+        and is_earliest(plan, at, :inspection, visit, from)
+    } else {
+      layer == was
+    }
+  }
+
+  at = plan.position_of(job.layer) else return
+  failed = plan.booking(job) else return
+
+  // Until the repair has its slot, the new visit waits in the past, where it's in nobody's way.
+  plan.fail_inspection(job, reached, Booking { start: from, labor: repair_labor }, failed)
+  {
+    plan.rebook(latest_job(plan.layers[at], :work), best_slot(plan, at, :work, repair_labor, from))
+    plan.rebook(
+      latest_job(plan.layers[at], :inspection),
+      best_slot(plan, at, :inspection, inspection_labor, from),
+    )
+  } catch _ {
+    panic("a new round has no records")
+  }
 }
 
 // If no slot is clear, the next best is one that only needs the residents to agree, and shuts

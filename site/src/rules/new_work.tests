@@ -1,5 +1,6 @@
 import ../sample
 import ./materials { Wait }
+import ./plan { Refusal }
 import ./review { newly_clashing, review }
 
 test "a new house moves and upsets nothing, and only needs its residents to agree" {
@@ -67,4 +68,24 @@ test "a new layer and a new inspection wait for the house to reopen" {
   add_layer(edit foamed, house, :attic, :baffles, 0)
   require_inspection(edit foamed, foam, 0)
   expect foamed.layers[1].work.start == 12 and foamed.layers[0].inspection?.start == 12
+}
+
+test "a repair of blown material waits for the machine, and goes to the crew whose work failed" {
+  var wall = Plan(0)
+  cellulose = wall.add_layer(wall.add_house("A"), :wall, :cellulose, Booking { start: 0, labor: 6 })
+  _ = wall.add_layer(wall.add_house("B"), :attic, :loose_fill, Booking { start: 26, labor: 5 })
+  wall.assign(cellulose, :finishers)
+  wall.set_inspection(cellulose, Booking { start: 24, labor: 2 })
+  wall.confirm(Job { layer: cellulose, part: :work }, 82)
+  before = copy wall
+  visit = Job { layer: cellulose, part: :inspection }
+  expect record_failure(edit wall, visit, 81, 26) fails Refusal.not_over(82)
+
+  // The repair ends on Friday at 9 am, and dries over the weekend.
+  record_failure(edit wall, visit, 82, 26)
+  expect wall.layers[0].crew == :finishers
+    and wall.layers[0].work == Booking { start: 31, labor: 2 }
+  expect wall.layers[0].inspection == Booking { start: 40, labor: 2 }
+  wall.take_back(visit)
+  expect wall == before
 }

@@ -84,6 +84,8 @@
   background: #1e8449;
 }
 
+.flag.failed { background: var(--alarm) }
+
 .buried .shift {
   background-image: repeating-linear-gradient(135deg, #d92d2050 0 3px, transparent 3px 7px);
 }

@@ -120,7 +120,9 @@ view Bar(job: Reviewed) {
     }
     if job.has_clash() { <span class="flag">"!"</span> }
     if job.record() is some(record) {
-      <span class="flag {record.name}"><Icon name={icons.check}/></span>
+      <span class="flag {record.name}">
+        <Icon name={if record == :failed { icons.x } else { icons.check }}/>
+      </span>
     }
     if @is_held {
       <span class="landing">{calendar.day_and_time(job.booking.begins())}</span>
@@ -130,7 +132,7 @@ view Bar(job: Reviewed) {
 
 view BarLabel(job: Reviewed, hours: Int) {
   // An hour has room for a little under two letters.
-  word = job.layer.material.short
+  word = if job.job.round == 0 { job.layer.material.short } else { "Fix" }
 
   match job.job.part {
     :work if word.size < 2 * hours => "{word}"
