@@ -91,8 +91,7 @@ pub fn add_layer(
 
   if not plan.has_house(house) { return none }
   id = plan.add_layer(house, zone, material, Booking { start: from, labor: material.labor })
-  work = best_slot(plan, plan.layers.size - 1, :work, material.labor, from)
-  plan.rebook(Job { layer: id, part: :work }, work) catch _ { panic("a new layer has no records") }
+  place(edit plan, plan.layers.size - 1, :work, material.labor, from)
   id
 }
 
@@ -144,14 +143,73 @@ pub fn record_failure(edit plan: Plan, job: Job, reached: Hour, from: Slot) {
 
   // Until the repair has its slot, the new visit waits in the past, where it's in nobody's way.
   plan.fail_inspection(job, reached, Booking { start: from, labor: repair_labor }, failed)
-  {
-    plan.rebook(latest_job(plan.layers[at], :work), best_slot(plan, at, :work, repair_labor, from))
-    plan.rebook(
-      latest_job(plan.layers[at], :inspection),
-      best_slot(plan, at, :inspection, inspection_labor, from),
-    )
-  } catch _ {
-    panic("a new round has no records")
+  place(edit plan, at, :work, repair_labor, from)
+  spec repaired = plan
+  place(edit plan, at, :inspection, inspection_labor, from)
+  proof stays_earliest(repaired, plan, at, :work, plan.layers[at].work, from)
+}
+
+// Gives a new job, which has a booking only to hold its place, its best slot.
+fn place(edit plan: Plan, at: Size, part: Part, labor: Labor, from: Slot) {
+  require at < plan.layers.size
+
+  spec was = old plan.layers[at]
+  claim differs_only_in_when(old plan, plan, at)
+  claim match part {
+    :work => plan.layers[at].inspection == was.inspection
+      and plan.layers[at].work.labor == labor
+      and is_earliest(plan, at, part, plan.layers[at].work, from)
+    :inspection => plan.layers[at].work == was.work
+      and if was.inspection is not none {
+        plan.layers[at].inspection is some(visit)
+          and visit.labor == labor
+          and is_earliest(plan, at, part, visit, from)
+      }
+  }
+
+  spec before = plan
+  booking = best_slot(plan, at, part, labor, from)
+  plan.rebook(latest_job(plan.layers[at], part), booking) catch _ {
+    panic("a new job has no record")
+  }
+
+  proof stays_earliest(before, plan, at, part, booking, from)
+}
+
+// The plans are the same, but for when one layer's last round is booked.
+spec fn differs_only_in_when(before: Plan, after: Plan, at: Size) -> Bool {
+  identical(after.houses, before.houses)
+    and identical(after.waits, before.waits)
+    and after.first_week == before.first_week
+    and after.layers.size == before.layers.size
+    and every i, was in before.layers {
+      layer = after.layers[i]
+      layer
+        == if i == at {
+          Layer { ..was, work: layer.work, inspection: layer.inspection }
+        } else {
+          was
+        }
+    }
+}
+
+// Which slots are clear for a job doesn't depend on where it's booked, nor for work on its visit.
+proof fn stays_earliest(
+  before: Plan,
+  after: Plan,
+  at: Size,
+  part: Part,
+  booking: Booking,
+  from: Slot,
+) {
+  require at < before.layers.size and differs_only_in_when(before, after, at)
+  require part == :work or after.layers[at].work == before.layers[at].work
+  claim if is_earliest(before, at, part, booking, from) {
+    is_earliest(after, at, part, booking, from)
+  }
+
+  prove every other: Booking {
+    is_clear(after, at, part, other) == is_clear(before, at, part, other)
   }
 }
 

@@ -80,14 +80,31 @@ pub fn review(plan: Plan) -> List<Reviewed> {
   for at in 0..plan.layers.size {
     invariant every reviewed in jobs { reviewed.at < at }
 
-    for round in 0..=plan.layers[at].last_round() {
-      invariant every reviewed in jobs {
-        reviewed.at < at or (reviewed.at == at and reviewed.job.round < round)
-      }
+    jobs.append(review_layer(plan, at))
+  }
 
-      if review_job(plan, at, :work, round) is some(work) { jobs.push(work) }
-      if review_job(plan, at, :inspection, round) is some(visit) { jobs.push(visit) }
+  jobs
+}
+
+fn review_layer(plan: Plan, at: Size) -> List<Reviewed> {
+  require at < plan.layers.size
+  claim every round in 0..=plan.layers[at].last_round() {
+    every part: Part {
+      if review_job(plan, at, part, round) is some(job) { result.has(job) }
     }
+  }
+
+  claim every reviewed in result { reviewed.at == at and is_verdict_on(plan, reviewed) }
+  claim every i, a in result {
+    every j, b in result { i == j or a.job != b.job }
+  }
+
+  var jobs = List<Reviewed>()
+  for round in 0..=plan.layers[at].last_round() {
+    invariant every reviewed in jobs { reviewed.job.round < round }
+
+    if review_job(plan, at, :work, round) is some(work) { jobs.push(work) }
+    if review_job(plan, at, :inspection, round) is some(visit) { jobs.push(visit) }
   }
 
   jobs

@@ -5,7 +5,7 @@ import ./clashes { lies_beneath }
 import ./hours { Hour }
 import ./layers { Layer }
 import ./plan { Part, Plan, Record, booking_of, record_of }
-import ./review { Reviewed, buried_by, comes_out_for, covers_too_soon }
+import ./review { Reviewed, buried_by, comes_out_for, covers_too_soon, is_verdict_on }
 
 // A job is at risk because the layer at `cover` goes over the one at `buried` too soon. One that's
 // on hold names the oldest due job that it rests on.
@@ -90,15 +90,30 @@ pub fn standing_of(plan: Plan, job: Reviewed, reached: Hour) -> Standing {
 
   if job.record() is some(record) { return :recorded(record) }
   if job.has_clash() { return :clashing }
-  if buried_by(plan, job.at) is some(cover) { return :at_risk(cover, job.at) }
-  for lower in 0..job.at {
-    if not plan.layers[lower].shares_lane(plan.layers[job.at]) { continue }
-    if buried_by(plan, lower) is some(cover) and cover <= job.at { return :at_risk(cover, lower) }
-  }
-
+  if spoiling_burial(plan, job.at) is some((cover, buried)) { return :at_risk(cover, buried) }
   if job.booking.ends() <= reached { return :unconfirmed }
   (at, part) = oldest_due_under(plan, job, reached) else return :clear
   :on_hold(at, part)
+}
+
+// The positions of a cover and what it buries, if this layer gets buried or would be torn out.
+fn spoiling_burial(plan: Plan, at: Size) -> (Size, Size)? {
+  require at < plan.layers.size
+  claim (result is not none) == is_doomed(plan, at)
+  claim if result is some((cover, buried)) {
+    covers_too_soon(plan, cover, buried)
+      and (buried == at or (cover <= at and comes_out_for(plan, at, buried)))
+  }
+
+  if buried_by(plan, at) is some(cover) { return (cover, at) }
+  for lower in 0..at {
+    invariant every done in 0..lower { not comes_out_for(plan, at, done) }
+
+    if not plan.layers[lower].shares_lane(plan.layers[at]) { continue }
+    if buried_by(plan, lower) is some(cover) and cover <= at { return (cover, lower) }
+  }
+
+  none
 }
 
 spec fn is_oldest_due(plan: Plan, job: Reviewed, at: Size, part: Part, reached: Hour) -> Bool {
@@ -123,6 +138,18 @@ fn oldest_due_under(plan: Plan, job: Reviewed, reached: Hour) -> (Size, Part)? {
 
   var due = List<(Size, Part, Int)>()
   for at in 0..=job.at {
+    invariant every (lower, part, start) in due {
+      waits_for(plan, job, lower, part, reached) and start == start_of(plan, lower, part)
+    }
+
+    invariant every lower in 0..at {
+      every part: Part {
+        if waits_for(plan, job, lower, part, reached) {
+          due.has((lower, part, start_of(plan, lower, part)))
+        }
+      }
+    }
+
     layer = plan.layers[at]
     if not layer.shares_lane(plan.layers[job.at]) { continue }
     if (at < job.at or job.job.part == :inspection) and is_due(layer, :work, reached) {
@@ -136,4 +163,26 @@ fn oldest_due_under(plan: Plan, job: Reviewed, reached: Hour) -> (Size, Part)? {
 
   oldest = try due.min_by(it => it.2)
   (oldest.0, oldest.1)
+}
+
+// The harm that a failure warns of: no work is called clear if it goes over that layer before a new
+// visit has ended. Unless that has passed, it has to come after the failures and a dry repair.
+pub proof fn a_failed_layer_is_inspected_again(
+  plan: Plan,
+  job: Reviewed,
+  lower: Size,
+  reached: Hour,
+) {
+  require is_verdict_on(plan, job) and job.job.part == :work and lies_beneath(plan, lower, job.at)
+  require standing_of(plan, job, reached) == :clear
+
+  spec layer = plan.layers[lower]
+  claim every failure in layer.failures {
+    failure.visit.ends() <= job.booking.begins()
+      and layer.inspection is some(visit)
+      and visit.ends() <= job.booking.begins()
+      and (layer.has_passed
+        or visit.begins()
+          >= max(failure.visit.ends(), layer.work.ends() + plan.waits.after(layer.material).drying))
+  }
 }
