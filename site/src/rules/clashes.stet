@@ -209,6 +209,7 @@ fn closures(plan: Plan, at: Size, part: Part, booking: Booking) -> List<Clash> {
   layer = plan.layers[at]
   var found = List<Clash>()
   for i, other in plan.layers {
+    if other.house != layer.house { continue }
     for round in 0..=other.last_round() {
       if shuts_out(other, other.work_in(round), plan.waits, layer, part, booking) {
         found.push(:house_closed(i, round))
@@ -270,6 +271,8 @@ fn double_bookings(plan: Plan, at: Size, booking: Booking) -> List<Clash> {
   layer = plan.layers[at]
   var found = List<Clash>()
   for i, other in plan.layers {
+    // This passes over most layers quickly, since an offer asks about hundreds of slots.
+    if not other.has_failed() and booking.shared_with(other.work) is none { continue }
     for round in 0..=other.last_round() {
       is_itself = i == at and round == other.last_round()
       if is_itself or booking.shared_with(other.work_in(round)) is none { continue }
