@@ -5,7 +5,9 @@ import ../helpers {
   this_week,
 }
 import ../rules/plan { Plan }
+import ../rules/plan_file
 import ../rules/review { review }
+import ../sample
 
 with test_tabs
 
@@ -87,6 +89,10 @@ test "a longer wait doesn't tear out a wall that's recorded, and still holds up 
 
 // The sample, as the page saved it before there were records.
 const save_before_records: Str = embed "save_before_records.json"
+
+test "a copy from before there were records still opens" {
+  expect plan_file.parse(save_before_records) == sample.plan(this_week + 1)
+}
 
 test "an older plan opens with no records, and all but its mistakes can be confirmed in one step" {
   set_time_limit(120s)
