@@ -51,21 +51,29 @@ work that it inspects, and a repair on its layer's earlier work and visits.
   new visit, so it's refused once the repair is recorded.
 - **A house whose jobs are all recorded and outside the weeks shown** keeps its tab and has no lanes.
 
-These must always hold:
-
-- No job reads "Clear" if it rests on one that's due, or covers a failed layer before it's inspected again.
-- Everything that a recorded job rests on is recorded.
-- While its record stands, no edit changes a job's hours or crew.
-
 ## The rules, and what's proved
 
-The rules are in site/src/rules. These are proved for every plan:
+The rules are in site/src/rules. These are proved for every plan. What they say of clashes is about
+jobs with no record, since a recorded job has none. A repair and a new visit are jobs like any other.
 
+- **No job reads "Clear" if it's due, or rests on one that is.** "Unconfirmed" and "On hold" are given
+  exactly as above, and the due job that's named is the oldest.
+- **No work reads "Clear" if it covers a failed layer before it's inspected again.**
+- **Everything that a recorded job rests on is recorded.** A job can be recorded exactly when it has no
+  record, has ended and rests only on records, and a record can be taken back exactly when no other
+  rests on it.
+- **While its record stands, no edit changes a job's hours or crew.** Only taking it back or removing
+  its house ends a record. Undo, Redo, a copy and starting over replace the whole plan. Each edit is
+  refused exactly when a record is in its way, and then changes nothing.
+- **A failure keeps the earlier work and visit, and moves no other job.** Its repair and then its new
+  visit take the earliest clear slots, if there are any in 12 weeks. Taking it back restores the layer.
+- **"All went as planned" changes only records,** and only those of jobs that read "Unconfirmed". That
+  it records all that it may is only tested.
 - **A covering job is clear only when everything beneath it is finished, dry and, where required,
   inspected.** It also needs its crew, the blowing machine if it uses that, a house that isn't closed
   to it, and the residents out if its material calls for that. A job that has all of those has no
   clash. An inspection has none exactly when its layer is dry, the inspector is free and the house is
-  open.
+  open. A repair or a new visit also has to come after the failure.
 - **Nobody is sent into a closed house.** A job with a re-entry time, even 0, closes its whole house
   while the residents must be away, whether or not they've agreed. Any job or inspection with a working
   hour in that time clashes with it, except more work with the same material. No such slot is offered.
@@ -74,9 +82,10 @@ The rules are in site/src/rules. These are proved for every plan:
 - **Drying runs through nights and weekends, and labor counts only in working hours.**
 - **Each job has one verdict, with all of its clashes and no others.** A burial names the right layer
   and how far along it is, and a double booking names the right other job.
-- **Moving one job changes nothing else in the plan.** A change to a crew, an inspection, a wait, an
-  absence, a house's name or the weeks shown likewise does just what it's asked, as does removing a
-  layer or a house. Restacking a layer keeps the others in order, and moves no job.
+- **Moving one job changes nothing else in the plan.** Unless it's refused, a change to a crew, an
+  inspection, a wait, an absence, a house's name or the weeks shown likewise does just what it's
+  asked, as does removing a layer or a house. Restacking a layer keeps the others in order, and moves
+  no job.
 - **Adding a house, a layer or an inspection moves no job that's already booked,** and books nothing
   before the first open slot. A new layer or inspection takes the earliest clear slot, if there's one
   in 12 weeks. The first open slot is the first that's neither past nor before the weeks shown.
@@ -86,12 +95,12 @@ The rules are in site/src/rules. These are proved for every plan:
   Those start with the weeks shown or the job's own week, whichever is earlier, but never in the past.
 - **The jobs that a change or an offer upsets** are exactly those that were there before it, and gain
   a clash. So a job that starts to clash is always among them.
-- **The layers to tear out** for a job are exactly those that went over something it buries, before
-  that was ready, and every layer over those. Each is listed once, outermost first, and none is in
-  another lane.
+- **The layers to tear out** for a job are exactly those whose unrecorded work went over something it
+  buries, before that was ready, and every layer over those. Each is listed once, outermost first, and
+  none is in another lane.
 - **Nothing is called clear if its layer gets buried or would be torn out.** Such a job or inspection,
-  if it has no clash, is "At risk", and the burial that's given as the reason is one that spoils it.
-  That's no clash, so it isn't counted, has no offer, and changes no offer or warning.
+  if it has no clash or record, is "At risk", and the burial that's given as the reason is one that
+  spoils it. That's no clash, so it isn't counted, has no offer, and changes no offer or warning.
 - **The cutaway is given** the house's layers in order, each with its progress and whether it gets
   buried or torn out. The hours in which residents must be away, or are caught at home, are exact, and
   so are those in which a row's bookings overlap.
@@ -103,7 +112,8 @@ The rules are in site/src/rules. These are proved for every plan:
 The compiler also checks that a handler can only change the plan through `edits.make`, which gives the
 warnings, unless it shows other weeks, starts over, opens a copy, undoes or redoes. A handler can only
 use `Plan.rebook` on a saved job through `edits.rebook`, and `Plan.set_inspection` to book a new
-inspection or drop one. Only Help's "Replace my plan with the sample" can use `store.start_over`.
+inspection or drop one. A failure is only recorded by `new_work.record_failure`. Only Help's "Replace
+my plan with the sample" can use `store.start_over`.
 
 ### Where the proofs stop
 
@@ -112,23 +122,31 @@ inspection or drop one. Only Help's "Replace my plan with the sample" can use `s
   draws and says, including the hours of work lost and the text of a warning.
 - **These are only tested too:** dates, dragging, undo, saving and downloads; which entries and files
   are refused; which bookings go in a crew's, the machine's or the inspector's row, and how they're cut
-  into days; which layers a new house gets, and when; and where new work goes if no slot is clear.
+  into days; which layers a new house gets, and when; where new work goes if no slot is clear; reading
+  the real clock; asking before a job that clashes is recorded; which reason a refusal gives; and which
+  houses lose their lanes.
 - **They take as given** the working hours, the example waits, which materials need the machine, and
   that a closed house shuts out no more than it has to, since `shuts_out` serves both code and claims.
   rules/model.tests compares the verdicts with a plain model that shares no code with the rules.
 - **They're about calls that return.** It isn't proved that the rules never panic, so the ends of the
   calendar, for instance, are checked at run time.
-- **A saved plan is checked as it's read,** for numbers out of range and repeated ids. A layer whose
-  house is missing is let through, so that the rest of the plan isn't lost. It has no lane, and still
-  takes up its crew.
+- **A saved plan is checked as it's read,** for numbers out of range, repeated ids and records that
+  rest on a job with none. A layer whose house is missing is let through, so that the rest of the plan
+  isn't lost. It has no lane, and still takes up its crew.
 
 ## Where the brief was silent
 
 - Working hours are Monday to Friday, 8 am to 4 pm. There are three crews and one inspector.
 - Time is in whole hours of the local clock. There are no holidays.
-- An inspection counts only if its layer is finished and dry when it begins, and is assumed to pass.
+- An inspection counts only if its layer is finished and dry when it begins, or if it's recorded as
+  Passed. Until it's recorded, it's assumed to pass.
+- The oldest job is the one that begins first.
+- A repair goes to the crew whose work failed, and can be moved or given to another like any job. It or
+  its new visit clashes if it's moved to before the failure. The new visit can't be dropped.
+- If a repair buries something, only the repair's hours count as lost.
+- "All went as planned" leaves out a job that ends while the question is open.
 - A move that makes a clash is allowed and flagged, since a plan often has to pass through one.
-- A clash is new if the job had none of that kind with that other layer. So trading one clash for
+- A clash is new if the job had none of that kind with that other job. So trading one clash for
   another gets a warning, and burying the same layer at another stage doesn't.
 - If no slot is clear for new work, it takes one that only needs the residents to agree and shuts no
   other job out, or else goes after its lane is dry. It's flagged like any other clash.
@@ -144,8 +162,9 @@ inspection or drop one. Only Help's "Replace my plan with the sample" can use `s
 
 - **Waits are hours of the wall clock.** One that crosses the spring change to daylight saving time is
   an hour short, so 94 hours of drying can pass after 93. Add an hour to such a wait.
-- **Finished work isn't closed off.** Past jobs are judged by today's waits, so a longer wait can make
-  last month's paint clash. Old houses stay until they're removed, and a plan with 40 houses and 200
+- **Work is only closed off once it's recorded.** Until then it's judged by today's waits, so a longer
+  wait can make last month's paint clash. A record is of the hours that were booked, so move a job to
+  when it really happened first. Old houses stay until they're removed, and a plan with 40 houses and 200
   clashes is very slow.
 - **The plan is only in this browser,** which can lose a minute of saves if it's killed. Undo ends at a
   reload. So save a copy now and then.
@@ -153,8 +172,8 @@ inspection or drop one. Only Help's "Replace my plan with the sample" can use `s
 ## The code
 
 In site/src, store.stet has the saved plan and its history, desk.stet has what's selected and held,
-edits.stet makes changes, and copies.stet saves and opens files. The views are in timeline/, house/,
-jobs/ and dialogs/.
+edits.stet makes changes, records.stet asks and records, and copies.stet saves and opens files. The
+views are in timeline/, house/, jobs/ and dialogs/.
 
 It uses Stet's look, icons, dialog, toasts, tabs, menus, tooltips, shortcuts, uploads, data_table, undo
 and sortable, whose `dragging` also moves the bars. It leaves out panes, because the layout has to become
