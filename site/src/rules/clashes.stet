@@ -234,6 +234,7 @@ pub fn would_bury(plan: Plan, at: Size, booking: Booking, lower: Size) -> Bool {
 fn burials(plan: Plan, at: Size, booking: Booking) -> List<Clash> {
   require at < plan.layers.size
   claim result.is_empty() == is_all_beneath_fit(plan, at, booking)
+  claim every clash in result { is_real(plan, at, :work, booking, clash) }
 
   // The layers that are named are exactly those that would be buried.
   claim every i, other in plan.layers {
