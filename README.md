@@ -51,6 +51,20 @@ work that it inspects, and a repair on its layer's earlier work and visits.
   new visit, so it's refused once the repair is recorded.
 - **A house whose jobs are all recorded and outside the weeks shown** keeps its tab and has no lanes.
 
+## Putting work off
+
+When it snows, or a house can't be entered, **Put work off** slides the rest of the work. Choose a
+weekday of the two weeks shown, even one that's past; one to five working days; and one house or all.
+
+- **The jobs of those houses that begin on or after that day move later** by that many working days, to
+  the same time of day. That includes inspections, repairs and jobs beyond the weeks shown.
+- **These stay:** a job that begins before that day, even if it runs into it; a job that has a record;
+  and the hours that residents have agreed to be away. The day isn't blocked, so offers and new work
+  may still use it.
+- **The page asks first,** with how many jobs will move, or says that there's nothing to move. The whole
+  move is one step of Undo.
+- **It may make clashes.** You're warned of each job that gains one, whether or not that job was moved.
+
 ## The rules, and what's proved
 
 The rules are in site/src/rules. These are proved for every plan. What they say of clashes is about
@@ -145,6 +159,11 @@ my plan with the sample" can use `store.start_over`.
   its new visit clashes if it's moved to before the failure. The new visit can't be dropped.
 - If a repair buries something, only the repair's hours count as lost.
 - "All went as planned" leaves out a job that ends while the question is open.
+- Putting work off leaves a recorded job where it is, since no edit may change its hours, and moves the
+  rest. It isn't counted, and the page says how many such jobs stay. To move one, take its record back.
+- The day to put work off from is at first the time cursor's, or on a weekend the Friday before. If the
+  number of jobs changes while the question is open, as from another tab, yes moves nothing and the
+  page asks again.
 - A move that makes a clash is allowed and flagged, since a plan often has to pass through one.
 - A clash is new if the job had none of that kind with that other job. So trading one clash for
   another gets a warning, and burying the same layer at another stage doesn't.
