@@ -7,6 +7,7 @@ import ./hours { Booking, Span, last_week }
 import ./layers { Stage }
 import ./materials { Crew, Material, Wait, Zone }
 import ./plan { Job, Part, Plan, latest_job }
+import ./postponement { DaysLost, Postponement }
 import ./review { review }
 import ./standing { Standing, standing_of }
 
@@ -366,4 +367,43 @@ test "each layer's stage agrees with the model at any hour" (model: Model, hour:
   for at, layer in plan.layers {
     expect layer.stage_at(plan.waits, hour) == model.stage(at, hour)
   }
+}
+
+type Weekday = Int where 0 <= it < 10
+
+// Where a job starts once it has stepped along the calendar to the same time, some weekdays later.
+fn weekdays_later(start: Int, days: Int) -> Int {
+  var hour = worked(start, 1)[0]
+  for _ in 0..days {
+    hour += 24
+    while hour / 24 % 7 >= 5 { hour += 24 }
+  }
+
+  worked(0, 120).find(hour) else panic("that's a working hour of the three weeks")
+}
+
+test "putting work off moves the jobs that it does in the model, and counts them" (
+  model: Model,
+  weekday: Weekday,
+  days: DaysLost,
+  is_next_door: Bool?,
+) {
+  midnight = [0, 1, 2, 3, 4, 7, 8, 9, 10, 11][weekday] * 24
+  var plan = model.as_plan(0), expected = model.as_plan(0), count = 0
+  for at, layer in model.layers {
+    if is_next_door is some(chosen) and chosen != layer.is_next_door { continue }
+    for part in layer.parts() {
+      hours = model.hours_of(at, part)
+      if model.is_recorded(at, part) or hours[0] < midnight { continue }
+      start = if part == :work { layer.start } else { layer.visit else panic("it has a visit") }
+      moved = Booking { start: weekdays_later(start, days), labor: hours.size }
+      expected.rebook(latest_job(plan.layers[at], part), moved)
+      count += 1
+    }
+  }
+
+  house = is_next_door.map(it => plan.houses[if it { 1 } else { 0 }].id)
+  postponement = Postponement { from: midnight, days, house }
+  expect postponement.jobs_to_move(plan) == count
+  expect plan.put_off(postponement, count) and plan == expected
 }

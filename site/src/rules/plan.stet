@@ -6,6 +6,7 @@ import json { Json }
 import ./hours { Booking, Hour, Span, Week }
 import ./layers { Failure, Layer }
 import ./materials { Crew, Material, Wait, Waits, Zone, usual_wait }
+import ./postponement { Postponement }
 
 // `away` has the hours for which the residents have agreed to be out.
 pub data House { key id: Int, name: Text, away: List<Span> = [] }
@@ -208,6 +209,14 @@ pub fn Plan.rebook(edit self, job: Job, booking: Booking) {
     :work => layer.work = booking
     :inspection => layer.inspection = booking
   }
+}
+
+// `agreed` is how many jobs she was told would move. If that's no longer so, this returns false and
+// moves none.
+pub fn Plan.put_off(edit self, postponement: Postponement, agreed: Int) -> Bool {
+  if postponement.jobs_to_move(self) != agreed { return false }
+  @layers = @layers.map(layer => postponement.applied_to(layer))
+  true
 }
 
 pub fn Plan.assign(edit self, layer_id: Int, crew: Crew, round: Size = 0) {

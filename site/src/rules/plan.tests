@@ -167,3 +167,20 @@ test "a change to a repair that another tab has removed doesn't fall on the work
   attic.take_back(repair_job)
   expect attic == recorded_attic(1)
 }
+
+test "putting work off moves a repair and its new visit, and no job that has a record" {
+  var attic = failed_attic(), expected = failed_attic()
+  expect attic.put_off(Postponement { from: march_at(8, 0), days: 3, house: none }, 4)
+  expected.rebook(repair_job, march(12, 14, 2))
+  expected.rebook(second_visit, march(15, 8, 2))
+  expected.rebook(baffles_job, march(12, 10, 4))
+  expected.rebook(fill_job, march(15, 9, 5))
+  expect attic == expected
+}
+
+test "no work is put off unless as many jobs would move as she agreed to" {
+  var attic = the_attic()
+  from_tuesday = Postponement { from: march_at(9, 0), days: 1, house: 1 }
+  expect from_tuesday.jobs_to_move(attic) == 3
+  expect not attic.put_off(from_tuesday, each(2, 4)) and attic == the_attic()
+}
