@@ -7,9 +7,10 @@ import ./desk
 import ./dialogs/waiting_times { WaitingTimes }
 import ./dialogs/job_list { JobList }
 import ./dialogs/help { Help }
+import ./dialogs/put_off { PutOff }
 import ./store
 
-type Popup = waits | jobs | help
+type Popup = put_off | waits | jobs | help
 
 pub view Toolbar() {
   var open: Popup? = none
@@ -18,6 +19,9 @@ pub view Toolbar() {
     <h1><Icon name={icons.layers}/>"Before It Gets Covered"</h1>
     <Weeks/>
     <div class="tools">
+      <button class="ghost" aria-label="Put work off" on.click={@open = :put_off}>
+        <Icon name={icons.calendar_clock}/><span class="wide-only">"Put work off"</span>
+      </button>
       <button class="ghost" aria-label="Job list" on.click={@open = :jobs}>
         <Icon name={icons.list}/><span class="wide-only">"Job list"</span>
       </button>
@@ -61,6 +65,7 @@ pub view Toolbar() {
   </header>
   if @open == :help { <Help on.close={@open = none}/> }
   if @open == :jobs { <JobList on.close={@open = none}/> }
+  if @open == :put_off { <PutOff on.close={@open = none}/> }
   if @open == :waits { <WaitingTimes on.close={@open = none}/> }
 }
 

@@ -17,7 +17,8 @@ pub fn Postponement.reaches(self, layer: Layer, booking: Booking) -> Bool {
 fn Postponement.moves(self, layer: Layer, part: Part) -> Bool {
   match part {
     :work => not layer.is_finished and @reaches(layer, layer.work)
-    :inspection => not layer.has_passed and layer.inspection is some(visit) and @reaches(layer, visit)
+    :inspection =>
+      not layer.has_passed and layer.inspection is some(visit) and @reaches(layer, visit)
   }
 }
 
@@ -31,6 +32,9 @@ fn Postponement.later(self, booking: Booking) -> Booking {
 
 pub fn Postponement.applied_to(self, take layer: Layer) -> Layer {
   if @moves(layer, :work) { layer.work = @later(layer.work) }
-  if @moves(layer, :inspection) { layer.inspection = layer.inspection.map(visit => @later(visit)) }
+  if @moves(layer, :inspection) {
+    layer.inspection = layer.inspection.map(visit => @later(visit))
+  }
+
   layer
 }
