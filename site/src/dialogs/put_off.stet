@@ -1,5 +1,6 @@
 // Puts off the work of one house, or of them all, from some day on.
 import widgets/dialog
+import widgets/toasts
 import ../calendar
 import ../desk
 import ../edits
@@ -64,12 +65,12 @@ pub view PutOff(on.close) {
   </dialog.Dialog>
 }
 
-// Returns whether the jobs were moved.
+const out_of_date = "The plan changed while you were being asked, so nothing has moved."
+
+// Returns whether the jobs were moved. A yes is only to the number of jobs that she was told.
 pub fn ask_and_move(postponement: Postponement) -> Bool {
-  var preface = ""
-  loop {
-    count = postponement.jobs_to_move(store.saved)
-    if count == 0 { return false }
+  var count = postponement.jobs_to_move(store.saved), preface = ""
+  while count > 0 {
     is_sure = await dialog.confirm(
       "Put off {count.with_noun("job", "jobs")} by {working_days(postponement.days)}?",
       detail: "{preface}That's the work {scope(postponement)}",
@@ -80,8 +81,11 @@ pub fn ask_and_move(postponement: Postponement) -> Bool {
     var has_moved = false
     edits.make(plan => has_moved = plan.put_off(postponement, count))
     if has_moved { return true }
-    preface = "The plan changed while you were being asked, so nothing has moved yet. "
+    (count, preface) = (postponement.jobs_to_move(store.saved), "{out_of_date} ")
   }
+
+  toasts.show("{out_of_date} There's nothing left to move.")
+  false
 }
 
 fn working_days(count: Int) -> Text { count.with_noun("working day", "working days") }

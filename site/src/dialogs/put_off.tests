@@ -1,6 +1,7 @@
-import test_tabs { BrowserTab, css, open_tab, wait }
+import test_tabs { BrowserTab, css, open_blank_tab, open_tab, role, wait }
 import ../helpers {
-  bar, booked, card, listed_states, march, open_at, open_with, reasons, the_attic, this_week,
+  bar, booked, card, listed_states, march, open_at, open_with, reasons, recorded_attic, the_attic,
+  this_week,
 }
 import ../rules/plan { Plan }
 
@@ -178,4 +179,100 @@ test "the page says when there's nothing to move" {
   expect tab.is_disabled("Continue")
   tab.click("Close")
   expect tab.stored(:local, "plan") == before and tab.is_disabled("Undo")
+}
+
+test "a recorded job stays, isn't counted, and is mentioned" {
+  tab = open_at(recorded_attic(2), 11, 9)
+  choose(tab, "Tue Mar 9", "3 working days")
+  tab.click("Continue")
+  expect tab.is_visible("Put off 2 jobs by 3 working days?")
+  expect tab.is_visible(
+    "That's the work at A, from Tue Mar 9 on. 1 recorded job stays where it is."
+  )
+  tab.click("Put off")
+  expect attic_times(tab)
+    == as_planned[..2] + ["Fri Mar 12, 10 am to 2 pm", "Mon Mar 15, 9 am to 2 pm"]
+}
+
+test "there's nothing to move if every job is recorded" {
+  tab = open_at(recorded_attic(4), 11, 9)
+  choose(tab, "Mon Mar 8", "1 working day")
+  expect tab.is_visible(
+    "There's nothing to move at A, from Mon Mar 8 on. 4 recorded jobs stay where they are."
+  )
+}
+
+test "she's asked again if another tab changes how many jobs would move" {
+  (tab, other) = (open_at(recorded_attic(1), 9, 15), open_tab("/"))
+  choose(tab, "Tue Mar 9", "1 working day")
+  tab.click("Continue")
+  expect tab.is_visible("Put off 3 jobs by 1 working day?")
+  helpers.mark(other, "Air sealing inspection, A attic", "Passed")
+  tab.click("Put off")
+  expect tab.is_visible("Put off 2 jobs by 1 working day?")
+  expect tab.has_text(css("dialog[role=alertdialog]"), out_of_date)
+  expect attic_times(other) == as_planned and tab.is_disabled("Undo")
+
+  wait(1s)
+  tab.click("Put off")
+  expect attic_times(other)
+    == as_planned[..2] + ["Wed Mar 10, 10 am to 2 pm", "Thu Mar 11, 9 am to 2 pm"]
+}
+
+test "no other house's work moves if another tab removes the house that she's asked about" {
+  (tab, other) = (open_tab("/"), open_tab("/"))
+  choose(tab, "Mon Mar 8", "1 working day", house: "14 Alder Street")
+  tab.click("Continue")
+  for step in ["Edit house", "Remove this house", "Remove"] { other.click(step) }
+  before = other.stored(:local, "plan")
+  tab.click("Put off")
+  expect tab.is_visible("{out_of_date} There's nothing left to move.")
+  expect tab.stored(:local, "plan") == before and tab.is_disabled("Undo")
+}
+
+fn chosen(tab: BrowserTab) -> List<Text> { tab.texts(css("dialog option:checked")) }
+
+test "the choices start at the cursor's weekday, one day and the selected house" {
+  (tab, other) = (open_tab("/"), open_tab("/"))
+  tab.click("Show 8 Birch Lane")
+  (day, first) = each((0, "Mon Mar 8"), (9, "Wed Mar 17"), (13, "Fri Mar 19"))
+  helpers.go_to(tab, day, 0)
+  tab.click("Put work off")
+  expect chosen(tab) == [first, "1 working day", "8 Birch Lane"]
+  expect tab.count(css("dialog option")) == 10 + 5 + 4
+
+  for _ in 0..2 { other.click("A week later") }
+  expect chosen(tab)[0] == "Mon Mar 22"
+}
+
+test "a plan with no houses has nothing to move" {
+  tab = open_with(Plan(this_week + 1))
+  tab.click("Put work off")
+  expect tab.is_visible("There's nothing to move at all houses, from Mon Mar 8 on.")
+}
+
+test "work can be put off by the keyboard alone" {
+  tab = open_with(the_attic())
+  tab.press_in("Put work off", "enter")
+  for key in ["down", "tab", "down", "tab", "down", "tab", "tab", "enter"] { tab.press(key) }
+  expect tab.is_visible("Put off 3 jobs by 2 working days?")
+  expect tab.is_visible("That's the work at all houses, from Tue Mar 9 on.")
+  wait(1s)
+  tab.press("tab")
+  tab.press("enter")
+  expect attic_times(tab)[3] == "Fri Mar 12, 9 am to 2 pm" and tab.is_focused("Put work off")
+}
+
+test "work can be put off on a phone" {
+  tab = open_blank_tab()
+  tab.add_touch_screen()
+  tab.resize(360, 640)
+  tab.visit("/")
+  tab.tap("Put work off")
+  box = tab.bounding_box(css("dialog"))
+  expect box.x >= 0.0 and box.x + box.width <= 360.0 and box.y + box.height <= 640.0
+  expect not tab.overflows_horizontally(css("html, dialog"))
+  tab.tap("Continue")
+  tab.tap("Put off")
+  expect booked(tab, helpers.alder_board) == "Mon Mar 15, 10 am to Tue Mar 16, 10 am"
 }
