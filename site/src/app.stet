@@ -32,8 +32,9 @@ claim never uses store.change except [edits.make, store.start_over, store.restor
 // Starting over loses the waits too, so only the button that says "Replace my plan" does it.
 claim never uses store.start_over except [help.replace_plan]
 
-// No house is removed, and no plan replaced, until she has said yes.
+// No house is removed, no work put off and no plan replaced, until she has said yes.
 claim before Plan.remove_house(_, _) { dialog.confirm returned true }
+claim before Plan.put_off(_, _) { dialog.confirm returned true }
 claim before store.start_over() { dialog.confirm returned true }
 claim before store.restore(_) { dialog.confirm returned true }
 

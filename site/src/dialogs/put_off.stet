@@ -68,7 +68,7 @@ pub view PutOff(on.close) {
 const out_of_date = "The plan changed while you were being asked, so nothing has moved."
 
 // Returns whether the jobs were moved. A yes is only to the number of jobs that she was told.
-pub fn ask_and_move(postponement: Postponement) -> Bool {
+fn ask_and_move(postponement: Postponement) -> Bool {
   var count = postponement.jobs_to_move(store.saved), preface = ""
   while count > 0 {
     is_sure = await dialog.confirm(

@@ -214,6 +214,12 @@ test "she's asked again if another tab changes how many jobs would move" {
   expect attic_times(other) == as_planned and tab.is_disabled("Undo")
 
   wait(1s)
+  if each(true, false) {
+    tab.click("Cancel")
+    expect attic_times(other) == as_planned
+    return
+  }
+
   tab.click("Put off")
   expect attic_times(other)
     == as_planned[..2] + ["Wed Mar 10, 10 am to 2 pm", "Thu Mar 11, 9 am to 2 pm"]

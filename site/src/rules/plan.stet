@@ -6,7 +6,7 @@ import json { Json }
 import ./hours { Booking, Hour, Span, Week }
 import ./layers { Failure, Layer }
 import ./materials { Crew, Material, Wait, Waits, Zone, usual_wait }
-import ./postponement { Postponement }
+import ./postponement { Postponement, is_put_off, jobs_moved }
 
 // `away` has the hours for which the residents have agreed to be out.
 pub data House { key id: Int, name: Text, away: List<Span> = [] }
@@ -214,6 +214,19 @@ pub fn Plan.rebook(edit self, job: Job, booking: Booking) {
 // `agreed` is how many jobs she was told would move. If that's no longer so, this returns false and
 // moves none.
 pub fn Plan.put_off(edit self, postponement: Postponement, agreed: Int) -> Bool {
+  claim result == (postponement.jobs_to_move(old self) == agreed)
+  claim if not result { identical(self, old self) }
+  claim identical(self, Plan { ..old self, layers: @layers })
+  claim @layers.size == old @layers.size
+  claim if result {
+    every i, was in old @layers { is_put_off(was, @layers[i], postponement) }
+  }
+
+  // The harm: no more jobs move than she was told, and no fewer.
+  claim if result {
+    range_list(0, @layers.size).sum(i => jobs_moved(old @layers[i], @layers[i])) == agreed
+  }
+
   if postponement.jobs_to_move(self) != agreed { return false }
   @layers = @layers.map(layer => postponement.applied_to(layer))
   true
