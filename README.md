@@ -18,6 +18,7 @@ The page opens on three sample houses, whose plan has three mistakes in it.
   each layer that it would bury and says what would be torn out. Escape puts it back.
 - **Take an offer.** Each job that clashes has a card with its reasons and its earliest clear slot,
   or else why there's none. The card warns you if that move would upset another job.
+- **Put work off** slides the remaining jobs when a day is lost, as described below.
 - **Edit house** has the layer orders, the inspections and the hours that residents have agreed to
   be away. **Waiting times** has the drying and re-entry hours, which are only examples.
   **Job list** is a table to filter by crew and print. Undo takes back a change.
@@ -77,8 +78,9 @@ jobs with no record, since a recorded job has none. A repair and a new visit are
   record, has ended and rests only on records, and a record can be taken back exactly when no other
   rests on it.
 - **While its record stands, no edit changes a job's hours or crew.** Only taking it back or removing
-  its house ends a record. Undo, Redo, a copy and starting over replace the whole plan. Each edit is
-  refused exactly when a record is in its way, and then changes nothing.
+  its house ends a record. Undo, Redo, a copy and starting over replace the whole plan. Putting work
+  off passes over recorded jobs. Each other edit is refused exactly when a record is in its way, and
+  then changes nothing.
 - **A failure keeps the earlier work and visit, and moves no other job.** Its repair and then its new
   visit take the earliest clear slots, if there are any in 12 weeks. Taking it back restores the layer.
 - **"All went as planned" changes only records,** and only those of jobs that read "Unconfirmed". That
@@ -100,6 +102,11 @@ jobs with no record, since a recorded job has none. A repair and a new visit are
   inspection, a wait, an absence, a house's name or the weeks shown likewise does just what it's
   asked, as does removing a layer or a house. Restacking a layer keeps the others in order, and moves
   no job.
+- **Putting work off moves exactly the unrecorded jobs of those houses that begin on or after that
+  day.** Each goes later by the same number of working hours, to the same time of day, and keeps its
+  length and crew. Nothing else in the plan changes. Either as many jobs move as she agreed to, or none
+  does, and that's only if the number is no longer right. That the question shows that number, and that
+  the form passes on her choices, is only tested.
 - **Adding a house, a layer or an inspection moves no job that's already booked,** and books nothing
   before the first open slot. A new layer or inspection takes the earliest clear slot, if there's one
   in 12 weeks. The first open slot is the first that's neither past nor before the weeks shown.
@@ -119,9 +126,9 @@ jobs with no record, since a recorded job has none. A repair and a new visit are
   buried or torn out. The hours in which residents must be away, or are caught at home, are exact, and
   so are those in which a row's bookings overlap.
 - **A saved copy's text reads back as exactly the plan that was saved.**
-- **No house is removed, and the plan isn't replaced by the sample or a copy,** until she has said yes
-  to a question. Undo and Redo don't ask. This rests on Stet's experimental model of a page, and it's
-  only tested that the question is the right one.
+- **No house is removed, no work is put off, and the plan isn't replaced by the sample or a copy,**
+  until she has said yes to a question. Undo and Redo don't ask. This rests on Stet's experimental model
+  of a page, and it's only tested that the question is the right one, and the latest.
 
 The compiler also checks that a handler can only change the plan through `edits.make`, which gives the
 warnings, unless it shows other weeks, starts over, opens a copy, undoes or redoes. A handler can only
@@ -141,12 +148,13 @@ my plan with the sample" can use `store.start_over`.
   houses lose their lanes.
 - **They take as given** the working hours, the example waits, which materials need the machine, and
   that a closed house shuts out no more than it has to, since `shuts_out` serves both code and claims.
-  rules/model.tests compares the verdicts with a plain model that shares no code with the rules.
+  rules/model.tests compares the verdicts, and which jobs are put off to when, with a plain model that
+  shares no code with the rules.
 - **They're about calls that return.** It isn't proved that the rules never panic, so the ends of the
   calendar, for instance, are checked at run time.
 - **A saved plan is checked as it's read,** for numbers out of range, repeated ids and records that
   rest on a job with none. A layer whose house is missing is let through, so that the rest of the plan
-  isn't lost. It has no lane, and still takes up its crew.
+  isn't lost. It has no lane, still takes up its crew, and is put off along with all houses.
 
 ## Where the brief was silent
 

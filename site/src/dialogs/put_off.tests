@@ -282,3 +282,9 @@ test "work can be put off on a phone" {
   tab.tap("Put off")
   expect booked(tab, helpers.alder_board) == "Mon Mar 15, 10 am to Tue Mar 16, 10 am"
 }
+
+test "Help explains it" {
+  tab = open_tab("/")
+  tab.click("Help")
+  expect tab.has_text(css("dialog"), "Put work off moves the jobs that begin on or after it")
+}
