@@ -68,90 +68,105 @@ weekday of the two weeks shown, even one that's past; one to five working days; 
 
 ## The rules, and what's proved
 
-The rules are in site/src/rules. These are proved for every plan. What they say of clashes is about
-jobs with no record, since a recorded job has none. A repair and a new visit are jobs like any other.
+These rules are proved for every plan, except for the parts that are called only tested. The proofs
+cover the code in site/src/rules, and not what the page gives that code or shows of its answers: see
+"Where the proofs stop". A repair and a new visit are jobs like any other. The rules about clashes are
+for jobs with no record, since a recorded job never clashes.
 
-- **No job reads "Clear" if it's due, or rests on one that is.** "Unconfirmed" and "On hold" are given
-  exactly as above, and the due job that's named is the oldest.
-- **No work reads "Clear" if it covers a failed layer before it's inspected again.**
-- **Everything that a recorded job rests on is recorded.** A job can be recorded exactly when it has no
-  record, has ended and rests only on records, and a record can be taken back exactly when no other
-  rests on it.
-- **While its record stands, no edit changes a job's hours or crew.** Only taking it back or removing
-  its house ends a record. Undo, Redo, a copy and starting over replace the whole plan. Putting work
-  off passes over recorded jobs. Each other edit is refused exactly when a record is in its way, and
-  then changes nothing.
+### Clashes
+
+- **A covering job is clear only when everything beneath it is finished, dry and, where required,
+  inspected.** That goes by the bookings. An inspection that's booked once its layer is dry counts even
+  if the inspector is double-booked or the house is closed.
+- **Work also needs** its crew, the blowing machine if it uses that, an open house, and the residents
+  out if its material calls for that. **An inspection needs** a dry layer, the inspector and an open
+  house. A repair or a new visit has to come after its failure. A job clashes exactly when it lacks
+  something that it needs.
+- **A job in a closed house always clashes,** unless it's more work with the material that closed it.
+  Work with a re-entry time, even 0, closes its whole house for as long as the residents must be away,
+  whether or not they've agreed. The job that closes the house can still read "Clear".
+- **While a clear job's crew is at work,** everything beneath it is ready, the crew and the machine are
+  nowhere else, and residents who must be out have agreed to be.
+- **Drying runs through nights and weekends, and labor counts only in working hours.**
+- **Each job is given all of its clashes, and no others.** A burial names the right layer and how far
+  along it is, and a double booking names the right other job.
+
+### Buried layers
+
+- **The layers to tear out** for a job are exactly those whose unrecorded work went on too soon over
+  something that the job buries, and every layer over those. Each is listed once, outermost first,
+  and none is in another lane.
+- **No job reads "Clear" if its layer gets buried or would be torn out.** If it has no clash or record,
+  it reads "At risk", and names a burial that causes that. Being at risk isn't a clash, so it brings no
+  offer and no warning.
+- **The cutaway is given** the house's layers in order, each with its progress and whether it gets
+  buried or torn out.
+- **The timeline is given** exactly the hours in which residents must be away, those in which they
+  haven't agreed to be, and those in which a row's bookings overlap.
+
+### Records
+
+- **No job reads "Clear" if it's due, or rests on one that is.** "Unconfirmed" and "On hold" follow the
+  rules under "Recording what happened", and a job on hold names the oldest due job that it rests on.
+- **No work reads "Clear" if it covers a failed layer before that layer's new visit ends.**
+- **Everything that a recorded job rests on is recorded.** A job with no record can be given one exactly
+  when it has ended and all that it rests on is recorded. A record can be taken back exactly when no
+  other rests on it.
+- **No edit changes a recorded job's hours or crew,** and only taking the record back or removing the
+  house ends it. Putting work off passes over recorded jobs. Any other edit is refused exactly when a
+  record is in its way, and then changes nothing. Undo, Redo, opening a copy and starting over aren't
+  edits, since they replace the whole plan.
 - **A failure keeps the earlier work and visit, and moves no other job.** Its repair and then its new
   visit take the earliest clear slots, if there are any in 12 weeks. Taking it back restores the layer.
-- **"All went as planned" changes only records,** and only those of jobs that read "Unconfirmed". That
-  it records all that it may is only tested.
-- **A covering job is clear only when everything beneath it is finished, dry and, where required,
-  inspected.** It also needs its crew, the blowing machine if it uses that, a house that isn't closed
-  to it, and the residents out if its material calls for that. A job that has all of those has no
-  clash. An inspection has none exactly when its layer is dry, the inspector is free and the house is
-  open. A repair or a new visit also has to come after the failure.
-- **Nobody is sent into a closed house.** A job with a re-entry time, even 0, closes its whole house
-  while the residents must be away, whether or not they've agreed. Any job or inspection with a working
-  hour in that time clashes with it, except more work with the same material. No such slot is offered.
-- **While a clear job's crew is at work,** nothing beneath it is waiting for anything, the crew and
-  the machine are nowhere else, and residents who must be out have agreed to be.
-- **Drying runs through nights and weekends, and labor counts only in working hours.**
-- **Each job has one verdict, with all of its clashes and no others.** A burial names the right layer
-  and how far along it is, and a double booking names the right other job.
-- **Moving one job changes nothing else in the plan.** Unless it's refused, a change to a crew, an
-  inspection, a wait, an absence, a house's name or the weeks shown likewise does just what it's
-  asked, as does removing a layer or a house. Restacking a layer keeps the others in order, and moves
-  no job.
-- **Putting work off moves exactly the unrecorded jobs of those houses that begin on or after that
-  day.** Each goes later by the same number of working hours, to the same time of day, and keeps its
-  length and crew. Nothing else in the plan changes. Either as many jobs move as she agreed to, or none
-  does, and that's only if the number is no longer right. That the question shows that number, and that
-  the form passes on her choices, is only tested.
-- **Adding a house, a layer or an inspection moves no job that's already booked,** and books nothing
-  before the first open slot. A new layer or inspection takes the earliest clear slot, if there's one
-  in 12 weeks. The first open slot is the first that's neither past nor before the weeks shown.
-- **A layer is only added to a house that exists,** and adding the sample houses keeps the waits.
-- **An offer is the earliest clear slot,** for the same hours of work, and the job has no clash once
-  it's taken, though it may still be at risk. There's no offer only if no slot in 12 weeks is clear.
-  Those start with the weeks shown or the job's own week, whichever is earlier, but never in the past.
-- **The jobs that a change or an offer upsets** are exactly those that were there before it, and gain
-  a clash. So a job that starts to clash is always among them.
-- **The layers to tear out** for a job are exactly those whose unrecorded work went over something it
-  buries, before that was ready, and every layer over those. Each is listed once, outermost first, and
-  none is in another lane.
-- **Nothing is called clear if its layer gets buried or would be torn out.** Such a job or inspection,
-  if it has no clash or record, is "At risk", and the burial that's given as the reason is one that
-  spoils it. That's no clash, so it isn't counted, has no offer, and changes no offer or warning.
-- **The cutaway is given** the house's layers in order, each with its progress and whether it gets
-  buried or torn out. The hours in which residents must be away, or are caught at home, are exact, and
-  so are those in which a row's bookings overlap.
-- **A saved copy's text reads back as exactly the plan that was saved.**
-- **No house is removed, no work is put off, and the plan isn't replaced by the sample or a copy,**
-  until she has said yes to a question. Undo and Redo don't ask. This rests on Stet's experimental model
-  of a page, and it's only tested that the question is the right one, and the latest.
+- **"All went as planned" only adds records, to jobs that read "Unconfirmed"** when she says yes. That it
+  records all that it may is only tested.
 
-The compiler also checks that a handler can only change the plan through `edits.make`, which gives the
-warnings, unless it shows other weeks, starts over, opens a copy, undoes or redoes. A handler can only
-use `Plan.rebook` on a saved job through `edits.rebook`, and `Plan.set_inspection` to book a new
-inspection or drop one. A failure is only recorded by `new_work.record_failure`. Only Help's "Replace
-my plan with the sample" can use `store.start_over`.
+### Changes and offers
+
+- **Moving one job changes nothing else in the plan.** Likewise, unless it's refused, a change to a
+  crew, an inspection, a wait, an absence, a house's name or the weeks shown does just what it's asked,
+  as does removing a layer or a house. Restacking a layer keeps the others in order, and moves no job.
+- **Putting work off moves exactly the unrecorded jobs of the chosen houses that begin on or after the
+  chosen day.** Each goes later by the same number of working hours, to the same time of day, and keeps
+  its length and crew. Nothing else changes. If the number of those jobs is no longer the one that she
+  agreed to, none moves.
+- **Adding a house, a layer or an inspection moves no job that's already booked,** and books nothing in
+  the past or before the weeks shown. A new layer or inspection takes the earliest clear slot, if
+  there's one in 12 weeks.
+- **A layer is only added to a house that exists,** and bringing back the sample houses keeps the waits.
+- **An offer is the earliest slot in which the job has no clash,** for the same hours of work. Taking it
+  can still leave the job at risk, or make another job clash. The search covers 12 weeks, from the weeks
+  shown or the job's own week, whichever is earlier, but never from the past. There's no offer only if
+  it finds no such slot.
+- **Every job that gains a clash from an edit or an offer is found,** and no other. That leaves out a job
+  that has just been added. Warning her of them is only tested, and a job that she moves herself is
+  left to its own card.
+- **A saved copy's text reads back as exactly the plan that was saved.**
+- **She has to say yes before** a house is removed, work is put off, or the plan is replaced by the sample
+  or a copy. Undo and Redo don't ask, and nor does showing the sample for a save that can't be read.
+  This rests on Stet's experimental model of a page.
 
 ### Where the proofs stop
 
-- **They end at the rules.** It's only tested that the page hands them the right plan, job and time,
-  and that each control asks for its own change and no other (edits.tests). So is all that the page
-  draws and says, including the hours of work lost and the text of a warning.
+- **They end at the rules.** It's only tested that the page gives them the right plan, job and choices,
+  and that each control asks for its own change and no other. So is all that the page draws and says,
+  including the hours of work lost and the numbers in its questions.
+- **They don't tie a yes to what she was asked.** If another tab changes the plan while a question is
+  open, her yes can act on the changed plan. "All went as planned" can then record more jobs than it
+  said, and removing a house can remove a different one (REVIEWS.md).
+- **They trust the page's clock** for what has ended and what's past. It's read once a minute, so just
+  after a computer wakes, a job can be offered or booked in the past (REVIEWS.md). They also take every
+  day to have 24 hours, so a wait can be an hour short in spring (see "Limits").
 - **These are only tested too:** dates, dragging, undo, saving and downloads; which entries and files
   are refused; which bookings go in a crew's, the machine's or the inspector's row, and how they're cut
-  into days; which layers a new house gets, and when; where new work goes if no slot is clear; reading
-  the real clock; asking before a job that clashes is recorded; which reason a refusal gives; and which
-  houses lose their lanes.
-- **They take as given** the working hours, the example waits, which materials need the machine, and
-  that a closed house shuts out no more than it has to, since `shuts_out` serves both code and claims.
-  rules/model.tests compares the verdicts, and which jobs are put off to when, with a plain model that
-  shares no code with the rules.
-- **They're about calls that return.** It isn't proved that the rules never panic, so the ends of the
-  calendar, for instance, are checked at run time.
+  into days; which layers a new house gets, and when; where new work goes if no slot is clear; asking
+  before a job that clashes is recorded; which reason a refusal gives; and which houses lose their lanes.
+- **They take some definitions as given,** so a mistake in one could get past them: the working hours,
+  the example waits, which materials need the machine, whether a layer is partly or wholly recorded,
+  and that a closed house shuts out no more jobs than it has to. A test compares the verdicts, and the
+  jobs that are put off, with a plain model that shares no code with the rules.
+- **They don't show that the rules never stop with an error.** The ends of the calendar, for instance,
+  are checked as the page runs.
 - **A saved plan is checked as it's read,** for numbers out of range, repeated ids and records that
   rest on a job with none. A layer whose house is missing is let through, so that the rest of the plan
   isn't lost. It has no lane, still takes up its crew, and is put off along with all houses.
@@ -201,6 +216,12 @@ my plan with the sample" can use `store.start_over`.
 In site/src, store.stet has the saved plan and its history, desk.stet has what's selected and held,
 edits.stet makes changes, records.stet asks and records, and copies.stet saves and opens files. The
 views are in timeline/, house/, jobs/ and dialogs/.
+
+The compiler checks that a handler can only change the plan through `edits.make`, which gives the
+warnings, unless it shows other weeks, starts over, opens a copy, undoes or redoes. A handler can only
+use `Plan.rebook` on a saved job through `edits.rebook`, and `Plan.set_inspection` to book a new
+inspection or drop one. A failure is only recorded by `new_work.record_failure`. Only Help's "Replace
+my plan with the sample" can use `store.start_over`.
 
 It uses Stet's look, icons, dialog, toasts, tabs, menus, tooltips, shortcuts, uploads, data_table, undo
 and sortable, whose `dragging` also moves the bars. It leaves out panes, because the layout has to become
