@@ -5,6 +5,7 @@ import ../desk
 import ../dialogs/to_confirm { ToConfirm }
 import ../edits
 import ../rules/offers { Offer, offer_for }
+import ../rules/residents { is_all_clear }
 import ../rules/review { Reviewed }
 import ../rules/standing { standing_of }
 import ../store
@@ -14,6 +15,7 @@ import ./record_buttons { RecordButtons }
 
 pub view ClashList() {
   var is_confirming = false
+  live is_clear = is_all_clear(desk.shown, desk.jobs, store.reached)
   live selected_job = desk.selected?.job
   live cards = desk.jobs.filter(it => it.job == @selected_job)
     + desk.clashing.filter(it => it.job != @selected_job)
@@ -26,8 +28,8 @@ pub view ClashList() {
 
   <section class="clashes" aria-label="Clashes">
     <div class="counts">
-      <h2 class.all-clear={desk.clashing.is_empty()} aria-live="polite">
-        if desk.clashing.is_empty() {
+      <h2 class.all-clear={@is_clear} aria-live="polite">
+        if @is_clear {
           <Icon name={icons.circle_check}/>
           "No clashes"
         } else {
