@@ -45,6 +45,10 @@ work that it inspects, and a repair on its layer's earlier work and visits.
   layer dries afresh, and can't be covered until the new visit ends. That visit can fail too.
 - **Recorded jobs are closed off.** They have no clash, bury nothing, and a pass always counts. They
   still take up their crew, machine or inspector, and dry and close the house by today's waits.
+- **A house gets a notice, with the clashes,** if recorded work or repairs keep its residents out for an
+  hour that isn't over, and that they haven't agreed to. It says when the last of its recorded jobs lets
+  them back, and stands whichever weeks and house are shown. Meanwhile the page doesn't say "No clashes".
+  An edit that adds such an hour also warns you, as recording foam over the residents' clash does.
 - **These are refused, with the reason:** changing a recorded job's time, length or crew, or its layer's
   place in the order; removing its layer; dropping an inspection that has passed or failed; and anything
   that would leave a recorded job resting on an unrecorded one. A whole house can still be removed.
@@ -109,6 +113,10 @@ for jobs with no record, since a recorded job never clashes.
 - **No job reads "Clear" if it's due, or rests on one that is.** "Unconfirmed" and "On hold" follow the
   rules under "Recording what happened", and a job on hold names the oldest due job that it rests on.
 - **No work reads "Clear" if it covers a failed layer before that layer's new visit ends.**
+- **"No clashes" is never the verdict while residents are, or will be, at home in a closed house,** by the
+  bookings and the waits. It's the verdict exactly when no job clashes and no house has a notice.
+- **A house has a notice exactly when** "Recording what happened" says so, and with that time. Every house
+  in which an edit adds such an hour is found, and no other. Warning her of them is only tested.
 - **Everything that a recorded job rests on is recorded.** A job with no record can be given one exactly
   when it has ended and all that it rests on is recorded. A record can be taken back exactly when no
   other rests on it.
@@ -163,8 +171,8 @@ for jobs with no record, since a recorded job never clashes.
   before a job that clashes is recorded; which reason a refusal gives; and which houses lose their lanes.
 - **They take some definitions as given,** so a mistake in one could get past them: the working hours,
   the example waits, which materials need the machine, whether a layer is partly or wholly recorded,
-  and that a closed house shuts out no more jobs than it has to. A test compares the verdicts, and the
-  jobs that are put off, with a plain model that shares no code with the rules.
+  and that a closed house shuts out no more jobs than it has to. A test compares the verdicts, the
+  notices and the jobs that are put off with a plain model that shares no code with the rules.
 - **They don't show that the rules never stop with an error.** The ends of the calendar, for instance,
   are checked as the page runs.
 - **A saved plan is checked as it's read,** for numbers out of range, repeated ids and records that

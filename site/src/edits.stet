@@ -1,8 +1,9 @@
-// Changes the plan, and says which other jobs each change has upset.
+// Changes the plan, and says which other jobs and which residents each change has upset.
 import widgets/toasts
 import ./desk
 import ./rules/hours { Booking }
 import ./rules/plan { Job, Plan, Refusal }
+import ./rules/residents { newly_caught }
 import ./rules/review { newly_clashing }
 import ./store
 import ./words
@@ -14,6 +15,14 @@ pub fn make(change: fn(edit Plan) fails Refusal, subject: Job? = none) {
   upset = newly_clashing(before, store.saved).filter(it => it.job != subject)
   if not upset.is_empty() {
     toasts.show("That made a clash for the {words.jobs(store.saved, upset)}.", kind: :warning)
+  }
+
+  houses = newly_caught(before, store.saved, store.reached).map(house => house.name)
+  if not houses.is_empty() {
+    toasts.show(
+      "That leaves the residents of {words.list(houses)} at home in a closed house.",
+      kind: :warning,
+    )
   }
 }
 

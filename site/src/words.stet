@@ -5,7 +5,7 @@ import ./rules/hours { Booking, Hour, Slot, hour_of }
 import ./rules/layers { Layer, Stage }
 import ./rules/materials { Waits }
 import ./rules/offers { slots_searched }
-import ./rules/plan { Job, Part, Plan, Refusal, latest_job }
+import ./rules/plan { House, Job, Part, Plan, Refusal, latest_job }
 import ./rules/review { Reviewed, damage }
 import ./rules/standing { Standing }
 
@@ -85,6 +85,10 @@ pub fn explain(plan: Plan, job: Reviewed, clash: Clash) -> Text {
       "The house is closed for the {closer.material.noun()} in the {closer.zone.noun} until {reopens}."
     }
   }
+}
+
+pub fn must_be_away(house: House, back: Hour) -> Text {
+  "Residents of {house.name} must be away until {calendar.day_and_time(back)}, and haven't agreed to all of that."
 }
 
 fn unfitness(layer: Layer, stage: Stage, waits: Waits) -> Text {

@@ -52,6 +52,9 @@ pub view Help(on.close) {
       <li>
         "A failed inspection books a repair and a new visit. A recorded job can't be changed unless you take its record back."
       </li>
+      <li>
+        "If recorded work still keeps residents out for hours that they haven't agreed to, there's a notice with the clashes."
+      </li>
       <li>"Moving a job never moves another. If it makes another clash, you're told."</li>
       <li>
         "If a day is lost, Put work off moves the jobs that begin on or after it by one to five working days, at one house or all. It asks first, and is one step of Undo. Recorded jobs and the residents' agreed hours stay, and the day isn't blocked."

@@ -70,7 +70,7 @@ p { margin: 0 }
 .heading strong { font-size: 14.5px }
 .heading:hover strong { text-decoration: underline }
 
-.damage {
+.damage, .still-home {
   display: grid;
   grid-template-columns: auto 1fr;
   align-items: center;

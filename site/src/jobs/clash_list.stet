@@ -1,11 +1,13 @@
-// The selected job, and then every job that clashes, each with its reasons and a way out.
+// Any notices about residents, the selected job, and then every job that clashes, each with its
+// reasons and a way out.
 import icons { Icon }
 import ../calendar
 import ../desk
 import ../dialogs/to_confirm { ToConfirm }
 import ../edits
 import ../rules/offers { Offer, offer_for }
-import ../rules/residents { is_all_clear }
+import ../rules/plan { House }
+import ../rules/residents { is_all_clear, notice_for }
 import ../rules/review { Reviewed }
 import ../rules/standing { standing_of }
 import ../store
@@ -32,6 +34,9 @@ pub view ClashList() {
         if @is_clear {
           <Icon name={icons.circle_check}/>
           "No clashes"
+        } else if desk.clashing.is_empty() {
+          <Icon name={icons.triangle_alert}/>
+          "Residents must be away"
         } else {
           <Icon name={icons.triangle_alert}/>
           "{desk.clashing.size.with_noun("job clashes", "jobs clash")}"
@@ -44,6 +49,7 @@ pub view ClashList() {
       }
     </div>
     <div id="cards" tabindex="-1">
+      for house in desk.shown.houses { <Notice house={house}/> }
       for job in @cards { <Card job={job} is_selected={job.job == @selected_job}/> }
       if desk.clashing.is_empty() and not desk.jobs.is_empty() {
         <p class="muted">
@@ -53,6 +59,12 @@ pub view ClashList() {
     </div>
   </section>
   if @is_confirming { <ToConfirm on.close={@is_confirming = false}/> }
+}
+
+view Notice(house: House) {
+  back = notice_for(desk.shown, house, store.reached) else return
+
+  <p class="still-home"><Icon name={icons.house}/>{words.must_be_away(house, back)}</p>
 }
 
 view Card(job: Reviewed, is_selected: Bool) {

@@ -53,7 +53,7 @@ pub spec fn is_unsafe(plan: Plan, house: House, hour: Int) -> Bool {
   }
 }
 
-spec fn includes(spans: [Span], hour: Int) -> Bool {
+pub spec fn includes(spans: [Span], hour: Int) -> Bool {
   any span in spans { span.from <= hour < span.to }
 }
 

@@ -8,6 +8,7 @@ import ./layers { Stage }
 import ./materials { Crew, Material, Wait, Zone }
 import ./plan { Job, Part, Plan, latest_job }
 import ./postponement { DaysLost, Postponement }
+import ./residents { is_all_clear, newly_caught, notice_for }
 import ./review { review }
 import ./standing { Standing, standing_of }
 
@@ -132,14 +133,14 @@ fn Model.stage(self, at: Size, hour: Int) -> Stage {
   if counts and layer.visit_hours().all(it => it < hour) { :done } else { :uninspected }
 }
 
+fn Model.is_away(self, house: Bool, hour: Int) -> Bool {
+  @away.any(((is_next_door, from, hours)) => is_next_door == house and 0 <= hour - from < hours)
+}
+
 fn Model.is_anyone_home(self, layer: Sketch) -> Bool {
   reentry = @waits[layer.pick].1 else return false
   for hour in layer.hours()[0]..layer.finished() + reentry {
-    is_away = @away.any(
-      ((is_next_door, from, hours)) => is_next_door == layer.is_next_door
-        and 0 <= hour - from < hours
-    )
-    if not is_away { return true }
+    if not @is_away(layer.is_next_door, hour) { return true }
   }
 
   false
@@ -320,6 +321,41 @@ test "what would have been clear is unconfirmed or on hold just as in the model"
     }
 
     expect standing_of(plan, job, reached) == expected
+  }
+}
+
+// The hours in which a house's recorded work and repairs keep its residents out.
+fn Model.kept_out(self, is_next_door: Bool) -> List<Int> {
+  var found = List<Int>()
+  for (at, round, sketch) in @all_rounds() {
+    reentry = @waits[sketch.pick].1 else continue
+    is_open = round + 1 == @rounds(at).size and not @is_recorded(at, :work)
+    if is_open or sketch.is_next_door != is_next_door { continue }
+    for hour in sketch.hours()[0]..sketch.finished() + reentry { found.push(hour) }
+  }
+
+  found
+}
+
+fn Model.caught(self, is_next_door: Bool, reached: Int) -> List<Int> {
+  @kept_out(is_next_door).filter(hour => hour >= reached and not @is_away(is_next_door, hour))
+}
+
+test "the notices about residents, and the warnings of a change, agree with the model" (
+  model: Model,
+  other: Model,
+  reached: u8,
+) {
+  changed = Model { ..model, waits: other.waits, away: other.away }
+  (before, after) = (model.as_plan(0), changed.as_plan(0))
+  for i, is_next_door in [false, true] {
+    (known, caught) = (model.caught(is_next_door, reached), changed.caught(is_next_door, reached))
+    back = changed.kept_out(is_next_door).max().map(hour => hour + 1)
+    expect notice_for(after, after.houses[i], reached).map(hour => Int(hour))
+      == if caught.is_empty() { none } else { back }
+    expect newly_caught(before, after, reached).has(after.houses[i])
+      == caught.any(hour => not known.has(hour))
+    if not caught.is_empty() { expect not is_all_clear(after, review(after), reached) }
   }
 }
 

@@ -3,7 +3,7 @@ import ./clashes { Clash, is_clear, is_real, lies_beneath, would_bury }
 import ./hours { Booking }
 import ./layers { Layer, is_fit_to_cover }
 import ./materials { Crew }
-import ./plan { Job, Part, Plan, Record, booking_of, record_of }
+import ./plan { Job, Part, Plan, Record, booking_of, latest_job, record_of }
 
 // A job with the verdict on it. `at` is the position of its layer in the plan.
 pub data Reviewed { key job: Job, at: Size, layer: Layer, booking: Booking, clashes: List<Clash> }
@@ -70,6 +70,11 @@ pub fn review(plan: Plan) -> List<Reviewed> {
     }
   }
 
+  // If it finds no clash, all the work that isn't recorded is clear.
+  claim if every job in result { not job.has_clash() } {
+    every at, layer in plan.layers { layer.is_finished or is_clear(plan, at, :work, layer.work) }
+  }
+
   // It has nothing else, and no job has two verdicts.
   claim every reviewed in result { is_verdict_on(plan, reviewed) }
   claim every i, a in result {
@@ -94,6 +99,7 @@ fn review_layer(plan: Plan, at: Size) -> List<Reviewed> {
     }
   }
 
+  claim any reviewed in result { reviewed.job == latest_job(plan.layers[at], :work) }
   claim every reviewed in result { reviewed.at == at and is_verdict_on(plan, reviewed) }
   claim every i, a in result {
     every j, b in result { i == j or a.job != b.job }
