@@ -9,6 +9,7 @@ import ./dialogs/house_editor { HouseEditor }
 import ./edits
 import ./house/panel { HousePanel, NoHouses }
 import ./jobs/clash_list { ClashList }
+import ./questions
 import ./rules/new_work
 import ./rules/offers
 import ./rules/plan { Plan }
@@ -37,6 +38,9 @@ claim before Plan.remove_house(_, _) { dialog.confirm returned true }
 claim before Plan.put_off(_, _) { dialog.confirm returned true }
 claim before store.start_over() { dialog.confirm returned true }
 claim before store.restore(_) { dialog.confirm returned true }
+
+// Every question goes through the one function that ties a yes to the plan that it was about.
+claim never uses dialog.confirm except [questions.ask]
 
 // Only `edits.rebook` uses this on a saved job. The others book a new one, or work on a copy.
 claim never uses Plan.rebook except [

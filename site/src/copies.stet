@@ -1,7 +1,7 @@
 // Saving the plan to a file, and opening one.
 import locale
-import widgets/dialog
 import widgets/toasts
+import ./questions
 import ./rules/plan { Plan }
 import ./rules/plan_file
 import ./store
@@ -25,7 +25,7 @@ pub action open(file: File) {
   }
 
   houses = opened.houses.size.with_noun("house", "houses")
-  is_sure = await dialog.confirm(
+  is_sure = await questions.ask(
     "Replace your plan with {name}?",
     detail: "That copy has {houses}. Your houses, jobs and waiting times will all be replaced.",
     accept: "Replace",

@@ -70,6 +70,10 @@ pub fn recorded_attic(count: Int) -> Plan {
   attic
 }
 
+pub fn saved_in(tab: BrowserTab) -> Plan {
+  json.decode<Plan>(tab.stored(:local, "plan") else panic("nothing is saved"))
+}
+
 // Selects a job, and reads all that its card says of whether it can go ahead.
 pub fn card(tab: BrowserTab, label: Str) -> List<Text> {
   tab.press_in(bar(label), "enter")

@@ -1,8 +1,8 @@
 // Recording what really happened.
-import widgets/dialog
 import widgets/toasts
 import ./desk
 import ./edits
+import ./questions
 import ./rules/confirming { confirm_as_planned }
 import ./rules/hours { slots_before }
 import ./rules/new_work
@@ -18,7 +18,7 @@ pub action mark(job: Job, record: Record) {
   var accepted: Reviewed? = none
   while verdict_on(job) is some(verdict) and verdict.has_clash() and verdict != accepted {
     accepted = verdict
-    is_sure = await dialog.confirm(
+    is_sure = await questions.ask(
       "Mark the {words.title(verdict).lower_ascii()} {record.label}, though it clashes?",
       detail: verdict.clashes.map(clash => words.explain(desk.shown, verdict, clash)).join(" "),
       accept: "Record it",
@@ -53,7 +53,7 @@ pub action all_went_as_planned() {
   reached = store.reached
   var trial = copy store.saved
   count = confirm_as_planned(edit trial, reached)
-  is_sure = await dialog.confirm(
+  is_sure = await questions.ask(
     "Did it all go as planned?",
     detail: "{count.with_noun("job", "jobs")} will be marked Finished or Passed. Any that clash or are at risk stay in the list, with all that rests on them.",
     accept: "Record them",

@@ -1,13 +1,13 @@
-import widgets/dialog
 import widgets/shortcuts
 import widgets/toasts
 import ../commands
+import ../questions
 import ../store
 import ./frame { Frame }
 
 // Returns false if she'd rather keep her plan.
 pub fn replace_plan() -> Bool {
-  is_sure = await dialog.confirm(
+  is_sure = await questions.ask(
     "Replace your plan with the sample?",
     detail: "Your houses, jobs and waiting times will all be replaced.",
     accept: "Replace",

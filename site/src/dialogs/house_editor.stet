@@ -1,8 +1,8 @@
 // A house's name, its layer orders and its residents' absences.
-import widgets/dialog
 import widgets/toasts
 import ../desk
 import ../edits
+import ../questions
 import ../rules/materials { Zone }
 import ../rules/new_work
 import ../rules/plan { House }
@@ -28,7 +28,7 @@ pub fn add_house() {
 }
 
 fn remove(take house: House) {
-  is_sure = await dialog.confirm(
+  is_sure = await questions.ask(
     "Remove {house.name}?",
     detail: "Its jobs and its residents' agreed hours will go too.",
     accept: "Remove",

@@ -4,6 +4,7 @@ import widgets/toasts
 import ../calendar
 import ../desk
 import ../edits
+import ../questions
 import ../rules/hours { day_starts, is_working_hour }
 import ../rules/postponement { DaysLost, Postponement, most_days_lost }
 import ../store
@@ -71,7 +72,7 @@ const out_of_date = "The plan changed while you were being asked, so nothing has
 fn ask_and_move(postponement: Postponement) -> Bool {
   var count = postponement.jobs_to_move(store.saved), preface = ""
   while count > 0 {
-    is_sure = await dialog.confirm(
+    is_sure = await questions.ask(
       "Put off {count.with_noun("job", "jobs")} by {working_days(postponement.days)}?",
       detail: "{preface}That's the work {scope(postponement)}",
       accept: "Put off",

@@ -300,6 +300,10 @@ pub fn Plan.show_from(edit self, week: Week) {
   @first_week = week
 }
 
+pub fn Plan.is_same_but_for_weeks(self, other: Plan) -> Bool {
+  self == Plan { ..other, first_week: @first_week }
+}
+
 // Puts a layer on top of its lane, and returns its id.
 pub fn Plan.add_layer(edit self, house: Int, zone: Zone, material: Material, work: Booking) -> Int {
   // A layer with no house would take up a crew, and couldn't be removed.
