@@ -25,6 +25,8 @@ The page opens on three sample houses, whose plan has three mistakes in it.
 - **Save a copy** downloads the whole plan as one file. **Open a copy** replaces the plan with one, as
   one step of Undo. A file that isn't a readable plan is refused, and changes nothing. The page asks
   before it removes a house or replaces the plan.
+- **A yes is only to the plan that you were asked about.** If anything but the weeks shown has changed
+  since the page asked, as from another tab, yes changes nothing and the page says so. Ask for it again.
 - **If the browser's own save can't be read,** the page shows the sample, and offers that text as a
   download. Help goes on offering it after a new plan has been saved.
 
@@ -152,16 +154,16 @@ for jobs with no record, since a recorded job never clashes.
 - **A saved copy's text reads back as exactly the plan that was saved.**
 - **She has to say yes before** a house is removed, work is put off, or the plan is replaced by the sample
   or a copy. Undo and Redo don't ask, and nor does showing the sample for a save that can't be read.
-  This rests on Stet's experimental model of a page.
+- **A yes to any question only counts if the plan is still the one that she was asked about,** apart from
+  the weeks shown. This rule and the last rest on Stet's experimental model of a page.
 
 ### Where the proofs stop
 
 - **They end at the rules.** It's only tested that the page gives them the right plan, job and choices,
   and that each control asks for its own change and no other. So is all that the page draws and says,
   including the hours of work lost and the numbers in its questions.
-- **They don't tie a yes to what she was asked.** If another tab changes the plan while a question is
-  open, her yes can act on the changed plan. "All went as planned" can then record more jobs than it
-  said, and removing a house can remove a different one (REVIEWS.md).
+- **They don't read her questions.** It's only tested that a yes then does what the question said, that
+  she's told when it doesn't count, and that the page looks for a change that it hasn't yet heard of.
 - **They trust the page's clock** for what has ended and what's past. It's read once a minute, so just
   after a computer wakes, a job can be offered or booked in the past (REVIEWS.md). They also take every
   day to have 24 hours, so a wait can be an hour short in spring (see "Limits").
@@ -192,9 +194,7 @@ for jobs with no record, since a recorded job never clashes.
 - "All went as planned" leaves out a job that ends while the question is open.
 - Putting work off leaves a recorded job where it is, since no edit may change its hours, and moves the
   rest. It isn't counted, and the page says how many such jobs stay. To move one, take its record back.
-- The day to put work off from is at first the time cursor's, or on a weekend the Friday before. If the
-  number of jobs changes while the question is open, as from another tab, yes moves nothing and the
-  page asks again.
+- The day to put work off from is at first the time cursor's, or on a weekend the Friday before.
 - A move that makes a clash is allowed and flagged, since a plan often has to pass through one.
 - A clash is new if the job had none of that kind with that other job. So trading one clash for
   another gets a warning, and burying the same layer at another stage doesn't.
@@ -222,14 +222,14 @@ for jobs with no record, since a recorded job never clashes.
 ## The code
 
 In site/src, store.stet has the saved plan and its history, desk.stet has what's selected and held,
-edits.stet makes changes, records.stet asks and records, and copies.stet saves and opens files. The
-views are in timeline/, house/, jobs/ and dialogs/.
+edits.stet makes changes, questions.stet asks, records.stet records, and copies.stet saves and opens
+files. The views are in timeline/, house/, jobs/ and dialogs/.
 
 The compiler checks that a handler can only change the plan through `edits.make`, which gives the
 warnings, unless it shows other weeks, starts over, opens a copy, undoes or redoes. A handler can only
 use `Plan.rebook` on a saved job through `edits.rebook`, and `Plan.set_inspection` to book a new
 inspection or drop one. A failure is only recorded by `new_work.record_failure`. Only Help's "Replace
-my plan with the sample" can use `store.start_over`.
+my plan with the sample" can use `store.start_over`, and only `questions.ask` can ask a question.
 
 It uses Stet's look, icons, dialog, toasts, tabs, menus, tooltips, shortcuts, uploads, data_table, undo
 and sortable, whose `dragging` also moves the bars. It leaves out panes, because the layout has to become

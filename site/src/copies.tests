@@ -95,10 +95,14 @@ test "a copy has the changes that the browser wouldn't save" {
   expect elsewhere.texts(css("h2")) == ["3 jobs clash"]
 }
 
-test "Undo brings back what another tab did while the question was open" {
+test "what another tab did while the question was open stays, and Undo brings it back after a new yes" {
   (tab, other) = (open_tab("/"), open_tab("/"))
   choose(tab, plan_file.write(Plan(5)))
   other.click("Move to Mon Mar 15, 2 pm")
+  tab.click("Replace")
+  expect tab.is_visible(helpers.plan_changed) and other.texts(css("h2")) == ["3 jobs clash"]
+
+  choose(tab, plan_file.write(Plan(5)))
   tab.click("Replace")
   expect other.is_visible("No houses yet")
   tab.click("Undo")

@@ -1,13 +1,13 @@
 // What a yes does if the plan has changed since the question was asked.
 import json
 import test_tabs { BrowserTab, css, open_tab, role, wait }
-import ./helpers { listed_states, march, march_at, open_at, the_attic, this_week }
+import ./helpers {
+  listed_states, march, march_at, open_at, plan_changed, saved_in, the_attic, this_week,
+}
 import ./rules/plan { Job, Plan }
 import ./sample
 
 with test_tabs
-
-const told = "The plan changed while you were being asked, so your yes has changed nothing."
 
 test "all went as planned records only the job that she was asked about, or nothing" {
   (tab, other) = (open_at(the_attic(), 9, 15), open_tab("/"))
@@ -22,7 +22,7 @@ test "all went as planned records only the job that she was asked about, or noth
   is_undone = each(true, false)
   other.click(if is_undone { "Undo" } else { "A week later" })
   tab.click("Record them")
-  expect tab.is_visible(told) == is_undone
+  expect tab.is_visible(plan_changed) == is_undone
   if is_undone {
     expect other.count(css(".bar.recorded")) == 0
     expect tab.texts(css(".to-confirm")) == ["3 to confirm"]
@@ -96,7 +96,7 @@ test "a yes to any question does just what was asked, and nothing if the plan ha
       other.click("Waiting times")
       other.type("Paint drying", "9")
       other.press("enter")
-      changed = helpers.saved_in(other)
+      changed = saved_in(other)
     }
     :unheard_copy => {
       changed.rename_house(5, "C")
@@ -109,9 +109,9 @@ test "a yes to any question does just what was asked, and nothing if the plan ha
   }
 
   tab.click(question.yes)
-  expect tab.is_visible(told) == (meanwhile != :other_weeks)
+  expect tab.is_visible(plan_changed) == (meanwhile != :other_weeks)
   if meanwhile != :other_weeks {
-    expect helpers.saved_in(tab) == changed and tab.is_disabled("Undo")
+    expect saved_in(tab) == changed and tab.is_disabled("Undo")
     if meanwhile == :unheard_copy { return }
 
     wait(1s)
@@ -120,5 +120,5 @@ test "a yes to any question does just what was asked, and nothing if the plan ha
     tab.click(question.yes)
   }
 
-  expect helpers.saved_in(tab) == after_yes(changed, question) and tab.is_enabled("Undo")
+  expect saved_in(tab) == after_yes(changed, question) and tab.is_enabled("Undo")
 }

@@ -14,10 +14,7 @@ import ./words
 pub action mark(job: Job, record: Record) {
   skip if running
 
-  // If another tab changes the job while she's being asked, her yes was to something else.
-  var accepted: Reviewed? = none
-  while verdict_on(job) is some(verdict) and verdict.has_clash() and verdict != accepted {
-    accepted = verdict
+  if verdict_on(job) is some(verdict) and verdict.has_clash() {
     is_sure = await questions.ask(
       "Mark the {words.title(verdict).lower_ascii()} {record.label}, though it clashes?",
       detail: verdict.clashes.map(clash => words.explain(desk.shown, verdict, clash)).join(" "),

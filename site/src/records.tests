@@ -67,13 +67,14 @@ test "a job that clashes is recorded after a yes, and clashes again when that's 
   expect card(tab, "Paint, A wall").first() == "At risk: Mon Mar 15, 8 am to noon."
 }
 
-test "she's asked again if another tab moves the job while the question is open" {
+test "if another tab moves the job while the question is open, she has to be asked afresh" {
   (tab, other) = (open_at(wet_wall(), 12, 12), open_tab("/"))
   helpers.mark(tab, "Damp cellulose, A wall", "Finished")
   helpers.mark(tab, board, "Finished")
   other.press_in(bar(board), "left")
   tab.click("Record it")
-  expect tab.count(css("dialog")) == 1 and other.count(css(".bar.recorded")) == 1
+  expect tab.is_visible(helpers.plan_changed) and other.count(css(".bar.recorded")) == 1
+  helpers.mark(tab, board, "Finished")
   wait(1s)
   tab.click("Record it")
   expect other.count(css(".bar.recorded")) == 2

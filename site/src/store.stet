@@ -50,9 +50,14 @@ pub fn redo_change() {
   update(newest => { _ = @history.redo(edit newest) })
 }
 
-fn update<E>(step: fn(edit Plan) fails E) {
+// Takes in any change of another tab's that this one hasn't yet heard of.
+pub fn read_again() {
   @slot.read_again()
   forget_stale_history()
+}
+
+fn update<E>(step: fn(edit Plan) fails E) {
+  read_again()
   var newest = copy @slot.value
   step(edit newest)
   @slot.set(newest)
@@ -61,9 +66,7 @@ fn update<E>(step: fn(edit Plan) fails E) {
 
 // Once another tab has changed more than the weeks shown, an Undo here would erase its work.
 fn forget_stale_history() {
-  var own = copy (@last_saved_here else return)
-  own.show_from(@saved.first_week)
-  if own != @saved { @history.clear() }
+  if @last_saved_here is some(own) and not own.is_same_but_for_weeks(@saved) { @history.clear() }
 }
 
 fn read_clock() -> (Hour, Hour) {

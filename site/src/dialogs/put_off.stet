@@ -1,6 +1,5 @@
 // Puts off the work of one house, or of them all, from some day on.
 import widgets/dialog
-import widgets/toasts
 import ../calendar
 import ../desk
 import ../edits
@@ -66,27 +65,19 @@ pub view PutOff(on.close) {
   </dialog.Dialog>
 }
 
-const out_of_date = "The plan changed while you were being asked, so nothing has moved."
-
-// Returns whether the jobs were moved. A yes is only to the number of jobs that she was told.
+// Returns whether the jobs were moved.
 fn ask_and_move(postponement: Postponement) -> Bool {
-  var count = postponement.jobs_to_move(store.saved), preface = ""
-  while count > 0 {
-    is_sure = await questions.ask(
-      "Put off {count.with_noun("job", "jobs")} by {working_days(postponement.days)}?",
-      detail: "{preface}That's the work {scope(postponement)}",
-      accept: "Put off",
-    )
-    if not is_sure { return false }
+  count = postponement.jobs_to_move(store.saved)
+  is_sure = await questions.ask(
+    "Put off {count.with_noun("job", "jobs")} by {working_days(postponement.days)}?",
+    detail: "That's the work {scope(postponement)}",
+    accept: "Put off",
+  )
+  if not is_sure { return false }
 
-    var has_moved = false
-    edits.make(plan => has_moved = plan.put_off(postponement, count))
-    if has_moved { return true }
-    (count, preface) = (postponement.jobs_to_move(store.saved), "{out_of_date} ")
-  }
-
-  toasts.show("{out_of_date} There's nothing left to move.")
-  false
+  var has_moved = false
+  edits.make(plan => has_moved = plan.put_off(postponement, count))
+  has_moved
 }
 
 fn working_days(count: Int) -> Text { count.with_noun("working day", "working days") }

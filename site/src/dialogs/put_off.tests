@@ -202,17 +202,18 @@ test "there's nothing to move if every job is recorded" {
   )
 }
 
-test "she's asked again if another tab changes how many jobs would move" {
+test "if another tab changes how many jobs would move, she has to be asked afresh" {
   (tab, other) = (open_at(recorded_attic(1), 9, 15), open_tab("/"))
   choose(tab, "Tue Mar 9", "1 working day")
   tab.click("Continue")
   expect tab.is_visible("Put off 3 jobs by 1 working day?")
   helpers.mark(other, "Air sealing inspection, A attic", "Passed")
   tab.click("Put off")
-  expect tab.is_visible("Put off 2 jobs by 1 working day?")
-  expect tab.has_text(css("dialog[role=alertdialog]"), out_of_date)
+  expect tab.is_visible(helpers.plan_changed)
   expect attic_times(other) == as_planned and tab.is_disabled("Undo")
 
+  tab.click("Continue")
+  expect tab.is_visible("Put off 2 jobs by 1 working day?")
   wait(1s)
   if each(true, false) {
     tab.click("Cancel")
@@ -232,7 +233,7 @@ test "no other house's work moves if another tab removes the house that she's as
   for step in ["Edit house", "Remove this house", "Remove"] { other.click(step) }
   before = other.stored(:local, "plan")
   tab.click("Put off")
-  expect tab.is_visible("{out_of_date} There's nothing left to move.")
+  expect tab.is_visible(helpers.plan_changed)
   expect tab.stored(:local, "plan") == before and tab.is_disabled("Undo")
 }
 

@@ -152,9 +152,7 @@ test "of two tabs that answer for the same visit, the second is refused" {
   mark(other, visit, "Failed")
   other.click("Record it")
   tab.click("Record it")
-  expect tab.is_visible(
-    "That job is recorded as Failed, so its time, length and crew can't change."
-  )
+  expect tab.is_visible(helpers.plan_changed)
   expect tab.count(css(".bar")) == 6 and other.count(css(".flag.failed")) == 1
 }
 
