@@ -299,6 +299,19 @@ pub fn newly_clashing(before: Plan, after: Plan) -> List<Reviewed> {
   claim every now in result { is_verdict_on(after, now) and now.has_clash() }
 
   earlier = Map.of(review(before), it => (it.job, it.clashes))
+  prove every was in review(before) { earlier.get(was.job) == was.clashes }
+  prove every job, known in earlier {
+    any was in review(before) { was.job == job and was.clashes == known }
+  }
+
+  prove every was in review(before) {
+    every now in review(after) {
+      if was.job == now.job and not was.has_clash() and now.has_clash() {
+        now.clashes.has(now.clashes[0]) and is_upset(before, review(before), after, now)
+      }
+    }
+  }
+
   review(after).filter(now => {
     known = earlier.get(now.job) else return false
     now.clashes.any(has => not known.any(had => is_same_clash(before, had, after, has)))
