@@ -18,6 +18,9 @@ import ./store
 import ./timeline/legend { Legend }
 import ./timeline/timeline { Timeline }
 import ./toolbar { Toolbar }
+import ./wall_clock { BrowserClock, WallClock }
+
+with WallClock = BrowserClock {}
 
 // No handler edits the plan without looking for the jobs that it has upset, except to show other
 // weeks, start over, open a copy, undo or redo.

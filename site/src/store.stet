@@ -7,6 +7,7 @@ import ./calendar
 import ./rules/hours { Hour, Week }
 import ./rules/plan { Plan }
 import ./sample
+import ./wall_clock { WallClock }
 
 // Work can be booked from `now`, and recorded up to `reached`. At 1:30 those are 2 and 1 o'clock.
 var clock = read_clock()
@@ -70,7 +71,7 @@ fn forget_stale_history() {
 }
 
 fn read_clock() -> (Hour, Hour) {
-  moment = Clock.now()
+  moment = WallClock.now()
   offset = locale.utc_offset(moment) else 0s
   (calendar.hour_from(moment, offset), calendar.hour_reached(moment, offset))
 }
