@@ -10,6 +10,7 @@ import ./edits
 import ./house/panel { HousePanel, NoHouses }
 import ./jobs/clash_list { ClashList }
 import ./questions
+import ./rules/hours { Hour, Slot, hour_of }
 import ./rules/new_work
 import ./rules/offers
 import ./rules/plan { Plan }
@@ -44,6 +45,30 @@ claim before store.restore(_) { dialog.confirm returned true }
 
 // Every question goes through the one function that ties a yes to the plan that it was about.
 claim never uses dialog.confirm except [questions.ask]
+
+// No offer is taken and no new job booked in the past, and no job is recorded before it ends, by a
+// reading of the clock that was taken for that very act.
+claim before edits.take_offer(_, offer) {
+  any store.check_clock returned time { is_to_come(offer.booking.start, time.now) }
+}
+
+claim before new_work.add_layer(from: from) {
+  any store.check_clock returned time { is_to_come(from, time.now) }
+}
+
+claim before new_work.require_inspection(from: from) {
+  any store.check_clock returned time { is_to_come(from, time.now) }
+}
+
+claim before new_work.record_failure(reached: reached, from: from) {
+  any store.check_clock returned time { is_to_come(from, time.now) and reached == time.reached }
+}
+
+claim before Plan.confirm(reached: reached) {
+  any store.check_clock returned time { reached <= time.reached }
+}
+
+spec fn is_to_come(slot: Slot, now: Hour) -> Bool { hour_of(slot) >= now }
 
 // Only `edits.rebook` uses this on a saved job. The others book a new one, or work on a copy.
 claim never uses Plan.rebook except [

@@ -2,6 +2,7 @@
 import widgets/toasts
 import ./desk
 import ./rules/hours { Booking }
+import ./rules/offers { Offer }
 import ./rules/plan { Job, Plan, Refusal }
 import ./rules/residents { newly_caught }
 import ./rules/review { newly_clashing }
@@ -37,3 +38,6 @@ pub fn rebook(job: Job, booking: Booking) {
   make(plan => plan.rebook(job, booking), subject: job)
   desk.select(job)
 }
+
+// Unlike a move that she makes herself, this may not be to the past.
+pub fn take_offer(job: Job, offer: Offer) { rebook(job, offer.booking) }

@@ -6,7 +6,9 @@ import ./rules/plan { Job, Plan }
 
 pub const this_week = 2983
 pub const alder_board = "Wallboard, 14 Alder Street wall"
-pub const plan_changed = "The plan changed while you were being asked, so your yes has changed nothing."
+
+pub const plan_changed =
+  "The plan changed while you were being asked, so your yes has changed nothing."
 
 pub fn open_with(start: Plan) -> BrowserTab {
   tab = open_blank_tab()

@@ -10,9 +10,11 @@ import ./sample
 import ./wall_clock { WallClock }
 
 // Work can be booked from `now`, and recorded up to `reached`. At 1:30 those are 2 and 1 o'clock.
+pub data Time { now: Hour, reached: Hour }
+
 var clock = read_clock()
-pub live now: Hour = @clock.0
-pub live reached: Hour = @clock.1
+pub live now: Hour = @clock.now
+pub live reached: Hour = @clock.reached
 pub live next_week: Week = calendar.week_of(@now) + 1
 
 // The text of the last save that couldn't be read. The slot keeps it here once it has saved over
@@ -70,17 +72,23 @@ fn forget_stale_history() {
   if @last_saved_here is some(own) and not own.is_same_but_for_weeks(@saved) { @history.clear() }
 }
 
-fn read_clock() -> (Hour, Hour) {
+// Gives the real time, and brings the screen up to it.
+pub fn check_clock() -> ignorable Time {
+  @clock = read_clock()
+  @clock
+}
+
+fn read_clock() -> Time {
   moment = WallClock.now()
   offset = locale.utc_offset(moment) else 0s
-  (calendar.hour_from(moment, offset), calendar.hour_reached(moment, offset))
+  Time { now: calendar.hour_from(moment, offset), reached: calendar.hour_reached(moment, offset) }
 }
 
 task follow_the_clock {
   loop {
     // Waking on the minute makes a job due just as it ends.
     await sleep(1m - Duration.from_ms(Clock.now().ms().floor_mod(60_000)))
-    @clock = read_clock()
+    check_clock()
   }
 }
 

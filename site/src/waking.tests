@@ -1,6 +1,10 @@
 // What the page does when the clock jumps with no time passing for it, as when a laptop wakes.
-import test_tabs { css, wait }
-import ./helpers { booked, card, march, mark, open_at, recorded_attic, saved_in, the_attic }
+import json
+import test_tabs { css, open_blank_tab, wait }
+import ./helpers {
+  booked, card, march, mark, open_at, recorded_attic, saved_in, the_attic, this_week,
+}
+import ./rules/plan { Plan }
 import ./wall_clock { WallClock }
 
 with test_tabs, WallClock = JumpingClock {}
@@ -41,4 +45,53 @@ test "an offer whose time has passed isn't taken, and she's shown the new one" {
   wait(1s)
   tab.click("Move to Fri Mar 12, noon")
   expect booked(tab, "Loose fill, A attic") == "Fri Mar 12, noon to Mon Mar 15, 9 am"
+}
+
+type Act =
+  | add_house
+  | add_layer
+  | require_inspection
+  | fail_after_a_question
+  | confirm_all
+  | bring_back_the_sample
+  | start_over
+
+// The attic's air sealing is Finished, and its inspection clashes, since it's too soon.
+fn start_for(act: Act) -> Plan {
+  if act == :bring_back_the_sample { return Plan(this_week + 1) }
+  var attic = recorded_attic(1)
+  if act == :fail_after_a_question { attic.rebook(helpers.visit_job, march(8, 14, 2)) }
+  attic
+}
+
+// The clicks that lead up to the one that acts, and then that one.
+table steps(act: Act) -> List<Text> {
+  :add_house             => ["Add a house"]
+  :add_layer             => ["Edit house", "Add a layer to the wall", "Paint"]
+  :require_inspection    => ["Edit house", "Inspect the attic's vent baffles"]
+  :fail_after_a_question => ["Failed: Air sealing inspection, A attic", "Record it"]
+  :confirm_all           => ["1 to confirm", "All went as planned"]
+  :bring_back_the_sample => ["Bring back the sample houses"]
+  :start_over            => ["Help", "Replace my plan with the sample", "Replace"]
+}
+
+fn carry_out(act: Act, jump: Duration, browser: Str) -> Plan {
+  tab = open_blank_tab(browser: browser)
+  tab.store(:local, "plan", json.encode(start_for(act)))
+  tab.visit("/")
+  for i, step in steps(act) {
+    if i == steps(act).size - 1 { WallClock.ahead += jump }
+    tab.click(if step == "1 to confirm" { css(".to-confirm") } else { step })
+  }
+
+  if act == :confirm_all { tab.click("Record them") }
+  saved_in(tab)
+}
+
+test "whatever she does just after a jump, it turns out as on a page that's opened then" {
+  set_time_limit(120s)
+  (act, jump) = (Act.all[each(0..7)], each(72h, 24 * 24h))
+  helpers.skip_to(9, 11, past: 5s)
+  woken = carry_out(act, jump, "laptop")
+  expect woken != start_for(act) and woken == carry_out(act, 0s, "phone")
 }

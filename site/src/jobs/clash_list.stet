@@ -137,7 +137,7 @@ view WaysOut(job: Reviewed) {
   if @offer is some(offer) {
     <p class="offer">
       <span class="muted">"Earliest clear slot"</span>
-      <button class="small primary" on.click={edits.rebook(job.job, offer.booking)}>
+      <button class="small primary" on.click={edits.take_offer(job.job, offer)}>
         "Move to {calendar.day_and_time(offer.booking.begins())}"
       </button>
     </p>
