@@ -27,6 +27,9 @@ The page opens on three sample houses, whose plan has three mistakes in it.
   before it removes a house or replaces the plan.
 - **A yes is only to the plan that you were asked about.** If anything but the weeks shown has changed
   since the page asked, as from another tab, yes changes nothing and the page says so. Ask for it again.
+- **Records, new bookings and offers go by the clock at the moment you act.** An offer whose time has
+  passed isn't taken: the page says so, and shows the new one. The screen catches up each minute, and
+  when you come back to the page.
 - **If the browser's own save can't be read,** the page shows the sample, and offers that text as a
   download. Help goes on offering it after a new plan has been saved.
 
@@ -148,6 +151,8 @@ for jobs with no record, since a recorded job never clashes.
   can still leave the job at risk, or make another job clash. The search covers 12 weeks, from the weeks
   shown or the job's own week, whichever is earlier, but never from the past. There's no offer only if
   it finds no such slot.
+- **No offer is taken, and no new layer, inspection or repair is booked, in the past,** and no job is
+  recorded before it ends. That's by a reading of the clock that was taken for that very act.
 - **Every job that gains a clash from an edit or an offer is found,** and no other. That leaves out a job
   that has just been added. Warning her of them is only tested, and a job that she moves herself is
   left to its own card.
@@ -155,7 +160,8 @@ for jobs with no record, since a recorded job never clashes.
 - **She has to say yes before** a house is removed, work is put off, or the plan is replaced by the sample
   or a copy. Undo and Redo don't ask, and nor does showing the sample for a save that can't be read.
 - **A yes to any question only counts if the plan is still the one that she was asked about,** apart from
-  the weeks shown. This rule and the last rest on Stet's experimental model of a page.
+  the weeks shown. This rule, the last and the one about the clock rest on Stet's experimental model of
+  a page.
 
 ### Where the proofs stop
 
@@ -164,9 +170,9 @@ for jobs with no record, since a recorded job never clashes.
   including the hours of work lost and the numbers in its questions.
 - **They don't read her questions.** It's only tested that a yes then does what the question said, that
   she's told when it doesn't count, and that the page looks for a change that it hasn't yet heard of.
-- **They trust the page's clock** for what has ended and what's past. It's read once a minute, so just
-  after a computer wakes, a job can be offered or booked in the past (REVIEWS.md). They also take every
-  day to have 24 hours, so a wait can be an hour short in spring (see "Limits").
+- **They trust the computer's clock** for what has ended and what's past. It's only tested that the clock
+  is read again after a question, that the sample houses begin next week, and that the screen catches up.
+  They also take every day to have 24 hours, so a wait can be an hour short in spring (see "Limits").
 - **These are only tested too:** dates, dragging, undo, saving and downloads; which entries and files
   are refused; which bookings go in a crew's, the machine's or the inspector's row, and how they're cut
   into days; which layers a new house gets, and when; where new work goes if no slot is clear; asking
@@ -191,7 +197,8 @@ for jobs with no record, since a recorded job never clashes.
 - A repair goes to the crew whose work failed, and can be moved or given to another like any job. It or
   its new visit clashes if it's moved to before the failure. The new visit can't be dropped.
 - If a repair buries something, only the repair's hours count as lost.
-- "All went as planned" leaves out a job that ends while the question is open.
+- "All went as planned" leaves out a job that ends while the question is open, or that hasn't ended after
+  all because the clock has gone back.
 - Putting work off leaves a recorded job where it is, since no edit may change its hours, and moves the
   rest. It isn't counted, and the page says how many such jobs stay. To move one, take its record back.
 - The day to put work off from is at first the time cursor's, or on a weekend the Friday before.
@@ -223,7 +230,8 @@ for jobs with no record, since a recorded job never clashes.
 
 In site/src, store.stet has the saved plan and its history, desk.stet has what's selected and held,
 edits.stet makes changes, questions.stet asks, records.stet records, and copies.stet saves and opens
-files. The views are in timeline/, house/, jobs/ and dialogs/.
+files. The views are in timeline/, house/, jobs/ and dialogs/. They show the time by `store.now` and
+`store.reached`, which may be out of date, so a handler calls `store.check_clock`.
 
 The compiler checks that a handler can only change the plan through `edits.make`, which gives the
 warnings, unless it shows other weeks, starts over, opens a copy, undoes or redoes. A handler can only

@@ -23,7 +23,6 @@ pub live jobs = review(@shown)
 pub live clashing = @jobs.filter(it => it.has_clash()).sorted_by(it => it.booking.start)
 pub live due = due_jobs(@jobs, store.reached)
 pub live fortnight = Axis.from_week(@shown.first_week)
-pub live first_open = first_open_slot(@shown, store.now)
 pub live cursor: Hour = @chosen_hour.clamp(@fortnight.first_hour, @fortnight.last_hour())
 pub live selected: Reviewed? = @jobs.first_where(it => it.job == @chosen_job)
 
@@ -37,6 +36,12 @@ fn as_if_dropped(take saved: Plan, carried: Held?) -> Plan {
   }
 
   saved
+}
+
+// Where new work may begin, by the real clock.
+pub fn first_open() -> Slot {
+  now = store.check_clock().now
+  first_open_slot(@shown, now)
 }
 
 pub fn offers_from(job: Reviewed) -> Slot { first_slot_to_offer(@shown, job.booking, store.now) }

@@ -18,7 +18,7 @@ pub fn make(change: fn(edit Plan) fails Refusal, subject: Job? = none) {
     toasts.show("That made a clash for the {words.jobs(store.saved, upset)}.", kind: :warning)
   }
 
-  houses = newly_caught(before, store.saved, store.reached).map(house => house.name)
+  houses = newly_caught(before, store.saved, store.check_clock().reached).map(house => house.name)
   if not houses.is_empty() {
     toasts.show(
       "That leaves the residents of {words.list(houses)} at home in a closed house.",

@@ -24,12 +24,13 @@ pub action mark(job: Job, record: Record) {
   }
 
   if record == :failed { return record_failure(job) }
-  reached = store.reached
+  reached = store.check_clock().reached
   edits.make(plan => plan.confirm(job, reached))
 }
 
 fn record_failure(job: Job) {
-  (reached, from) = (store.reached, slots_before(store.now))
+  time = store.check_clock()
+  (reached, from) = (time.reached, slots_before(time.now))
   edits.make(plan => new_work.record_failure(edit plan, job, reached, from))
 
   // They may be in other weeks, and their cards behind a dialog.
@@ -46,16 +47,17 @@ pub fn take_back(job: Job) { edits.make(plan => plan.take_back(job), subject: jo
 pub action all_went_as_planned() {
   skip if running
 
-  // A job that ends while she's being asked isn't among those that she has vouched for.
-  reached = store.reached
+  asked_at = store.check_clock().reached
   var trial = copy store.saved
-  count = confirm_as_planned(edit trial, reached)
+  count = confirm_as_planned(edit trial, asked_at)
   is_sure = await questions.ask(
     "Did it all go as planned?",
     detail: "{count.with_noun("job", "jobs")} will be marked Finished or Passed. Any that clash or are at risk stay in the list, with all that rests on them.",
     accept: "Record them",
   )
-  if is_sure {
-    edits.make(plan => { confirm_as_planned(edit plan, reached) })
-  }
+  if not is_sure { return }
+
+  // A job that ends while she's being asked isn't among those that she has vouched for.
+  reached = min(asked_at, store.check_clock().reached)
+  edits.make(plan => { confirm_as_planned(edit plan, reached) })
 }

@@ -12,10 +12,12 @@ import ./wall_clock { WallClock }
 // Work can be booked from `now`, and recorded up to `reached`. At 1:30 those are 2 and 1 o'clock.
 pub data Time { now: Hour, reached: Hour }
 
+pub fn Time.next_week(self) -> Week { calendar.week_of(@now) + 1 }
+
+// These are for the screen, and may be out of date. A handler asks `check_clock`.
 var clock = read_clock()
 pub live now: Hour = @clock.now
 pub live reached: Hour = @clock.reached
-pub live next_week: Week = calendar.week_of(@now) + 1
 
 // The text of the last save that couldn't be read. The slot keeps it here once it has saved over
 // it.
@@ -24,7 +26,7 @@ pub var unread_save: Text? = Storage.get(:local, "plan.unread")
 var history = undo.History<Plan>.new(max_steps: 200)
 var last_saved_here: Plan? = none
 
-live slot = storage.slot("plan", sample.plan(@next_week), on.outside_change: forget_stale_history())
+live slot = storage.slot("plan", sample.plan(@clock.next_week()), on.outside_change: forget_stale_history())
 
 pub live saved: Plan = @slot.value
 pub live can_undo = @history.can_undo()
@@ -41,7 +43,10 @@ pub fn show_week(week: Int) {
   update(newest => newest.show_from(first))
 }
 
-pub fn start_over() { change(newest => newest = sample.plan(@next_week)) }
+pub fn start_over() {
+  week = check_clock().next_week()
+  change(newest => newest = sample.plan(week))
+}
 
 pub fn restore(opened: Plan) { change(newest => newest = opened) }
 
@@ -88,6 +93,14 @@ task follow_the_clock {
   loop {
     // Waking on the minute makes a job due just as it ends.
     await sleep(1m - Duration.from_ms(Clock.now().ms().floor_mod(60_000)))
+    check_clock()
+  }
+}
+
+// Timers stand still while a computer sleeps.
+task catch_up_when_she_returns {
+  loop {
+    await Window.wait_for(["focus", "pageshow", "visibilitychange"])
     check_clock()
   }
 }

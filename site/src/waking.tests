@@ -95,3 +95,21 @@ test "whatever she does just after a jump, it turns out as on a page that's open
   woken = carry_out(act, jump, "laptop")
   expect woken != start_for(act) and woken == carry_out(act, 0s, "phone")
 }
+
+test "a double click on an offer that has passed doesn't take the new one" {
+  var early = the_attic()
+  early.rebook(helpers.fill_job, march(9, 12, 5))
+  tab = open_at(early, 8, 9)
+  WallClock.ahead = 98h + 5s
+  tab.double_click("Move to Tue Mar 9, 2 pm")
+  expect saved_in(tab) == early and tab.is_visible("Move to Fri Mar 12, noon")
+}
+
+test "a job isn't recorded if the clock goes back to before its end while she's being asked" {
+  tab = open_at(the_attic(), 9, 14)
+  tab.click("3 to confirm")
+  tab.click("All went as planned")
+  WallClock.ahead = 0s - 1h
+  tab.click("Record them")
+  expect saved_in(tab) == recorded_attic(2)
+}

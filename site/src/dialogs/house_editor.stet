@@ -19,7 +19,7 @@ pub fn open(house: Int) { @editing = house }
 pub fn add_house() {
   var number = store.saved.houses.size + 1
   while store.saved.houses.any(house => house.name == "House {number}") { number += 1 }
-  from = desk.first_open
+  from = desk.first_open()
   edits.make(plan => new_work.add_usual_house(edit plan, "House {number}", from))
 
   added = store.saved.houses.last()?.id else return

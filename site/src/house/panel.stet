@@ -75,7 +75,7 @@ view Scrubber() {
 
 pub view NoHouses() {
   fn add_samples() {
-    week = store.next_week
+    week = store.check_clock().next_week()
     edits.make(plan => sample.add_houses(edit plan, week))
   }
 

@@ -1,11 +1,13 @@
 // Any notices about residents, the selected job, and then every job that clashes, each with its
 // reasons and a way out.
 import icons { Icon }
+import widgets/toasts
 import ../calendar
 import ../desk
 import ../dialogs/to_confirm { ToConfirm }
 import ../edits
-import ../rules/offers { Offer, offer_for }
+import ../rules/hours { Booking }
+import ../rules/offers { Offer, first_slot_to_offer, offer_for }
 import ../rules/plan { House }
 import ../rules/residents { is_all_clear, notice_for }
 import ../rules/review { Reviewed }
@@ -128,6 +130,14 @@ view WaysOut(job: Reviewed) {
   live from = desk.offers_from(job)
   live offer = offer_for(desk.shown, job, @from)
 
+  // Checking the clock also shows her the new offer, if there's one.
+  fn accept(seen: Booking) {
+    now = store.check_clock().now
+    current = offer_for(desk.shown, job, first_slot_to_offer(desk.shown, job.booking, now))
+    if current is some(offer) and offer.booking == seen { return edits.take_offer(job.job, offer) }
+    toasts.show("That offer was out of date, so nothing has moved.", kind: :warning)
+  }
+
   fn record_absence() {
     needed = job.layer.keeps_out(desk.shown.waits, job.booking) else return
     desk.select(job.job)
@@ -137,7 +147,8 @@ view WaysOut(job: Reviewed) {
   if @offer is some(offer) {
     <p class="offer">
       <span class="muted">"Earliest clear slot"</span>
-      <button class="small primary" on.click={edits.take_offer(job.job, offer)}>
+      // With a button for each offer, a press that began on one can't take the next.
+      <button key={offer.booking.start} class="small primary" on.click={accept(offer.booking)}>
         "Move to {calendar.day_and_time(offer.booking.begins())}"
       </button>
     </p>
