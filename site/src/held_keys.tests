@@ -1,6 +1,8 @@
 // How many steps of Undo a key makes while it's held down.
+import random
 import test_tabs { BrowserTab, css }
 import ./helpers { bar, booked, open_with, saved_in, the_attic }
+import ./rules/plan { Plan }
 
 with test_tabs
 
@@ -40,4 +42,50 @@ test "three taps of an arrow take three Undos" {
   }
 
   expect tab.is_disabled("Undo")
+}
+
+type Gesture = hold_on_a_bar | hold_in_a_field | choose_in_a_field | undo | redo
+
+test "whatever is held, and for however long, each Undo takes back one press that changed the plan" {
+  set_time_limit(120s)
+  tab = open_with(the_attic())
+  tab.press_in(bar("Loose fill, A attic"), "enter")
+  var done: List<Plan> = [the_attic()], undone = List<Plan>(), dice = random.new(1)
+  for _ in 0..150 {
+    gesture = Gesture.all[dice.below(Gesture.all.size)]
+    match gesture {
+      :hold_on_a_bar => {
+        tab.focus(bar(["Vent baffles, A attic", "Loose fill, A attic"][dice.below(2)]))
+        by_days = dice.below(3) == 0
+        if by_days { tab.key_down("shift") }
+        hold(tab, ["left", "right"][dice.below(2)], dice.below(5))
+        if by_days { tab.key_up("shift") }
+      }
+      :hold_in_a_field => {
+        tab.focus(["Day", "Start", "Working hours", "Crew"][dice.below(4)])
+        hold(tab, ["up", "down"][dice.below(2)], dice.below(5))
+      }
+      :choose_in_a_field => tab.type("Working hours", "{dice.below(8) + 1} h")
+      :undo => {
+        tab.press("ctrl+z")
+        if done.size > 1 { undone.push(done.remove(done.size - 1)) }
+      }
+      :redo => {
+        tab.press("ctrl+shift+z")
+        if undone.pop() is some(again) { done.push(again) }
+      }
+    }
+
+    if gesture is not :undo | :redo and saved_in(tab) != done.last() {
+      done.push(saved_in(tab))
+      undone.clear()
+    }
+
+    expect saved_in(tab) == done.last() and tab.is_enabled("Undo") == (done.size > 1)
+  }
+
+  for earlier in reverse done {
+    expect saved_in(tab) == earlier
+    tab.press("ctrl+z")
+  }
 }
