@@ -21,7 +21,9 @@ The page opens on three sample houses, whose plan has three mistakes in it.
 - **Put work off** slides the remaining jobs when a day is lost, as described below.
 - **Edit house** has the layer orders, the inspections and the hours that residents have agreed to
   be away. **Waiting times** has the drying and re-entry hours, which are only examples.
-  **Job list** is a table to filter by crew and print. Undo takes back a change.
+  **Job list** is a table to filter by crew and print.
+- **Undo** takes back a change, and goes back up to 200 steps. One drag is one step. So is one press of an
+  arrow key, on a bar or in a field of its card, however long it's held.
 - **Save a copy** downloads the whole plan as one file. **Open a copy** replaces the plan with one, as
   one step of Undo. A file that isn't a readable plan is refused, and changes nothing. The page asks
   before it removes a house or replaces the plan.
@@ -224,7 +226,7 @@ for jobs with no record, since a recorded job never clashes.
   when it really happened first. Old houses stay until they're removed, and a plan with 40 houses and 200
   clashes is very slow.
 - **The plan is only in this browser,** which can lose a minute of saves if it's killed. Undo ends at a
-  reload. So save a copy now and then.
+  reload, and after 200 steps. So save a copy now and then.
 
 ## The code
 

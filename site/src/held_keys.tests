@@ -1,6 +1,6 @@
 // How many steps of Undo a key makes while it's held down.
 import random
-import test_tabs { BrowserTab, css }
+import test_tabs { BrowserTab, css, open_tab }
 import ./helpers { bar, booked, open_with, saved_in, the_attic }
 import ./rules/plan { Plan }
 
@@ -88,4 +88,44 @@ test "whatever is held, and for however long, each Undo takes back one press tha
     expect saved_in(tab) == earlier
     tab.press("ctrl+z")
   }
+}
+
+type Interruption = other_bar | undo | other_tab | other_weeks
+
+test "a key that stays down begins a new step after anything but a look at other weeks" {
+  (tab, other) = (open_with(the_attic()), open_tab("/"))
+  tab.focus(bar("Loose fill, A attic"))
+  tab.press("right")
+  var before = saved_in(tab)
+  tab.key_down("right")
+  interruption = Interruption.all[each(0..4)]
+  match interruption {
+    :other_bar => tab.focus(bar("Vent baffles, A attic"))
+    :undo => tab.press("ctrl+z")
+    :other_tab => other.press_in(bar("Vent baffles, A attic"), "right")
+    :other_weeks => other.click("A week earlier")
+  }
+
+  if interruption != :other_weeks { before = saved_in(tab) }
+  for _ in 0..2 { tab.key_repeat("right") }
+  tab.key_up("right")
+  expect not saved_in(tab).is_same_but_for_weeks(before)
+  tab.press("ctrl+z")
+  expect saved_in(tab) == before
+}
+
+test "Undo goes back 200 steps, as Help says" {
+  set_time_limit(120s)
+  tab = open_with(the_attic())
+  tab.focus(bar("Loose fill, A attic"))
+  for press in 0..201 {
+    tab.press(if press % 2 == 0 { "right" } else { "left" })
+  }
+
+  for _ in 0..199 { tab.press("ctrl+z") }
+  tab.click("Undo")
+  expect booked(tab, "Loose fill, A attic") == "Wed Mar 10, 10 am to 3 pm"
+    and tab.is_disabled("Undo")
+  tab.click("Help")
+  expect tab.has_text(css("dialog"), "Undo goes back up to 200 steps.")
 }

@@ -23,18 +23,31 @@ pub live reached: Hour = @clock.reached
 // it.
 pub var unread_save: Text? = Storage.get(:local, "plan.unread")
 
-var history = undo.History<Plan>.new(max_steps: 200)
+pub const most_undo_steps = 200
+
+var history = undo.History<Plan>.new(max_steps: most_undo_steps)
+var is_step_open = false
 var last_saved_here: Plan? = none
 
-live slot = storage.slot("plan", sample.plan(@clock.next_week()), on.outside_change: forget_stale_history())
+live slot =
+  storage.slot("plan", sample.plan(@clock.next_week()), on.outside_change: forget_stale_history())
 
 pub live saved: Plan = @slot.value
 pub live can_undo = @history.can_undo()
 pub live can_redo = @history.can_redo()
 
-pub fn change<E>(make_change: fn(edit Plan) fails E) {
-  update(newest => @history.change(edit newest, make_change))
+// A repeat of a key that's held down joins the newest step of Undo, unless that has been closed.
+pub fn change<E>(make_change: fn(edit Plan) fails E, is_repeat: Bool = false) {
+  update(newest => {
+    if is_repeat and @is_step_open { return make_change(edit newest) }
+    @history.change(edit newest, make_change)
+    @is_step_open = newest != @saved
+  })
 }
+
+// A control that passes on repeats calls this as it gets the focus, since a key may already be
+// down.
+pub fn close_step() { @is_step_open = false }
 
 // Makes this the first of the two weeks, unless it's off the end of the calendar. That's saved, but
 // isn't a step for Undo.
@@ -51,6 +64,7 @@ pub fn start_over() {
 pub fn restore(opened: Plan) { change(newest => newest = opened) }
 
 pub fn undo_change() {
+  close_step()
   update(newest => { _ = @history.undo(edit newest) })
 }
 
@@ -74,7 +88,10 @@ fn update<E>(step: fn(edit Plan) fails E) {
 
 // Once another tab has changed more than the weeks shown, an Undo here would erase its work.
 fn forget_stale_history() {
-  if @last_saved_here is some(own) and not own.is_same_but_for_weeks(@saved) { @history.clear() }
+  if @last_saved_here is some(own) and not own.is_same_but_for_weeks(@saved) {
+    @history.clear()
+    close_step()
+  }
 }
 
 // Gives the real time, and brings the screen up to it.

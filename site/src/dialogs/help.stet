@@ -61,6 +61,9 @@ pub view Help(on.close) {
       </li>
     </ul>
     <p>"The left and right arrows move a job's bar by a working hour, or with Shift by a day."</p>
+    <p>
+      "Undo goes back up to {store.most_undo_steps} steps. One drag is one step, and so is one press of an arrow, however long it's held."
+    </p>
     <shortcuts.Sheet commands={commands.all}/>
     <p class="muted">"Your plan is saved in this browser only, so save a copy now and then."</p>
     if store.unread_save is not none {

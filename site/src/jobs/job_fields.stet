@@ -9,17 +9,29 @@ import ../store
 import ../timeline/axis { slots_shown }
 
 pub view JobFields(job: Reviewed) {
+  var is_repeat = false
   live slot_of_day: Int = job.booking.start % slots_per_day
   live morning: Int = job.booking.start - @slot_of_day
 
-  fn move_to(start: Int) { edits.rebook(job.job, Booking { ..job.booking, start }) }
+  fn rebook(booking: Booking) { edits.rebook(job.job, booking, is_repeat: @is_repeat) }
+
+  fn move_to(start: Int) { rebook(Booking { ..job.booking, start }) }
 
   fn show_its_week() {
     store.show_week(job.booking.start / slots_per_week)
     desk.select(job.job)
   }
 
-  <div class="fields">
+  // An arrow that's held in a field changes it at each repeat.
+  <div
+    class="fields"
+    on.keydown={@is_repeat = event.repeat}
+    on.keyup={@is_repeat = false}
+    on.focusin={
+      @is_repeat = false
+      store.close_step()
+    }
+  >
     <select aria-label="Day" value={@morning} on.change={move_to(value + @slot_of_day)}>
       for slot in mornings_with(@morning) {
         <option value={slot}>{calendar.day(hour_of(slot))}</option>
@@ -33,7 +45,7 @@ pub view JobFields(job: Reviewed) {
     <select
       aria-label="Working hours"
       value={job.booking.labor}
-      on.change={edits.rebook(job.job, Booking { ..job.booking, labor: value })}
+      on.change={rebook(Booking { ..job.booking, labor: value })}
     >
       for labor in 1..=slots_per_week { <option value={labor}>"{labor} h"</option> }
     </select>
@@ -44,6 +56,7 @@ pub view JobFields(job: Reviewed) {
         on.change={edits.make(
           plan => plan.assign(job.layer.id, value, round: job.job.round),
           subject: job.job,
+          is_repeat: @is_repeat,
         )}
       >
         for crew in Crew.all { <option value={crew.name}>{crew.label}</option> }

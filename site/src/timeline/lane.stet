@@ -103,6 +103,7 @@ view Bar(job: Reviewed) {
     aria-description={job.record()?.label}
     data-tip="{words.title(job)}{@aside}: {calendar.span(job.booking.span())}"
     on.click={desk.select(job.job)}
+    on.focus={store.close_step()}
     on.keydown={moving.nudge(job.job, event)}
     on.pointerdown={moving.grab(job.job, event)}
     on.touchmove={if @is_held { event.prevent_default() }}

@@ -50,17 +50,19 @@ pub fn put_back() {
 
 // An arrow moves a job by a working hour, or with Shift by a working day.
 pub fn nudge(job: Job, event: KeyEvent) {
-  if desk.held is not none or event.alt or event.ctrl or event.meta { return }
   direction = match event.key {
     "ArrowLeft" => -1
     "ArrowRight" => 1
     else => return
   }
 
+  if not event.repeat { store.close_step() }
+  if desk.held is not none or event.alt or event.ctrl or event.meta { return }
   event.prevent_default()
   saved = store.saved.booking(job) else return
   edits.rebook(
     job,
     desk.fortnight.shift(saved, direction * if event.shift { slots_per_day } else { 1 }),
+    is_repeat: event.repeat,
   )
 }
