@@ -1,6 +1,8 @@
 // The list to confirm and the Job list have to show which house each row is for.
 import test_tabs { BrowserTab, css, role }
-import ../helpers { open_at, this_week }
+import ../helpers { march, open_at, this_week }
+import ../rules/materials { Material, Zone, suits }
+import ../rules/plan { Plan }
 import ../sample
 
 with test_tabs
@@ -28,6 +30,36 @@ test "both lists show each long address and each job whole" {
     tab.click(role(:button, "Done"))
     tab.click("Job list")
     expect_whole(tab, ".job-table")
+    tab.click(role(:button, "Done"))
+  }
+}
+
+// Every material in every lane that suits it, with an inspection. They all run over two days.
+fn every_job(address: Str) -> Plan {
+  var start = Plan(this_week + 1)
+  house = start.add_house(address)
+  for zone in Zone.all {
+    for material in Material.all.filter(it => suits(it, zone)) {
+      layer = start.add_layer(house, zone, material, march(10, 14, 4))
+      start.set_inspection(layer, march(10, 15, 2))
+    }
+  }
+
+  start
+}
+
+test "neither list cuts anything off, for any width of address or of window" {
+  set_time_limit(120s)
+  address = each("A", "W".repeat(40), "Wm ".repeat(13) + "W", "東".repeat(40))
+  tab = open_at(every_job(address), 12, 9)
+  for (button, list) in [(css(".to-confirm"), ".due-table"), ("Job list", ".job-table")] {
+    tab.click(button)
+    for width in [320, 390, 600, 641, 700, 800, 1024, 1280, 1920] {
+      tab.resize(width, 800)
+      expect tab.has_text(css(list), address)
+      expect_whole(tab, list)
+    }
+
     tab.click(role(:button, "Done"))
   }
 }
