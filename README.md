@@ -21,7 +21,7 @@ The page opens on three sample houses, whose plan has three mistakes in it.
 - **Put work off** slides the remaining jobs when a day is lost, as described below.
 - **Edit house** has the layer orders, the inspections and the hours that residents have agreed to
   be away. **Waiting times** has the drying and re-entry hours, which are only examples.
-  **Job list** is a table to filter by crew and print.
+  **Job list** is a table to filter by crew and print. It and the list to confirm show addresses whole.
 - **Undo** takes back a change, and goes back up to 200 steps. One drag is one step. So is one press of an
   arrow key, on a bar or in a field of its card, however long it's held.
 - **Save a copy** downloads the whole plan as one file. **Open a copy** replaces the plan with one, as

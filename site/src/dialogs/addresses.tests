@@ -1,6 +1,6 @@
 // The list to confirm and the Job list have to show which house each row is for.
 import test_tabs { BrowserTab, css, role }
-import ../helpers { march, open_at, this_week }
+import ../helpers { march, march_at, open_at, this_week }
 import ../rules/materials { Material, Zone, suits }
 import ../rules/plan { Plan }
 import ../sample
@@ -34,7 +34,8 @@ test "both lists show each long address and each job whole" {
   }
 }
 
-// Every material in every lane that suits it, with an inspection. They all run over two days.
+// Every material in every lane that suits it, with an inspection. They all run over two days, and
+// the first is Finished, so that its inspection has both of its buttons.
 fn every_job(address: Str) -> Plan {
   var start = Plan(this_week + 1)
   house = start.add_house(address)
@@ -45,6 +46,7 @@ fn every_job(address: Str) -> Plan {
     }
   }
 
+  start.confirm(helpers.sealing_job, march_at(12, 0))
   start
 }
 

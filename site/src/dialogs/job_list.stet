@@ -36,10 +36,10 @@ pub view JobList(on.close) {
     @in_sight.map(job => row_for(desk.shown, job, store.reached)),
     row => row.id,
     [
-      column("begins", "When", width: 300, also_shows: ["when"]),
-      column("who", "Who", filter: true, width: 185),
-      column("house", "House", filter: true, width: 190),
-      column("task", "Job", width: 290),
+      column("begins", "When", cell_class: "wrap", also_shows: ["when"]),
+      column("who", "Who", filter: true, width: 160, cell_class: "wrap"),
+      column("house", "House", filter: true, cell_class: "wrap"),
+      column("task", "Job", cell_class: "wrap"),
       column("state", "State", width: 130),
     ],
     default_sort: "begins",

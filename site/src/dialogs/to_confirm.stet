@@ -20,11 +20,11 @@ pub view ToConfirm(on.close) {
     @jobs.keys().map(id => Row { id }),
     row => row.id,
     [
-      column("when", "When", width: 300, has_data: false),
-      column("house", "House", width: 170, has_data: false),
-      column("task", "Job", width: 280, has_data: false),
+      column("when", "When", cell_class: "wrap", has_data: false),
+      column("house", "House", cell_class: "wrap", has_data: false),
+      column("task", "Job", cell_class: "wrap", has_data: false),
       column("state", "State", width: 125, has_data: false),
-      column("record", "Record", width: 290, has_data: false),
+      column("record", "Record", cell_class: "wrap", has_data: false),
     ],
     is_paged: false,
   )
