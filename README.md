@@ -28,7 +28,7 @@ The page opens on three sample houses, whose plan has three mistakes in it.
   one step of Undo. A file that isn't a readable plan is refused, and changes nothing. The page asks
   before it removes a house or replaces the plan.
 - **A yes is only to the plan that you were asked about.** If anything but the weeks shown has changed
-  since the page asked, as from another tab, yes changes nothing and the page says so. Ask for it again.
+  since the page asked, as from another tab, yes changes nothing and the page says so. You can then try again.
 - **Records, new bookings and offers go by the clock at the moment you act.** An offer whose time has
   passed isn't taken: the page says so, and shows the new one. The screen catches up each minute, and
   when you come back to the page.
@@ -154,7 +154,8 @@ for jobs with no record, since a recorded job never clashes.
   shown or the job's own week, whichever is earlier, but never from the past. There's no offer only if
   it finds no such slot.
 - **No offer is taken, and no new layer, inspection or repair is booked, in the past,** and no job is
-  recorded before it ends. That's by a reading of the clock that was taken for that very act.
+  recorded before it ends. That's by a reading of the clock that was taken for that very act. It leaves
+  out the sample houses, which are only tested to begin next week.
 - **Every job that gains a clash from an edit or an offer is found,** and no other. That leaves out a job
   that has just been added. Warning her of them is only tested, and a job that she moves herself is
   left to its own card.
@@ -162,8 +163,9 @@ for jobs with no record, since a recorded job never clashes.
 - **She has to say yes before** a house is removed, work is put off, or the plan is replaced by the sample
   or a copy. Undo and Redo don't ask, and nor does showing the sample for a save that can't be read.
 - **A yes to any question only counts if the plan is still the one that she was asked about,** apart from
-  the weeks shown. This rule, the last and the one about the clock rest on Stet's experimental model of
-  a page.
+  the weeks shown. No house is removed, work put off or plan replaced without a yes that counts. That the
+  two questions about records heed it is only tested. This rule, the last and the one about the clock
+  rest on Stet's experimental model of a page.
 
 ### Where the proofs stop
 
@@ -173,7 +175,7 @@ for jobs with no record, since a recorded job never clashes.
 - **They don't read her questions.** It's only tested that a yes then does what the question said, that
   she's told when it doesn't count, and that the page looks for a change that it hasn't yet heard of.
 - **They trust the computer's clock** for what has ended and what's past. It's only tested that the clock
-  is read again after a question, that the sample houses begin next week, and that the screen catches up.
+  is read again after a question, that it's turned into the right hour, and that the screen catches up.
   They also take every day to have 24 hours, so a wait can be an hour short in spring (see "Limits").
 - **These are only tested too:** dates, dragging, undo, saving and downloads; which entries and files
   are refused; which bookings go in a crew's, the machine's or the inspector's row, and how they're cut

@@ -37,11 +37,14 @@ claim never uses store.change except [edits.make, store.start_over, store.restor
 // Starting over loses the waits too, so only the button that says "Replace my plan" does it.
 claim never uses store.start_over except [help.replace_plan]
 
-// No house is removed, no work put off and no plan replaced, until she has said yes.
-claim before Plan.remove_house(_, _) { dialog.confirm returned true }
-claim before Plan.put_off(_, _) { dialog.confirm returned true }
-claim before store.start_over() { dialog.confirm returned true }
-claim before store.restore(_) { dialog.confirm returned true }
+// No house is removed, no work put off and no plan replaced, until she has said a yes that counts.
+claim before Plan.remove_house(_, _) {
+  dialog.confirm returned true and questions.ask returned true
+}
+
+claim before Plan.put_off(_, _) { dialog.confirm returned true and questions.ask returned true }
+claim before store.start_over() { dialog.confirm returned true and questions.ask returned true }
+claim before store.restore(_) { dialog.confirm returned true and questions.ask returned true }
 
 // Every question goes through the one function that ties a yes to the plan that it was about.
 claim never uses dialog.confirm except [questions.ask]
