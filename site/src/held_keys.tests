@@ -114,6 +114,42 @@ test "a key that stays down begins a new step after anything but a look at other
   expect saved_in(tab) == before
 }
 
+test "Shift, pressed while an arrow is held on a bar, doesn't begin a new step" {
+  tab = open_with(the_attic())
+  tab.focus(bar("Loose fill, A attic"))
+  for key in ["right", "shift"] { tab.key_down(key) }
+  tab.key_repeat("right")
+  for key in ["shift", "right"] { tab.key_up(key) }
+  expect booked(tab, "Loose fill, A attic") == "Thu Mar 11, 10 am to 3 pm"
+  tab.click("Undo")
+  expect saved_in(tab) == the_attic()
+}
+
+test "a press on a bar is a step of its own, even if only its repeats move the job" {
+  tab = open_with(the_attic())
+  tab.press_in(bar("Loose fill, A attic"), "right")
+  for key in ["ctrl", "right"] { tab.key_down(key) }
+  tab.key_up("ctrl")
+  for _ in 0..2 { tab.key_repeat("right") }
+  tab.key_up("right")
+  expect booked(tab, "Loose fill, A attic") == "Wed Mar 10, noon to Thu Mar 11, 9 am"
+  tab.click("Undo")
+  expect booked(tab, "Loose fill, A attic") == "Wed Mar 10, 10 am to 3 pm"
+}
+
+test "a drag is a step of its own, even while a key repeats" {
+  tab = open_with(the_attic())
+  tab.press_in(bar("Loose fill, A attic"), "right")
+  before = saved_in(tab)
+  tab.key_down("shift")
+  tab.key_repeat("shift")
+  tab.drag(bar("Loose fill, A attic"), bar("Air sealing, A attic"))
+  tab.key_up("shift")
+  expect saved_in(tab) != before
+  tab.click("Undo")
+  expect saved_in(tab) == before
+}
+
 test "Undo goes back 200 steps, as Help says" {
   set_time_limit(120s)
   tab = open_with(the_attic())

@@ -33,9 +33,14 @@ test "after a jump, a failure books from the real time, whether or not the page 
   expect card(tab, "Vent baffles, A attic").has("Move to Mon Mar 15, 10 am")
 }
 
+fn attic_with_fill_on_tuesday(hour: Int) -> Plan {
+  var attic = the_attic()
+  attic.rebook(helpers.fill_job, march(9, hour, 5))
+  attic
+}
+
 test "an offer whose time has passed isn't taken, and she's shown the new one" {
-  var early = the_attic()
-  early.rebook(helpers.fill_job, march(9, 12, 5))
+  early = attic_with_fill_on_tuesday(12)
   tab = open_at(early, 8, 9)
   WallClock.ahead = 98h + 5s
   tab.click("Move to Tue Mar 9, 2 pm")
@@ -45,6 +50,23 @@ test "an offer whose time has passed isn't taken, and she's shown the new one" {
   wait(1s)
   tab.click("Move to Fri Mar 12, noon")
   expect booked(tab, "Loose fill, A attic") == "Fri Mar 12, noon to Mon Mar 15, 9 am"
+}
+
+test "after a jump, an offer can be taken up to the hour at which it begins" {
+  early = attic_with_fill_on_tuesday(12)
+  tab = open_at(early, 8, 9)
+  is_in_time = each(true, false)
+  WallClock.ahead = if is_in_time { 28h + 30m } else { 29h + 5s }
+  tab.click("Move to Tue Mar 9, 2 pm")
+  if is_in_time {
+    expect saved_in(tab) == attic_with_fill_on_tuesday(14) and tab.count(css(".toast")) == 0
+    expect tab.texts(css("h2")) == ["No clashes"]
+    expect tab.texts(css(".to-confirm")) == ["2 to confirm"]
+  } else {
+    expect saved_in(tab) == early
+    expect tab.is_visible("That offer was out of date, so nothing has moved.")
+    expect tab.texts(css(".offer button")) == ["Move to Tue Mar 9, 3 pm"]
+  }
 }
 
 type Act =
@@ -97,8 +119,7 @@ test "whatever she does just after a jump, it turns out as on a page that's open
 }
 
 test "a double click on an offer that has passed doesn't take the new one" {
-  var early = the_attic()
-  early.rebook(helpers.fill_job, march(9, 12, 5))
+  early = attic_with_fill_on_tuesday(12)
   tab = open_at(early, 8, 9)
   WallClock.ahead = 98h + 5s
   tab.double_click("Move to Tue Mar 9, 2 pm")

@@ -1,5 +1,6 @@
 import test_tabs { browser_only, css, open_tab, role }
-import ../helpers { alder_board, booked, reasons }
+import ../helpers { alder_board, booked, open_with, reasons, this_week }
+import ../rules/plan { Plan }
 
 with test_tabs
 
@@ -18,6 +19,14 @@ test "a new house gets its layers and a name, but never a blank one" {
   // jobs fall in these two weeks.
   expect tab.count(css(".bar")) == 44
   expect booked(tab, "Air sealing, 5 Dogwood Way attic") == "Fri Mar 12, 8 am to noon"
+}
+
+test "a new house's name passes over one that's taken" {
+  var start = Plan(this_week + 1)
+  for name in ["A", "House 3"] { _ = start.add_house(name) }
+  tab = open_with(start)
+  tab.click("Add a house")
+  expect tab.value("Address") == "House 4"
 }
 
 test "a new layer goes on top, in the earliest clear slot" {

@@ -144,6 +144,20 @@ test "a repair has its own crew and time, and clashes if it's moved before the f
     == "Finishing crew: Tue Mar 9, 9 am to 11 am"
 }
 
+test "a new visit that's moved too soon leaves what covers it with no slot" {
+  tab = open_at(recorded_attic(1), 9, 10, past: 30m)
+  mark(tab, visit, "Failed")
+  tab.press_in(bar(second_visit), "left")
+  expect booked(tab, second_visit) == "Tue Mar 9, 3 pm to Wed Mar 10, 9 am"
+  expect tab.texts(css("h2")) == ["3 jobs clash"]
+  expect card(tab, second_visit).has("Move to Wed Mar 10, 8 am")
+  expect card(tab, baffles) == [
+    "{buries_it} Its new inspection is booked too soon to count.",
+    "Tear out the loose fill and vent baffles: 9 hours of work lost.",
+    "No slot is clear until the air sealing inspection is moved later.",
+  ]
+}
+
 test "of two tabs that answer for the same visit, the second is refused" {
   var early = recorded_attic(1)
   early.rebook(helpers.visit_job, march(8, 14, 2))

@@ -32,9 +32,12 @@ fn warnings(tab: BrowserTab) -> Int {
   count
 }
 
+fn notice(house: Str, time: Str) -> Text {
+  "Residents of {house} must be away until {time}, and haven't agreed to all of that."
+}
+
 fn expect_notice(tab: BrowserTab, time: Str) {
-  expect tab.texts(css(".still-home"))
-    == ["Residents of A must be away until {time}, and haven't agreed to all of that."]
+  expect tab.texts(css(".still-home")) == [notice("A", time)]
   expect not tab.is_visible("No clashes")
 }
 
@@ -104,5 +107,50 @@ test "only hours that aren't over count, and only while the foam is recorded" {
   mark(tab, foam, "Finished")
   tab.click("Record it")
   expect_notice(tab, "Sat Mar 13, noon")
+  expect warnings(tab) == 1
+}
+
+test "one warning names both houses, and each has its own notice" {
+  var both = Plan(this_week + 1)
+  for (name, hour) in [("A", 8), ("B", 12)] {
+    house = both.add_house(name)
+    both.add_absence(house, Span { from: march_at(12, 8), to: march_at(13, 16) })
+    layer = both.add_layer(house, :crawl, :foam, march(12, hour, 4))
+    both.confirm(Job { layer, part: :work }, march_at(12, 16))
+  }
+
+  tab = open_at(both, 12, 17)
+  expect_no_clashes(tab)
+  set_reentry(tab, 48)
+  expect tab.count(css(".toast")) == 1
+  expect tab.is_visible("That leaves the residents of A and B at home in a closed house.")
+  expect tab.texts(css("h2")) == ["Residents must be away"]
+  expect tab.texts(css(".still-home"))
+    == [notice("A", "Sun Mar 14, noon"), notice("B", "Sun Mar 14, 4 pm")]
+
+  wait(6s)
+  set_reentry(tab, 28)
+  expect tab.count(css(".toast")) == 0
+  expect tab.texts(css(".still-home")) == [notice("B", "Sat Mar 13, 8 pm")]
+}
+
+test "a repair of foam is a clash until it's recorded, and then brings a notice" {
+  var crawl = Plan(this_week + 1)
+  house = crawl.add_house("A")
+  crawl.add_absence(house, Span { from: march_at(8, 8), to: march_at(9, 12) })
+  layer = crawl.add_layer(house, :crawl, :foam, march(8, 8, 4))
+  crawl.set_inspection(layer, march(9, 12, 2))
+  crawl.confirm(Job { layer, part: :work }, march_at(8, 12))
+
+  repair = "Spray foam repair, A crawl space"
+  tab = open_at(crawl, 9, 14, past: 30m)
+  mark(tab, "Spray foam inspection, A crawl space", "Failed")
+  expect helpers.booked(tab, repair) == "Tue Mar 9, 3 pm to Wed Mar 10, 9 am"
+  expect tab.texts(css("h2")) == ["1 job clashes"] and tab.texts(css(".still-home")) == []
+
+  wait(19h)
+  mark(tab, repair, "Finished")
+  tab.click("Record it")
+  expect_notice(tab, "Thu Mar 11, 9 am")
   expect warnings(tab) == 1
 }

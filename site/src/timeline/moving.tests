@@ -1,5 +1,5 @@
 import test_tabs { BrowserTab, css, open_blank_tab, open_tab, wait }
-import ../helpers { alder_board, bar, booked, reasons }
+import ../helpers { alder_board, bar, booked, open_with, reasons, saved_in, the_attic }
 
 with test_tabs
 
@@ -82,4 +82,18 @@ test "a move that upsets another job says so, and leaves that job alone" {
 
   expect tab.is_visible("That made a clash for the air sealing in the 8 Birch Lane attic.")
   expect booked(tab, "Air sealing, 8 Birch Lane attic") == "Wed Mar 10, 10 am to 4 pm"
+}
+
+test "an arrow with Ctrl or Alt moves nothing, and P on a bar only plays and pauses" {
+  tab = open_with(the_attic())
+  tab.press_in(bar("Loose fill, A attic"), "enter")
+  for key in ["ctrl+right", "alt+right"] { tab.press(key) }
+  expect tab.texts(css(".when")) == ["Wed Mar 10, noon"]
+
+  tab.press("p")
+  wait(500ms)
+  tab.press("p")
+  wait(2s)
+  expect tab.texts(css(".when")) == ["Wed Mar 10, 2 pm"]
+  expect saved_in(tab) == the_attic() and tab.is_disabled("Undo")
 }
