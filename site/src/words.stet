@@ -87,7 +87,7 @@ pub fn explain(plan: Plan, job: Reviewed, clash: Clash) -> Text {
   }
 }
 
-pub fn must_be_away(house: House, back: Hour) -> Text {
+pub fn residents_notice(house: House, back: Hour) -> Text {
   "Residents of {house.name} must be away until {calendar.day_and_time(back)}, and haven't agreed to all of that."
 }
 

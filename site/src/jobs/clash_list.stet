@@ -66,7 +66,7 @@ pub view ClashList() {
 view Notice(house: House) {
   back = notice_for(desk.shown, house, store.reached) else return
 
-  <p class="still-home"><Icon name={icons.house}/>{words.must_be_away(house, back)}</p>
+  <p class="still-home"><Icon name={icons.house}/>{words.residents_notice(house, back)}</p>
 }
 
 view Card(job: Reviewed, is_selected: Bool) {

@@ -22,6 +22,10 @@ pub fn Span.has(self, hour: Int) -> Bool { @from <= hour < @to }
 
 pub fn Span.overlaps(self, other: Span) -> Bool { max(@from, other.from) < min(@to, other.to) }
 
+pub spec fn includes(spans: [Span], hour: Int) -> Bool {
+  any span in spans { span.from <= hour < span.to }
+}
+
 // Crews work from Monday to Friday, 8 am to 4 pm.
 pub fn is_working_hour(hour: Hour) -> Bool { hour / 24 % 7 < 5 and 8 <= hour % 24 < 16 }
 

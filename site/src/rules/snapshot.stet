@@ -1,5 +1,5 @@
 // How one house stands at one hour, which is all that the cutaway needs to know.
-import ./demand
+import ./closed_hours { closed_spans, is_caught }
 import ./hours { Hour }
 import ./layers { Layer, Stage }
 import ./materials { Zone }
@@ -44,8 +44,7 @@ pub fn Snapshot.new(plan: Plan, house: House, hour: Hour) -> Snapshot {
   claim every seen in result.layers { shows_progress(seen, plan, hour) }
   claim every seen in result.layers { shows_fate(seen, plan) }
   claim (result.residents == :away) == house.is_empty_at(hour)
-  claim (result.residents == :caught_at_home)
-    == (demand.is_unsafe(plan, house, hour) and not house.is_empty_at(hour))
+  claim (result.residents == :caught_at_home) == is_caught(plan, house, :all_work, hour)
 
   var layers = List<Seen>(), torn_out = List<Size>()
   for at, layer in plan.layers {
@@ -88,7 +87,8 @@ fn is_attended(layer: Layer, part: Part, hour: Hour) -> Bool {
 
 fn residents_at(plan: Plan, house: House, hour: Hour) -> Residents {
   if house.is_empty_at(hour) { return :away }
-  if demand.must_be_away(plan, house).any(span => span.has(hour)) { :caught_at_home } else { :home }
+  is_closed = closed_spans(plan, house, :all_work).any(span => span.has(hour))
+  if is_closed { :caught_at_home } else { :home }
 }
 
 pub fn Snapshot.lane(self, zone: Zone) -> List<Seen> {

@@ -1,6 +1,7 @@
 // The rows that run alongside the lanes, for the residents and for all that the houses share.
 import ../calendar
 import ../desk
+import ../rules/closed_hours { caught_spans, closed_spans }
 import ../rules/demand
 import ../rules/hours { Booking }
 import ../rules/materials { Crew }
@@ -15,12 +16,12 @@ pub view Residents(house: House) {
       data-tip="Residents will be away {calendar.span(span)}"
     ></Stretch>
   }
-  for i, span in demand.must_be_away(desk.shown, house) key i {
+  for i, span in closed_spans(desk.shown, house, :all_work) key i {
     <Stretch class="needed" span={span} data-tip="Residents must be away {calendar.span(span)}">
       "Must be away"
     </Stretch>
   }
-  for i, span in demand.caught_at_home(desk.shown, house) key i {
+  for i, span in caught_spans(desk.shown, house, :all_work) key i {
     <Stretch
       class="needed caught"
       span={span}
