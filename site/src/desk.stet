@@ -1,8 +1,9 @@
 // What the coordinator is looking at. None of this is saved.
 import ./rules/confirming { due_jobs }
 import ./rules/hours { Booking, Hour, Slot, hour_of, is_working_hour }
+import ./rules/job { Job }
 import ./rules/offers { first_open_slot, first_slot_to_offer }
-import ./rules/plan { House, Job, Plan }
+import ./rules/plan { House, Plan }
 import ./rules/review { Reviewed, review }
 import ./store
 import ./timeline/axis { Axis }

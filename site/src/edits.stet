@@ -2,8 +2,10 @@
 import widgets/toasts
 import ./desk
 import ./rules/hours { Booking }
+import ./rules/job { Job }
 import ./rules/offers { Offer }
-import ./rules/plan { Job, Plan, Refusal }
+import ./rules/plan { Plan }
+import ./rules/refusal { Refusal }
 import ./rules/residents { newly_caught }
 import ./rules/review { newly_clashing }
 import ./store

@@ -2,7 +2,8 @@
 import json
 import test_tabs { BrowserTab, css, open_blank_tab, role, wait }
 import ./rules/hours { Booking, Hour, Span }
-import ./rules/plan { Job, Plan }
+import ./rules/job { Job }
+import ./rules/plan { Plan }
 
 pub const this_week = 2983
 pub const alder_board = "Wallboard, 14 Alder Street wall"

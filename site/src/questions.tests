@@ -4,7 +4,8 @@ import test_tabs { BrowserTab, css, open_tab, role, wait }
 import ./helpers {
   listed_states, march, march_at, open_at, plan_changed, saved_in, the_attic, this_week,
 }
-import ./rules/plan { Job, Plan }
+import ./rules/job { Job }
+import ./rules/plan { Plan }
 import ./sample
 
 with test_tabs

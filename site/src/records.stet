@@ -5,8 +5,8 @@ import ./edits
 import ./questions
 import ./rules/confirming { confirm_as_planned }
 import ./rules/hours { slots_before }
+import ./rules/job { Job, Record }
 import ./rules/new_work
-import ./rules/plan { Job, Record }
 import ./rules/review { Reviewed }
 import ./store
 import ./words

@@ -2,10 +2,12 @@
 import ./calendar
 import ./rules/clashes { Clash }
 import ./rules/hours { Booking, Hour, Slot, hour_of }
+import ./rules/job { Job, Part, latest_job }
 import ./rules/layers { Layer, Stage }
 import ./rules/materials { Waits }
 import ./rules/offers { slots_searched }
-import ./rules/plan { House, Job, Part, Plan, Refusal, latest_job }
+import ./rules/plan { House, Plan }
+import ./rules/refusal { Refusal }
 import ./rules/review { Reviewed, damage }
 import ./rules/standing { Standing }
 

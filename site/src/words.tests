@@ -1,4 +1,4 @@
-import ./rules/plan { Job }
+import ./rules/job { Job }
 import ./sample
 
 // These are positions in the sample, whose first Monday is December 29 here.

@@ -4,7 +4,8 @@ import extra/data_table { DataTable, column }
 import ../calendar
 import ../desk
 import ../rules/hours { Hour }
-import ../rules/plan { Job, Plan }
+import ../rules/job { Job }
+import ../rules/plan { Plan }
 import ../rules/review { Reviewed }
 import ../rules/standing { standing_of }
 import ../store

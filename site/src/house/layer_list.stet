@@ -1,8 +1,8 @@
 // The key to the cutaway. Its layers have the same numbers as the pins in the drawing.
 import ../calendar
 import ../desk
+import ../rules/job { Job }
 import ../rules/materials { Waits, Zone }
-import ../rules/plan { Job }
 import ../rules/snapshot { Seen, Snapshot }
 import ../rules/standing { has_due_job }
 import ../store

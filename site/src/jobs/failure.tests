@@ -5,7 +5,8 @@ import ../helpers {
   take_back, this_week,
 }
 import ../rules/hours { Span }
-import ../rules/plan { Job, Plan }
+import ../rules/job { Job }
+import ../rules/plan { Plan }
 
 with test_tabs
 

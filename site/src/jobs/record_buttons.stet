@@ -1,7 +1,7 @@
 // The buttons that record a job once it has ended, or else what has to be recorded first.
 import ../desk
 import ../records
-import ../rules/plan { Record }
+import ../rules/job { Record }
 import ../rules/review { Reviewed }
 import ../store
 import ../words

@@ -2,7 +2,8 @@
 import test_tabs { BrowserTab, css, role, wait }
 import ../helpers { card, march, march_at, mark, open_at, take_back, this_week }
 import ../rules/hours { Span }
-import ../rules/plan { Job, Plan }
+import ../rules/job { Job }
+import ../rules/plan { Plan }
 
 with test_tabs
 

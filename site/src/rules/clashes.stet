@@ -2,9 +2,10 @@
 // booking to judge, which is either the job's own or one that it might be moved to. The job is one
 // of the layer's last round, since those of the others are all recorded.
 import ./hours { Booking, Hour }
+import ./job { Part }
 import ./layers { Layer, Stage, is_fit_to_cover }
 import ./materials { Waits }
-import ./plan { Part, Plan }
+import ./plan { Plan }
 
 // A clash names the other layer by its position in the plan, and then the other job's round.
 pub type Clash =

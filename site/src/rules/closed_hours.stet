@@ -1,6 +1,7 @@
 // The hours in which a house is closed, and those in which that catches its residents at home.
 import ./hours { Hour, Span, includes }
-import ./plan { House, Plan, record_of }
+import ./job { record_of }
+import ./plan { House, Plan }
 
 // Which work is counted, with repairs as work. The timeline and the cutaway draw all of it. A
 // notice is only for recorded work, since the rest has a clash to say the same.

@@ -1,5 +1,5 @@
 import ./hours { Booking }
-import ./plan { Job }
+import ./job { Job }
 
 // The foam closes the house from hour 8 to 36, and the residents are away from 10 to 30.
 fn foamed_house() -> Plan {

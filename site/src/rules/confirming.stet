@@ -1,7 +1,8 @@
 // The jobs that are waiting for a record, and recording at one go those that went as planned.
 import ./hours { Hour, Span }
+import ./job { Part, latest_job, record_of }
 import ./layers { Layer }
-import ./plan { Part, Plan, latest_job, record_of }
+import ./plan { Plan }
 import ./review { Reviewed, review }
 import ./standing { standing_of }
 

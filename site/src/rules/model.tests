@@ -4,9 +4,10 @@ import ./clashes { Clash }
 import ./confirming { confirm_as_planned }
 import ./demand
 import ./hours { Booking, Span, last_week }
+import ./job { Job, Part, latest_job }
 import ./layers { Stage }
 import ./materials { Crew, Material, Wait, Zone }
-import ./plan { Job, Part, Plan, latest_job }
+import ./plan { Plan }
 import ./postponement { DaysLost, Postponement }
 import ./residents { is_all_clear, newly_caught, notice_for }
 import ./review { review }

@@ -1,10 +1,11 @@
 // Fits new layers and houses around the jobs that are already booked.
 import ./clashes { is_clear, shuts_out }
 import ./hours { Booking, Hour, Labor, Slot, slots_before }
+import ./job { Job, Part, latest_job }
 import ./layers { Layer }
 import ./materials { Material, Zone }
 import ./offers { earliest_clear, slots_searched }
-import ./plan { House, Job, Part, Plan, is_recorded_from, is_repair_of, latest_job }
+import ./plan { House, Plan, is_recorded_from, is_repair_of }
 
 const inspection_labor = 2
 const repair_labor = 2

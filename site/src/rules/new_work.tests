@@ -1,6 +1,6 @@
 import ../sample
 import ./materials { Wait }
-import ./plan { Refusal }
+import ./refusal { Refusal }
 import ./review { newly_clashing, review }
 
 test "a new house moves and upsets nothing, and only needs its residents to agree" {

@@ -1,7 +1,8 @@
 // Finds the earliest clear slot for a job. An offer changes nothing until it's taken.
 import ./clashes { is_clear }
 import ./hours { Booking, Hour, Labor, Slot, slots_before, slots_per_week }
-import ./plan { Job, Part, Plan }
+import ./job { Job, Part }
+import ./plan { Plan }
 import ./review { Reviewed, is_job_of, newly_clashing }
 
 const weeks_searched = 12

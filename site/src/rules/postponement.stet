@@ -1,7 +1,8 @@
 // Which jobs move when work is put off, and where to. `Plan.put_off` makes the move.
 import ./hours { Booking, Hour, slots_before, slots_per_day }
+import ./job { Part, booking_of, record_of }
 import ./layers { Layer }
-import ./plan { Part, Plan, booking_of, record_of }
+import ./plan { Plan }
 
 pub const most_days_lost = 5
 pub type DaysLost = Int where 1 <= it <= most_days_lost

@@ -1,9 +1,10 @@
 // Goes over a whole plan, to say which jobs clash and what the damage would be.
 import ./clashes { Clash, is_clear, is_real, lies_beneath, would_bury }
 import ./hours { Booking }
+import ./job { Job, Part, Record, booking_of, latest_job, record_of }
 import ./layers { Layer, is_fit_to_cover }
 import ./materials { Crew }
-import ./plan { Job, Part, Plan, Record, booking_of, latest_job, record_of }
+import ./plan { Plan }
 
 // A job with the verdict on it. `at` is the position of its layer in the plan.
 pub data Reviewed { key job: Job, at: Size, layer: Layer, booking: Booking, clashes: List<Clash> }

@@ -1,9 +1,10 @@
 // How one house stands at one hour, which is all that the cutaway needs to know.
 import ./closed_hours { closed_spans, is_caught }
 import ./hours { Hour }
+import ./job { Part, booking_of }
 import ./layers { Layer, Stage }
 import ./materials { Zone }
-import ./plan { House, Part, Plan, booking_of }
+import ./plan { House, Plan }
 import ./review { buried_by, comes_out_for, covers_too_soon, tear_out }
 
 // `gets_buried` and `gets_torn_out` are about the whole plan, so they show at any hour.

@@ -3,8 +3,9 @@
 // `reached` is the last whole hour that has come by the real clock.
 import ./clashes { lies_beneath }
 import ./hours { Hour }
+import ./job { Part, Record, booking_of, record_of }
 import ./layers { Layer }
-import ./plan { Part, Plan, Record, booking_of, record_of }
+import ./plan { Plan }
 import ./review { Reviewed, buried_by, comes_out_for, covers_too_soon, is_verdict_on }
 
 // A job is at risk because the layer at `cover` goes over the one at `buried` too soon. One that's

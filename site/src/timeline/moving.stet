@@ -5,7 +5,7 @@ import extra/sortable/dragging
 import ../desk
 import ../edits
 import ../rules/hours { Booking, slots_before, slots_per_day }
-import ../rules/plan { Job }
+import ../rules/job { Job }
 import ../store
 
 var grabbed_slot = 0

@@ -1,0 +1,68 @@
+// The edits to when a job is booked, and to who does it.
+part of plan
+
+// Moves a job or changes its length. Clashes are reported and never refused, since a plan often has
+// to pass through one on the way to something better.
+pub fn Plan.rebook(edit self, job: Job, booking: Booking) {
+  claim fails == ((old self).record(job) is not none)
+
+  // That job gets the booking, and nothing else in the plan changes.
+  claim identical(self, Plan { ..old self, layers: @layers })
+  claim @layers.size == old @layers.size
+  claim every i, was in old @layers {
+    if fails {
+      @layers[i] == was
+    } else if job == latest_job(was, :work) {
+      @layers[i] == Layer { ..was, work: booking }
+    } else if job == latest_job(was, :inspection) and was.inspection is not none {
+      @layers[i] == Layer { ..was, inspection: booking }
+    } else {
+      @layers[i] == was
+    }
+  }
+
+  if @record(job) is some(record) { fail Refusal.closed_off(record) }
+  if @booking(job) is none { return }
+  edit layer = @layers[@position_of(job.layer) else return]
+  match job.part {
+    :work => layer.work = booking
+    :inspection => layer.inspection = booking
+  }
+}
+
+pub fn Plan.assign(edit self, layer_id: Int, crew: Crew, round: Size = 0) {
+  spec work = Job { layer: layer_id, part: :work, round }
+  claim fails == ((old self).record(work) is not none)
+  claim identical(self, Plan { ..old self, layers: @layers })
+  claim @layers.size == old @layers.size
+  claim every i, was in old @layers {
+    @layers[i]
+      == if succeeds and work == latest_job(was, :work) { Layer { ..was, crew } } else { was }
+  }
+
+  job = Job { layer: layer_id, part: :work, round }
+  if @record(job) is some(record) { fail Refusal.closed_off(record) }
+  if @booking(job) is none { return }
+  @layers[@position_of(layer_id) else return].crew = crew
+}
+
+// `agreed` is how many jobs she was told would move. If that's no longer so, this returns false and
+// moves none.
+pub fn Plan.put_off(edit self, postponement: Postponement, agreed: Int) -> Bool {
+  claim result == (postponement.jobs_to_move(old self) == agreed)
+  claim if not result { identical(self, old self) }
+  claim identical(self, Plan { ..old self, layers: @layers })
+  claim @layers.size == old @layers.size
+  claim if result {
+    every i, was in old @layers { is_put_off(was, @layers[i], postponement) }
+  }
+
+  // The harm: no more jobs move than she was told, and no fewer.
+  claim if result {
+    range_list(0, @layers.size).sum(i => jobs_moved(old @layers[i], @layers[i])) == agreed
+  }
+
+  if postponement.jobs_to_move(self) != agreed { return false }
+  @layers = @layers.map(layer => postponement.applied_to(layer))
+  true
+}
