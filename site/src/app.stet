@@ -14,6 +14,7 @@ import ./rules/hours { Hour, Slot, hour_of }
 import ./rules/new_work
 import ./rules/offers
 import ./rules/plan { Plan }
+import ./rules/postponement { Postponement }
 import ./sample
 import ./store
 import ./timeline/legend { Legend }
@@ -42,9 +43,12 @@ claim before Plan.remove_house(_, _) {
   dialog.confirm returned true and questions.ask returned true
 }
 
-claim before Plan.put_off(_, _) { dialog.confirm returned true and questions.ask returned true }
+claim before Plan.put_off(_) { dialog.confirm returned true and questions.ask returned true }
 claim before store.start_over() { dialog.confirm returned true and questions.ask returned true }
 claim before store.restore(_) { dialog.confirm returned true and questions.ask returned true }
+
+// The work that's put off is the work that was counted for her question.
+claim before Plan.put_off(_, postponement) { Postponement.jobs_to_move(postponement, _) returned _ }
 
 // Every question goes through the one function that ties a yes to the plan that it was about.
 claim never uses dialog.confirm except [questions.ask]

@@ -73,11 +73,8 @@ fn ask_and_move(postponement: Postponement) -> Bool {
     detail: "That's the work {scope(postponement)}",
     accept: "Put off",
   )
-  if not is_sure { return false }
-
-  var has_moved = false
-  edits.make(plan => has_moved = plan.put_off(postponement, count))
-  has_moved
+  if is_sure { edits.make(plan => plan.put_off(postponement)) }
+  is_sure
 }
 
 fn working_days(count: Int) -> Text { count.with_noun("working day", "working days") }

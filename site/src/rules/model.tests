@@ -442,5 +442,6 @@ test "putting work off moves the jobs that it does in the model, and counts them
   house = is_next_door.map(it => plan.houses[if it { 1 } else { 0 }].id)
   postponement = Postponement { from: midnight, days, house }
   expect postponement.jobs_to_move(plan) == count
-  expect plan.put_off(postponement, count) and plan == expected
+  plan.put_off(postponement)
+  expect plan == expected
 }

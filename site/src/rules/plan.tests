@@ -170,7 +170,9 @@ test "a change to a repair that another tab has removed doesn't fall on the work
 
 test "putting work off moves a repair and its new visit, and no job that has a record" {
   var attic = failed_attic(), expected = failed_attic()
-  expect attic.put_off(Postponement { from: march_at(8, 0), days: 3, house: none }, 4)
+  from_monday = Postponement { from: march_at(8, 0), days: 3, house: none }
+  expect from_monday.jobs_to_move(attic) == 4
+  attic.put_off(from_monday)
   expected.rebook(repair_job, march(12, 14, 2))
   expected.rebook(second_visit, march(15, 8, 2))
   expected.rebook(baffles_job, march(12, 10, 4))
@@ -178,9 +180,13 @@ test "putting work off moves a repair and its new visit, and no job that has a r
   expect attic == expected
 }
 
-test "no work is put off unless as many jobs would move as she agreed to" {
+test "as many jobs are put off as were counted, even if other weeks are shown by then" {
   var attic = the_attic()
   from_tuesday = Postponement { from: march_at(9, 0), days: 1, house: 1 }
   expect from_tuesday.jobs_to_move(attic) == 3
-  expect not attic.put_off(from_tuesday, each(2, 4)) and attic == the_attic()
+  attic.show_from(attic.first_week + each(0, 5))
+  attic.put_off(from_tuesday)
+  expect [sealing_job, visit_job, baffles_job, fill_job].map(
+    job => attic.booking(job) != the_attic().booking(job)
+  ) == [false, true, true, true]
 }

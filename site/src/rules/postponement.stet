@@ -52,7 +52,8 @@ spec fn is_days_later(was: Booking, booking: Booking, days: Int) -> Bool {
     and slots_before(booking.begins()) - slots_before(was.begins()) == days * 8
 }
 
-// The ticket's words, for each job of a layer. Nothing changes but when its jobs are booked.
+// Each job of a chosen house that has no record, and begins on or after the day, is that many days
+// later. Nothing else about the layer changes.
 pub spec fn is_put_off(was: Layer, layer: Layer, asked: Postponement) -> Bool {
   is_chosen = asked.house is none or asked.house == was.house
   layer == Layer { ..was, work: layer.work, inspection: layer.inspection }

@@ -40,29 +40,24 @@ pub fn Plan.assign(edit self, layer_id: Int, crew: Crew, round: Size = 0) {
       == if succeeds and work == latest_job(was, :work) { Layer { ..was, crew } } else { was }
   }
 
-  job = Job { layer: layer_id, part: :work, round }
-  if @record(job) is some(record) { fail Refusal.closed_off(record) }
-  if @booking(job) is none { return }
-  @layers[@position_of(layer_id) else return].crew = crew
+  edit layer = @layers[@position_of(layer_id) else return]
+  if record_of(layer, :work, round) is some(record) { fail Refusal.closed_off(record) }
+  if round == layer.last_round() { layer.crew = crew }
 }
 
-// `agreed` is how many jobs she was told would move. If that's no longer so, this returns false and
-// moves none.
-pub fn Plan.put_off(edit self, postponement: Postponement, agreed: Int) -> Bool {
-  claim result == (postponement.jobs_to_move(old self) == agreed)
-  claim if not result { identical(self, old self) }
+pub fn Plan.put_off(edit self, postponement: Postponement) {
   claim identical(self, Plan { ..old self, layers: @layers })
   claim @layers.size == old @layers.size
-  claim if result {
-    every i, was in old @layers { is_put_off(was, @layers[i], postponement) }
+  claim every i, was in old @layers { is_put_off(was, @layers[i], postponement) }
+
+  // The harm: no more jobs move than she was told, and no fewer. She's told the count for the plan
+  // that she's asked about, and her yes only counts if this is still that plan.
+  claim every asked_about: Plan {
+    if (old self).is_same_but_for_weeks(asked_about) {
+      range_list(0, @layers.size).sum(i => jobs_moved(old @layers[i], @layers[i]))
+        == postponement.jobs_to_move(asked_about)
+    }
   }
 
-  // The harm: no more jobs move than she was told, and no fewer.
-  claim if result {
-    range_list(0, @layers.size).sum(i => jobs_moved(old @layers[i], @layers[i])) == agreed
-  }
-
-  if postponement.jobs_to_move(self) != agreed { return false }
   @layers = @layers.map(layer => postponement.applied_to(layer))
-  true
 }

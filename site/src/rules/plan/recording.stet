@@ -117,19 +117,10 @@ pub fn Plan.take_back(edit self, job: Job) {
     } else if job.round == was.last_round() {
       @layers[i] == marked(was, job.part, false)
     } else {
+      // It's the layer that failed in that round, though its repair may have gone to another crew.
       @layers[i].is_finished
-        and was == Layer {
-          ..@layers[i],
-          crew: was.crew,
-          work: was.work,
-          inspection: was.inspection,
-          is_finished: false,
-          failures: was.failures,
-        }
-        and was.failures == @layers[i].failures + [was.failures[job.round]]
-        and @layers[i].crew == was.crew_in(job.round)
-        and @layers[i].work == was.work_in(job.round)
-        and @layers[i].inspection == was.visit_in(job.round)
+        and @layers[i].last_round() == job.round
+        and is_repair_of(@layers[i], Layer { ..was, crew: @layers[i].crew })
     }
   }
 
