@@ -55,27 +55,29 @@ claim never uses dialog.confirm except [questions.ask]
 
 // No offer is taken and no new job booked in the past, and no job is recorded before it ends, by a
 // reading of the clock that was taken for that very act.
-claim before edits.take_offer(_, offer) {
-  any store.check_clock returned time { is_to_come(offer.booking.start, time.now) }
+claim before edits.book_offer(_, offer) {
+  any wall_clock.read_afresh returned time { is_to_come(offer.booking.start, time.next_hour) }
 }
 
 claim before new_work.add_layer(from: from) {
-  any store.check_clock returned time { is_to_come(from, time.now) }
+  any wall_clock.read_afresh returned time { is_to_come(from, time.next_hour) }
 }
 
 claim before new_work.require_inspection(from: from) {
-  any store.check_clock returned time { is_to_come(from, time.now) }
+  any wall_clock.read_afresh returned time { is_to_come(from, time.next_hour) }
 }
 
 claim before new_work.record_failure(reached: reached, from: from) {
-  any store.check_clock returned time { is_to_come(from, time.now) and reached == time.reached }
+  any wall_clock.read_afresh returned time {
+    is_to_come(from, time.next_hour) and reached == time.reached
+  }
 }
 
 claim before Plan.confirm(reached: reached) {
-  any store.check_clock returned time { reached <= time.reached }
+  any wall_clock.read_afresh returned time { reached <= time.reached }
 }
 
-spec fn is_to_come(slot: Slot, now: Hour) -> Bool { hour_of(slot) >= now }
+spec fn is_to_come(slot: Slot, next_hour: Hour) -> Bool { hour_of(slot) >= next_hour }
 
 // Only `edits.rebook` uses this on a saved job. The others book a new one, or work on a copy.
 claim never uses Plan.rebook except [

@@ -7,6 +7,7 @@ import ./rules/plan { House, Plan }
 import ./rules/review { Reviewed, review }
 import ./store
 import ./timeline/axis { Axis }
+import ./wall_clock { Reading }
 
 // A job that's being dragged, and where it would land.
 pub data Held { job: Job, booking: Booking }
@@ -14,7 +15,7 @@ pub data Held { job: Job, booking: Booking }
 // These may name things that have since been removed, so the page reads the live values below.
 var chosen_house: Int? = none
 var chosen_job: Job? = none
-var chosen_hour: Int = store.now
+var chosen_hour: Int = wall_clock.last_read.next_hour
 
 pub var is_playing = false
 pub var held: Held? = none
@@ -22,7 +23,7 @@ pub var held: Held? = none
 pub live shown: Plan = as_if_dropped(store.saved, @held)
 pub live jobs = review(@shown)
 pub live clashing = @jobs.filter(it => it.has_clash()).sorted_by(it => it.booking.start)
-pub live due = due_jobs(@jobs, store.reached)
+pub live due = due_jobs(@jobs, wall_clock.last_read.reached)
 pub live fortnight = Axis.from_week(@shown.first_week)
 pub live cursor: Hour = @chosen_hour.clamp(@fortnight.first_hour, @fortnight.last_hour())
 pub live selected: Reviewed? = @jobs.first_where(it => it.job == @chosen_job)
@@ -39,13 +40,13 @@ fn as_if_dropped(take saved: Plan, carried: Held?) -> Plan {
   saved
 }
 
-// Where new work may begin, by the real clock.
-pub fn first_open() -> Slot {
-  now = store.check_clock().now
-  first_open_slot(@shown, now)
-}
+// Where new work may begin.
+pub fn first_open(time: Reading) -> Slot { first_open_slot(@shown, time.next_hour) }
 
-pub fn offers_from(job: Reviewed) -> Slot { first_slot_to_offer(@shown, job.booking, store.now) }
+// Where the search for a job's offer begins.
+pub fn offers_from(job: Reviewed, time: Reading) -> Slot {
+  first_slot_to_offer(@shown, job.booking, time.next_hour)
+}
 
 pub fn hold(job: Job, booking: Booking) {
   @held = Held { job, booking }

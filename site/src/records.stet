@@ -9,6 +9,7 @@ import ./rules/job { Job, Record }
 import ./rules/new_work
 import ./rules/review { Reviewed }
 import ./store
+import ./wall_clock
 import ./words
 
 pub action mark(job: Job, record: Record) {
@@ -24,13 +25,13 @@ pub action mark(job: Job, record: Record) {
   }
 
   if record == :failed { return record_failure(job) }
-  reached = store.check_clock().reached
+  reached = wall_clock.read_afresh().reached
   edits.make(plan => plan.confirm(job, reached))
 }
 
 fn record_failure(job: Job) {
-  time = store.check_clock()
-  (reached, from) = (time.reached, slots_before(time.now))
+  time = wall_clock.read_afresh()
+  (reached, from) = (time.reached, slots_before(time.next_hour))
   edits.make(plan => new_work.record_failure(edit plan, job, reached, from))
 
   // They may be in other weeks, and their cards behind a dialog.
@@ -47,7 +48,7 @@ pub fn take_back(job: Job) { edits.make(plan => plan.take_back(job), subject: jo
 pub action all_went_as_planned() {
   skip if running
 
-  asked_at = store.check_clock().reached
+  asked_at = wall_clock.read_afresh().reached
   var trial = copy store.saved
   count = confirm_as_planned(edit trial, asked_at)
   is_sure = await questions.ask(
@@ -58,6 +59,6 @@ pub action all_went_as_planned() {
   if not is_sure { return }
 
   // A job that ends while she's being asked isn't among those that she has vouched for.
-  reached = min(asked_at, store.check_clock().reached)
+  reached = min(asked_at, wall_clock.read_afresh().reached)
   edits.make(plan => { confirm_as_planned(edit plan, reached) })
 }

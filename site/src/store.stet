@@ -1,23 +1,11 @@
-// The plan as it's saved in this browser, its earlier versions, and the time of day.
-import locale
+// The plan as it's saved in this browser, and its earlier versions.
 import storage
 import extra/undo
 import widgets/toasts
-import ./calendar
-import ./rules/hours { Hour, Week }
+import ./rules/hours { Week }
 import ./rules/plan { Plan }
 import ./sample
-import ./wall_clock { WallClock }
-
-// Work can be booked from `now`, and recorded up to `reached`. At 1:30 those are 2 and 1 o'clock.
-pub data Time { now: Hour, reached: Hour }
-
-pub fn Time.next_week(self) -> Week { calendar.week_of(@now) + 1 }
-
-// These are for the screen, and may be out of date. A handler asks `check_clock`.
-var clock = read_clock()
-pub live now: Hour = @clock.now
-pub live reached: Hour = @clock.reached
+import ./wall_clock
 
 // The text of the last save that couldn't be read. The slot keeps it here once it has saved over
 // it.
@@ -29,8 +17,11 @@ var history = undo.History<Plan>.new(max_steps: most_undo_steps)
 var is_step_open = false
 var last_saved_here: Plan? = none
 
-live slot =
-  storage.slot("plan", sample.plan(@clock.next_week()), on.outside_change: forget_stale_history())
+live slot = storage.slot(
+  "plan",
+  sample.plan(wall_clock.last_read.next_week()),
+  on.outside_change: forget_stale_history(),
+)
 
 pub live saved: Plan = @slot.value
 pub live can_undo = @history.can_undo()
@@ -57,7 +48,7 @@ pub fn show_week(week: Int) {
 }
 
 pub fn start_over() {
-  week = check_clock().next_week()
+  week = wall_clock.read_afresh().next_week()
   change(newest => newest = sample.plan(week))
 }
 
@@ -91,34 +82,6 @@ fn forget_stale_history() {
   if @last_saved_here is some(own) and not own.is_same_but_for_weeks(@saved) {
     @history.clear()
     close_step()
-  }
-}
-
-// Gives the real time, and brings the screen up to it.
-pub fn check_clock() -> ignorable Time {
-  @clock = read_clock()
-  @clock
-}
-
-fn read_clock() -> Time {
-  moment = WallClock.now()
-  offset = locale.utc_offset(moment) else 0s
-  Time { now: calendar.hour_from(moment, offset), reached: calendar.hour_reached(moment, offset) }
-}
-
-task follow_the_clock {
-  loop {
-    // Waking on the minute makes a job due just as it ends.
-    await sleep(1m - Duration.from_ms(Clock.now().ms().floor_mod(60_000)))
-    check_clock()
-  }
-}
-
-// Timers stand still while a computer sleeps.
-task catch_up_when_she_returns {
-  loop {
-    await Window.wait_for(["focus", "pageshow", "visibilitychange"])
-    check_clock()
   }
 }
 

@@ -7,6 +7,7 @@ import ../rules/materials { Zone }
 import ../rules/new_work
 import ../rules/plan { House }
 import ../store
+import ../wall_clock
 import ./absences { Absences }
 import ./frame { Frame }
 import ./layer_order { LayerOrder }
@@ -19,7 +20,7 @@ pub fn open(house: Int) { @editing = house }
 pub fn add_house() {
   var number = store.saved.houses.size + 1
   while store.saved.houses.any(house => house.name == "House {number}") { number += 1 }
-  from = desk.first_open()
+  from = desk.first_open(wall_clock.read_afresh())
   edits.make(plan => new_work.add_usual_house(edit plan, "House {number}", from))
 
   added = store.saved.houses.last()?.id else return

@@ -8,7 +8,7 @@ import ../rules/job { Job }
 import ../rules/plan { Plan }
 import ../rules/review { Reviewed }
 import ../rules/standing { standing_of }
-import ../store
+import ../wall_clock
 import ../words
 import ./frame { Frame }
 
@@ -34,7 +34,7 @@ fn row_for(plan: Plan, job: Reviewed, reached: Hour) -> Row {
 pub view JobList(on.close) {
   live in_sight = desk.jobs.filter(job => job.booking.span().overlaps(desk.fortnight.span()))
   live table = data_table.table(
-    @in_sight.map(job => row_for(desk.shown, job, store.reached)),
+    @in_sight.map(job => row_for(desk.shown, job, wall_clock.last_read.reached)),
     row => row.id,
     [
       column("begins", "When", cell_class: "wrap", also_shows: ["when"]),

@@ -8,6 +8,7 @@ import ../rules/layers { Layer }
 import ../rules/materials { Material, Zone, suits }
 import ../rules/new_work
 import ../store
+import ../wall_clock
 
 pub view LayerOrder(house: Int, zone: Zone) {
   live lane = store.saved.lane(house, zone)
@@ -15,7 +16,7 @@ pub view LayerOrder(house: Int, zone: Zone) {
     Material.all.filter(it => suits(it, zone) and not @lane.any(layer => layer.material == it))
 
   fn add(material: Material) {
-    from = desk.first_open()
+    from = desk.first_open(wall_clock.read_afresh())
     edits.make(plan => {
       _ = new_work.add_layer(edit plan, house, zone, material, from)
     })
@@ -52,7 +53,7 @@ view LayerRow(layer: Layer) {
   live name = "the {layer.zone.noun}'s {layer.material.noun()}"
 
   fn set_inspected(is_required: Bool) {
-    from = desk.first_open()
+    from = desk.first_open(wall_clock.read_afresh())
     edits.make(plan => if is_required {
       new_work.require_inspection(edit plan, layer.id, from)
     } else {

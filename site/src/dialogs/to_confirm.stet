@@ -6,7 +6,7 @@ import ../desk
 import ../jobs/record_buttons { RecordButtons }
 import ../records
 import ../rules/standing { standing_of }
-import ../store
+import ../wall_clock
 import ../words
 import ./frame { Frame }
 import ./job_list { StateBadge, row_id }
@@ -43,7 +43,9 @@ pub view ToConfirm(on.close) {
           "when" => "{calendar.span(job.booking.span())}"
           "house" => "{words.house_name(desk.shown, job.layer)}"
           "task" => "{words.title(job)}, {job.layer.zone.noun}"
-          "state" => <StateBadge state={words.state(standing_of(desk.shown, job, store.reached))}/>
+          "state" => <StateBadge
+            state={words.state(standing_of(desk.shown, job, wall_clock.last_read.reached))}
+          />
           else => <RecordButtons job={job}/>
         }
       }

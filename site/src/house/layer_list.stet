@@ -5,7 +5,7 @@ import ../rules/job { Job }
 import ../rules/materials { Waits, Zone }
 import ../rules/snapshot { Seen, Snapshot }
 import ../rules/standing { has_due_job }
-import ../store
+import ../wall_clock
 
 pub view LayerList(snapshot: Snapshot) {
   <div class="layers">
@@ -24,7 +24,7 @@ pub view LayerList(snapshot: Snapshot) {
 }
 
 view LayerRow(number: Int, seen: Seen) {
-  live is_due = has_due_job(seen.layer, store.reached)
+  live is_due = has_due_job(seen.layer, wall_clock.last_read.reached)
 
   <button
     class="plain layer stage-{seen.stage.name} material-{seen.layer.material.name}"

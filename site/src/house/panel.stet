@@ -8,7 +8,7 @@ import ../edits
 import ../rules/plan { House }
 import ../rules/snapshot { Snapshot }
 import ../sample
-import ../store
+import ../wall_clock
 import ../timeline/axis { hours_shown }
 import ./cutaway { Cutaway }
 import ./layer_list { LayerList }
@@ -75,7 +75,7 @@ view Scrubber() {
 
 pub view NoHouses() {
   fn add_samples() {
-    week = store.check_clock().next_week()
+    week = wall_clock.read_afresh().next_week()
     edits.make(plan => sample.add_houses(edit plan, week))
   }
 

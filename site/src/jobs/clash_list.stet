@@ -1,25 +1,23 @@
 // Any notices about residents, the selected job, and then every job that clashes, each with its
 // reasons and a way out.
 import icons { Icon }
-import widgets/toasts
 import ../calendar
 import ../desk
 import ../dialogs/to_confirm { ToConfirm }
 import ../edits
-import ../rules/hours { Booking }
-import ../rules/offers { Offer, first_slot_to_offer, offer_for }
+import ../rules/offers { offer_for }
 import ../rules/plan { House }
 import ../rules/residents { is_all_clear, notice_for }
 import ../rules/review { Reviewed }
 import ../rules/standing { standing_of }
-import ../store
+import ../wall_clock
 import ../words
 import ./job_fields { JobFields }
 import ./record_buttons { RecordButtons }
 
 pub view ClashList() {
   var is_confirming = false
-  live is_clear = is_all_clear(desk.shown, desk.jobs, store.reached)
+  live is_clear = is_all_clear(desk.shown, desk.jobs, wall_clock.last_read.reached)
   live selected_job = desk.selected?.job
   live cards = desk.jobs.filter(it => it.job == @selected_job)
     + desk.clashing.filter(it => it.job != @selected_job)
@@ -64,13 +62,13 @@ pub view ClashList() {
 }
 
 view Notice(house: House) {
-  back = notice_for(desk.shown, house, store.reached) else return
+  back = notice_for(desk.shown, house, wall_clock.last_read.reached) else return
 
   <p class="still-home"><Icon name={icons.house}/>{words.residents_notice(house, back)}</p>
 }
 
 view Card(job: Reviewed, is_selected: Bool) {
-  live standing = standing_of(desk.shown, job, store.reached)
+  live standing = standing_of(desk.shown, job, wall_clock.last_read.reached)
   live verdict = "{words.state(@standing)}: {calendar.span(job.booking.span())}."
 
   <article
@@ -127,16 +125,8 @@ view Waits(job: Reviewed) {
 }
 
 view WaysOut(job: Reviewed) {
-  live from = desk.offers_from(job)
+  live from = desk.offers_from(job, wall_clock.last_read)
   live offer = offer_for(desk.shown, job, @from)
-
-  // Checking the clock also shows her the new offer, if there's one.
-  fn accept(seen: Booking) {
-    now = store.check_clock().now
-    current = offer_for(desk.shown, job, first_slot_to_offer(desk.shown, job.booking, now))
-    if current is some(offer) and offer.booking == seen { return edits.take_offer(job.job, offer) }
-    toasts.show("That offer was out of date, so nothing has moved.", kind: :warning)
-  }
 
   fn record_absence() {
     needed = job.layer.keeps_out(desk.shown.waits, job.booking) else return
@@ -148,7 +138,11 @@ view WaysOut(job: Reviewed) {
     <p class="offer">
       <span class="muted">"Earliest clear slot"</span>
       // With a button for each offer, a press that began on one can't take the next.
-      <button key={offer.booking.start} class="small primary" on.click={accept(offer.booking)}>
+      <button
+        key={offer.booking.start}
+        class="small primary"
+        on.click={edits.take_offer(job, offer.booking)}
+      >
         "Move to {calendar.day_and_time(offer.booking.begins())}"
       </button>
     </p>

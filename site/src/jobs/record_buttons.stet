@@ -3,13 +3,13 @@ import ../desk
 import ../records
 import ../rules/job { Record }
 import ../rules/review { Reviewed }
-import ../store
+import ../wall_clock
 import ../words
 
 pub view RecordButtons(job: Reviewed) {
   live choices: List<Record> = if job.job.part == :work { [:finished] } else { [:passed, :failed] }
 
-  match desk.shown.why_not_record(job.job, store.reached) {
+  match desk.shown.why_not_record(job.job, wall_clock.last_read.reached) {
     none => <div class="recording">
       <span class="muted">"Mark it"</span>
       for record in @choices {

@@ -1,6 +1,9 @@
 // The planner has two measures of time. An *hour* is an hour of the wall clock, and drying and
 // absences are counted in those. A *slot* is a working hour, and labor is counted in those, so
 // work can't be booked at night or on a weekend. Both count from the same Monday midnight.
+//
+// The rules never read the clock. They're given `reached` or `next_hour`, which `Reading` in
+// wall_clock.stet explains.
 
 pub const day_starts = 8
 pub const slots_per_day = 8

@@ -9,31 +9,35 @@ const weeks_searched = 12
 pub const slots_searched = weeks_searched * slots_per_week
 
 // No new work is booked in the past, or before the two weeks that are being planned.
-pub fn first_open_slot(plan: Plan, now: Hour) -> Slot {
-  claim result >= slots_before(now) and result >= plan.first_week * slots_per_week
-  claim hours.hour_of(result) >= now
+pub fn first_open_slot(plan: Plan, next_hour: Hour) -> Slot {
+  claim result >= slots_before(next_hour) and result >= plan.first_week * slots_per_week
+  claim hours.hour_of(result) >= next_hour
 
   // The slot before it is ruled out by one of those.
-  claim result == plan.first_week * slots_per_week or hours.hour_of(result - 1) < now
+  claim result == plan.first_week * slots_per_week or hours.hour_of(result - 1) < next_hour
 
-  max(plan.first_week * slots_per_week, slots_before(now))
+  max(plan.first_week * slots_per_week, slots_before(next_hour))
 }
 
 // Where the search for a booked job's offer begins.
-pub fn first_slot_to_offer(plan: Plan, booking: Booking, now: Hour) -> Slot {
-  claim hours.hour_of(result) >= now
+pub fn first_slot_to_offer(plan: Plan, booking: Booking, next_hour: Hour) -> Slot {
+  claim hours.hour_of(result) >= next_hour
   claim result / 40 >= plan.first_week or result / 40 >= booking.start / 40
 
   // The harm: whichever weeks are shown, a job is never put off past a slot that's still to come,
   // in those weeks or from its own week on.
   claim every start: Slot {
     week = start / 40
-    if start >= slots_before(now) and (week >= plan.first_week or week >= booking.start / 40) {
+    if start >= slots_before(next_hour)
+        and (week >= plan.first_week or week >= booking.start / 40) {
       result <= start
     }
   }
 
-  max(min(plan.first_week, booking.start / slots_per_week) * slots_per_week, slots_before(now))
+  max(
+    min(plan.first_week, booking.start / slots_per_week) * slots_per_week,
+    slots_before(next_hour),
+  )
 }
 
 pub fn earliest_clear(plan: Plan, at: Size, part: Part, labor: Labor, from: Slot) -> Booking? {

@@ -1,6 +1,5 @@
 // The notices and warnings about residents. Work with no record says by a clash that they'd be at
-// home in a closed house, but recorded work has none, so its house gets a notice. `reached` is the
-// last whole hour that has come by the real clock, so it's the first that isn't over.
+// home in a closed house, but recorded work has none, so its house gets a notice.
 import ./closed_hours { caught_spans, closed_spans, is_caught, is_closed }
 import ./hours { Hour, Span, includes }
 import ./plan { House, Plan }

@@ -1,6 +1,5 @@
 // What a job is called. One with no clash of its own can still be spoiled by another in its lane,
 // or be waiting for a record. That's only for showing, so offers and warnings know nothing of it.
-// `reached` is the last whole hour that has come by the real clock.
 import ./clashes { lies_beneath }
 import ./hours { Hour }
 import ./job { Part, Record, booking_of, record_of }

@@ -8,6 +8,7 @@ import ../rules/materials { Zone }
 import ../rules/offers { earliest_clear }
 import ../rules/review { Reviewed, buried_by }
 import ../store
+import ../wall_clock
 import ../words
 import ./axis { stack }
 import ./moving
@@ -65,8 +66,8 @@ view Elsewhere(label: Str, week: Int, children: view()) {
 
 // An outline of where a job that clashes could go.
 view Opening(job: Reviewed) {
-  slot = earliest_clear(desk.shown, job.at, job.job.part, job.booking.labor, desk.offers_from(job))
-    else return
+  from = desk.offers_from(job, wall_clock.last_read)
+  slot = earliest_clear(desk.shown, job.at, job.job.part, job.booking.labor, from) else return
 
   <Stretch
     class="opening"

@@ -5,7 +5,7 @@ import ../rules/confirming { is_put_away }
 import ../rules/hours { Span, day_starts, is_working_hour, slots_per_day }
 import ../rules/materials { Zone }
 import ../rules/plan { House }
-import ../store
+import ../wall_clock
 import ./alongside { Residents, Shared }
 import ./lane { Lane }
 import ./stretch { Line, Stretch }
@@ -40,7 +40,7 @@ view Backdrop() {
         <Stretch class="workday" span={Span { from, to: from + slots_per_day }}></Stretch>
       }
     }
-    <Stretch class="past" span={Span { from: 0, to: store.now }}></Stretch>
+    <Stretch class="past" span={Span { from: 0, to: wall_clock.last_read.next_hour }}></Stretch>
   </div>
 }
 

@@ -1,7 +1,6 @@
 // When a job may be recorded, and making a record or taking it back.
 part of plan
 
-// `reached` is the last whole hour that has come by the real clock.
 pub fn Plan.why_not_record(self, job: Job, reached: Hour) -> Refusal? {
   claim every at, layer in @layers {
     if layer.id == job.layer and @booking(job) is some(booking) {

@@ -5,7 +5,6 @@ import ./helpers {
   booked, card, march, mark, open_at, recorded_attic, saved_in, the_attic, this_week,
 }
 import ./rules/plan { Plan }
-import ./wall_clock { WallClock }
 
 with test_tabs, WallClock = JumpingClock {}
 
