@@ -13,9 +13,9 @@ import ./wall_clock
 import ./words
 
 // `subject` is the job that's being changed, whose own card will say if it clashes.
-pub fn make(change: fn(edit Plan) fails Refusal, subject: Job? = none, is_repeat: Bool = false) {
+pub fn make(change: fn(edit Plan) fails Refusal, subject: Job? = none) {
   before = copy store.saved
-  store.change(change, is_repeat: is_repeat) catch refusal { return refuse(refusal) }
+  store.change(change) catch refusal { return refuse(refusal) }
   upset = newly_clashing(before, store.saved).filter(it => it.job != subject)
   if not upset.is_empty() {
     toasts.show("That made a clash for the {words.jobs(store.saved, upset)}.", kind: :warning)
@@ -38,8 +38,8 @@ pub action refuse(refusal: Refusal) {
   _ = await toasts.show_with_button(words.why_refused(store.saved, refusal), "OK", kind: :error)
 }
 
-pub fn rebook(job: Job, booking: Booking, is_repeat: Bool = false) {
-  make(plan => plan.rebook(job, booking), subject: job, is_repeat: is_repeat)
+pub fn rebook(job: Job, booking: Booking) {
+  make(plan => plan.rebook(job, booking), subject: job)
   desk.select(job)
 }
 

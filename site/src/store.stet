@@ -15,6 +15,7 @@ pub const most_undo_steps = 200
 
 var history = undo.History<Plan>.new(max_steps: most_undo_steps)
 var is_step_open = false
+var is_joining = false
 var last_saved_here: Plan? = none
 
 live slot = storage.slot(
@@ -27,17 +28,22 @@ pub live saved: Plan = @slot.value
 pub live can_undo = @history.can_undo()
 pub live can_redo = @history.can_redo()
 
-// A repeat of a key that's held down joins the newest step of Undo, unless that has been closed.
-pub fn change<E>(make_change: fn(edit Plan) fails E, is_repeat: Bool = false) {
+// Each change is a step of Undo, unless it's made inside `join_open_step`.
+pub fn change<E>(make_change: fn(edit Plan) fails E) {
   update(newest => {
-    if is_repeat and @is_step_open { return make_change(edit newest) }
+    if @is_joining and @is_step_open { return make_change(edit newest) }
     @history.change(edit newest, make_change)
     @is_step_open = newest != @saved
   })
 }
 
-// A control that passes on repeats calls this as it gets the focus, since a key may already be
-// down.
+// These two are for held_keys.stet. A change joins the newest step, unless that has been closed.
+pub fn join_open_step(make_changes: fn()) {
+  @is_joining = true
+  make_changes()
+  @is_joining = false
+}
+
 pub fn close_step() { @is_step_open = false }
 
 // Makes this the first of the two weeks, unless it's off the end of the calendar. That's saved, but

@@ -2,6 +2,7 @@
 import ../calendar
 import ../desk
 import ../edits
+import ../held_keys { HeldKeys, as_part_of_the_press }
 import ../rules/hours { Booking, hour_of, slots_per_day, slots_per_week }
 import ../rules/materials { Crew }
 import ../rules/review { Reviewed }
@@ -9,11 +10,16 @@ import ../store
 import ../timeline/axis { slots_shown }
 
 pub view JobFields(job: Reviewed) {
-  var is_repeat = false
   live slot_of_day: Int = job.booking.start % slots_per_day
   live morning: Int = job.booking.start - @slot_of_day
 
-  fn rebook(booking: Booking) { edits.rebook(job.job, booking, is_repeat: @is_repeat) }
+  fn rebook(booking: Booking) { as_part_of_the_press(() => edits.rebook(job.job, booking)) }
+
+  fn assign(crew: Crew) {
+    as_part_of_the_press(() => {
+      edits.make(plan => plan.assign(job.layer.id, crew, round: job.job.round), subject: job.job)
+    })
+  }
 
   fn move_to(start: Int) { rebook(Booking { ..job.booking, start }) }
 
@@ -23,15 +29,7 @@ pub view JobFields(job: Reviewed) {
   }
 
   // An arrow that's held in a field changes it at each repeat.
-  <div
-    class="fields"
-    on.keydown={@is_repeat = event.repeat}
-    on.keyup={@is_repeat = false}
-    on.focusin={
-      @is_repeat = false
-      store.close_step()
-    }
-  >
+  <HeldKeys class="fields">
     <select aria-label="Day" value={@morning} on.change={move_to(value + @slot_of_day)}>
       for slot in mornings_with(@morning) {
         <option value={slot}>{calendar.day(hour_of(slot))}</option>
@@ -50,22 +48,14 @@ pub view JobFields(job: Reviewed) {
       for labor in 1..=slots_per_week { <option value={labor}>"{labor} h"</option> }
     </select>
     if job.job.part == :work {
-      <select
-        aria-label="Crew"
-        value={job.crew()}
-        on.change={edits.make(
-          plan => plan.assign(job.layer.id, value, round: job.job.round),
-          subject: job.job,
-          is_repeat: @is_repeat,
-        )}
-      >
+      <select aria-label="Crew" value={job.crew()} on.change={assign(value)}>
         for crew in Crew.all { <option value={crew.name}>{crew.label}</option> }
       </select>
     }
     if not job.booking.span().overlaps(desk.fortnight.span()) {
       <button class="small" on.click={show_its_week()}>"Show its week"</button>
     }
-  </div>
+  </HeldKeys>
 }
 
 // The first slot of each working day that's shown, and of the job's own day if that isn't.

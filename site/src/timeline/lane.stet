@@ -2,6 +2,7 @@
 import icons { Icon }
 import ../calendar
 import ../desk
+import ../held_keys { HeldKeys }
 import ../rules/hours { Booking, Span }
 import ../rules/layers { Layer }
 import ../rules/materials { Zone }
@@ -29,7 +30,9 @@ pub view Lane(house: Int, zone: Zone) {
     for i, job in @jobs {
       <div class="tier" style.top="{@rows[i] * row_pixels}px" style.height="{row_pixels}px">
         if job.job.part == :work { <Drying layer={job.layer} work={job.booking}/> }
-        <Stretch span={job.booking.span()}><Bar job={job}/></Stretch>
+        <Stretch span={job.booking.span()}>
+          <HeldKeys on.keydown={moving.nudge(job.job, event)}><Bar job={job}/></HeldKeys>
+        </Stretch>
       </div>
     }
   </Line>
@@ -104,8 +107,6 @@ view Bar(job: Reviewed) {
     aria-description={job.record()?.label}
     data-tip="{words.title(job)}{@aside}: {calendar.span(job.booking.span())}"
     on.click={desk.select(job.job)}
-    on.focus={store.close_step()}
-    on.keydown={moving.nudge(job.job, event)}
     on.pointerdown={moving.grab(job.job, event)}
     on.touchmove={if @is_held { event.prevent_default() }}
   >

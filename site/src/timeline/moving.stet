@@ -4,6 +4,7 @@ import page
 import extra/sortable/dragging
 import ../desk
 import ../edits
+import ../held_keys
 import ../rules/hours { Booking, slots_before, slots_per_day }
 import ../rules/job { Job }
 import ../store
@@ -56,13 +57,11 @@ pub fn nudge(job: Job, event: KeyEvent) {
     else => return
   }
 
-  if not event.repeat { store.close_step() }
-  if desk.held is not none or event.alt or event.ctrl or event.meta { return }
-  event.prevent_default()
-  saved = store.saved.booking(job) else return
-  edits.rebook(
-    job,
-    desk.fortnight.shift(saved, direction * if event.shift { slots_per_day } else { 1 }),
-    is_repeat: event.repeat,
-  )
+  held_keys.as_part_of_the_press(() => {
+    if desk.held is not none or event.alt or event.ctrl or event.meta { return }
+    event.prevent_default()
+    saved = store.saved.booking(job) else return
+    slots = direction * if event.shift { slots_per_day } else { 1 }
+    edits.rebook(job, desk.fortnight.shift(saved, slots))
+  })
 }
