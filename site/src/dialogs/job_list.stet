@@ -1,40 +1,32 @@
 // Every job of the two weeks as a table, to filter by crew and print.
 import fields
 import extra/data_table { DataTable, column }
-import ../calendar
 import ../desk
-import ../rules/hours { Hour }
-import ../rules/job { Job }
-import ../rules/plan { Plan }
 import ../rules/review { Reviewed }
-import ../rules/standing { standing_of }
-import ../wall_clock
-import ../words
 import ./frame { Frame }
+import ./job_cells { Cell, JobCell, by_row_id, cell_text }
 
 // The table sorts by `begins`, and shows `when` in its place. Its search would read a number or a
 // text there, but doesn't read a Duration.
 data Row { id: Text, begins: Duration, when: Text, who: Text, house: Text, task: Text, state: Text }
 Row is fields.Fields
 
-pub fn row_id(job: Job) -> Text { "{job.layer}-{job.round}-{job.part.name}" }
-
-fn row_for(plan: Plan, job: Reviewed, reached: Hour) -> Row {
+fn row_for(id: Str, job: Reviewed) -> Row {
   Row {
-    id: row_id(job.job),
+    id,
     begins: 1h * job.booking.begins(),
-    when: calendar.span(job.booking.span()),
-    who: if job.job.part == :work { job.crew().label } else { "Inspector" },
-    house: words.house_name(plan, job.layer),
-    task: "{words.title(job)}, {job.layer.zone.noun}",
-    state: words.state(standing_of(plan, job, reached)),
+    when: cell_text(job, :when),
+    who: cell_text(job, :who),
+    house: cell_text(job, :house),
+    task: cell_text(job, :task),
+    state: cell_text(job, :state),
   }
 }
 
 pub view JobList(on.close) {
-  live in_sight = desk.jobs.filter(job => job.booking.span().overlaps(desk.fortnight.span()))
+  live jobs = by_row_id(desk.jobs.filter(job => job.booking.span().overlaps(desk.fortnight.span())))
   live table = data_table.table(
-    @in_sight.map(job => row_for(desk.shown, job, wall_clock.last_read.reached)),
+    @jobs.map((id, job) => row_for(id, job)),
     row => row.id,
     [
       column("begins", "When", cell_class: "wrap", also_shows: ["when"]),
@@ -56,23 +48,10 @@ pub view JobList(on.close) {
     >
       view buttons() { <button on.click={Window.print()}>"Print"</button> }
       view cell(row, field) {
-        match field {
-          "begins" => "{row.when}"
-          "state" => <StateBadge state={row.state}/>
-          else => "{@table.cell_text(row, field)}"
-        }
+        job = @jobs.get(row.id) else return
+        cell = if field == "begins" { Cell.when } else { Cell.from_name(field) else return }
+        <JobCell job={job} cell={cell}/>
       }
     </DataTable>
   </Frame>
-}
-
-pub view StateBadge(state: Str) {
-  <span
-    class="badge"
-    class.success={state is "Finished" | "Passed"}
-    class.warning={state is "At risk" | "Unconfirmed" | "On hold"}
-    class.danger={state is "Clashes" | "Failed"}
-  >
-    {state}
-  </span>
 }

@@ -1,21 +1,17 @@
 // The jobs of every week that have ended with no record, oldest first, to record there.
 import fields
 import extra/data_table { column }
-import ../calendar
 import ../desk
 import ../jobs/record_buttons { RecordButtons }
 import ../records
-import ../rules/standing { standing_of }
-import ../wall_clock
-import ../words
 import ./frame { Frame }
-import ./job_list { StateBadge, row_id }
+import ./job_cells { Cell, JobCell, by_row_id }
 
 data Row { id: Text }
 Row is fields.Fields
 
 pub view ToConfirm(on.close) {
-  live jobs = Map.of(desk.due, it => (row_id(it.job), it))
+  live jobs = by_row_id(desk.due)
   live table = data_table.table(
     @jobs.keys().map(id => Row { id }),
     row => row.id,
@@ -39,14 +35,10 @@ pub view ToConfirm(on.close) {
     >
       view cell(row, field) {
         job = @jobs.get(row.id) else return
-        match field {
-          "when" => "{calendar.span(job.booking.span())}"
-          "house" => "{words.house_name(desk.shown, job.layer)}"
-          "task" => "{words.title(job)}, {job.layer.zone.noun}"
-          "state" => <StateBadge
-            state={words.state(standing_of(desk.shown, job, wall_clock.last_read.reached))}
-          />
-          else => <RecordButtons job={job}/>
+        if Cell.from_name(field) is some(cell) {
+          <JobCell job={job} cell={cell}/>
+        } else {
+          <RecordButtons job={job}/>
         }
       }
     </data_table.Table>

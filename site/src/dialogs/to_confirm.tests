@@ -8,6 +8,8 @@ import ../rules/plan { Plan }
 import ../rules/plan_file
 import ../rules/review { review }
 import ../sample
+import ../words
+import ../calendar
 
 with test_tabs
 

@@ -54,8 +54,8 @@ p { margin: 0 }
 }
 
 .selected { border-color: var(--alarm) }
-.selected.clear { border-color: var(--success-mark) }
-.selected.in-doubt { border-color: var(--warning) }
+.selected.tone-plain, .selected.tone-good { border-color: var(--success-mark) }
+.selected.tone-doubtful { border-color: var(--warning) }
 
 .heading {
   display: flex;
@@ -90,8 +90,8 @@ p { margin: 0 }
   gap: 4px;
 }
 
-.failed .verdict { color: var(--destructive) }
-.caution, .in-doubt .verdict { color: var(--warning) }
+.tone-bad .verdict { color: var(--destructive) }
+.caution, .tone-doubtful .verdict { color: var(--warning) }
 
 /* In one column the cards go last, or they'd push the timeline about in the middle of a drag. */
 @media (max-width: 1000px) {

@@ -14,6 +14,7 @@ import ../wall_clock
 import ../words
 import ./job_fields { JobFields }
 import ./record_buttons { RecordButtons }
+import ./tone { tone_of }
 
 pub view ClashList() {
   var is_confirming = false
@@ -72,11 +73,8 @@ view Card(job: Reviewed, is_selected: Bool) {
   live verdict = "{words.state(@standing)}: {calendar.span(job.booking.span())}."
 
   <article
-    class="job-card"
+    class="job-card tone-{tone_of(@standing).name}"
     class.selected={is_selected}
-    class.clear={@standing is :clear | :recorded(:finished | :passed)}
-    class.failed={@standing == :recorded(:failed)}
-    class.in-doubt={@standing is :at_risk(_, _) | :unconfirmed | :on_hold(_, _)}
     tabindex="-1"
   >
     <button class="plain heading" on.click={desk.select(job.job)}>
