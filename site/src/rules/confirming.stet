@@ -1,6 +1,6 @@
 // The jobs that are waiting for a record, and recording at one go those that went as planned.
-import ./hours { Hour, Span }
-import ./job { Part, latest_job, record_of }
+import ./hours { Hour }
+import ./job { Part, is_due, latest_job, record_of }
 import ./layers { Layer }
 import ./plan { Plan }
 import ./review { Reviewed, review }
@@ -14,9 +14,7 @@ pub fn due_jobs(jobs: [Reviewed], reached: Hour) -> List<Reviewed> {
   )
   claim every i in 1..result.size { result[i - 1].booking.start <= result[i].booking.start }
 
-  jobs
-    .filter(it => it.record() is none and it.booking.ends() <= reached)
-    .sorted_by(it => it.booking.start)
+  jobs.filter(it => is_due(it.booking, it.record(), reached)).sorted_by(it => it.booking.start)
 }
 
 spec fn is_same_but_for_records(was: Layer, layer: Layer) -> Bool {
@@ -56,11 +54,4 @@ fn unconfirmed(plan: Plan, reached: Hour) -> List<Reviewed> {
   }
 
   due_jobs(review(plan), reached).filter(job => standing_of(plan, job, reached) == :unconfirmed)
-}
-
-// Whether a house has jobs, and they're all recorded and outside these hours.
-pub fn is_put_away(jobs: [Reviewed], house: Int, shown: Span) -> Bool {
-  own = jobs.filter(it => it.layer.house == house)
-  not own.is_empty()
-    and own.all(it => it.record() is not none and not it.booking.span().overlaps(shown))
 }

@@ -1,5 +1,5 @@
 // What a job is, and what can be recorded of it.
-import ./hours { Booking }
+import ./hours { Booking, Hour }
 import ./layers { Layer }
 
 // A job is the work on a layer, or its inspection, in one of its rounds. `layer` is the layer's id.
@@ -31,4 +31,9 @@ pub fn record_of(layer: Layer, part: Part, round: Size) -> Record? {
     :work => if layer.is_finished { :finished } else { none }
     :inspection => if layer.has_passed { :passed } else { none }
   }
+}
+
+// A job is due once it has ended with no record.
+pub fn is_due(booking: Booking, record: Record?, reached: Hour) -> Bool {
+  record is none and booking.ends() <= reached
 }

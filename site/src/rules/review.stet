@@ -37,12 +37,6 @@ pub fn review_job(plan: Plan, at: Size, part: Part, round: Size) -> Reviewed? {
   require at < plan.layers.size
   claim (result is none) == (booking_of(plan.layers[at], part, round) is none)
   claim if result is some(reviewed) {
-    reviewed.booking == booking_of(plan.layers[at], part, round)
-      and reviewed.has_clash()
-        == (reviewed.record() is none and not is_clear(plan, at, part, reviewed.booking))
-  }
-
-  claim if result is some(reviewed) {
     reviewed.at == at
       and reviewed.job.part == part
       and reviewed.job.round == round

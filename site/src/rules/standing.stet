@@ -2,7 +2,7 @@
 // or be waiting for a record. That's only for showing, so offers and warnings know nothing of it.
 import ./clashes { lies_beneath }
 import ./hours { Hour }
-import ./job { Part, Record, booking_of, record_of }
+import ./job { Part, Record, booking_of, is_due, record_of }
 import ./layers { Layer }
 import ./plan { Plan }
 import ./review { Reviewed, buried_by, comes_out_for, covers_too_soon, is_verdict_on }
@@ -18,22 +18,20 @@ pub type Standing =
   | recorded(Record)
 
 // Only a layer's last round can have a job that's due.
-fn is_due(layer: Layer, part: Part, reached: Hour) -> Bool {
+fn is_part_due(layer: Layer, part: Part, reached: Hour) -> Bool {
   claim result == any round in 0..=layer.last_round() {
     record_of(layer, part, round) is none
       and booking_of(layer, part, round) is some(booking)
       and booking.ends() <= reached
   }
 
-  match part {
-    :work => not layer.is_finished and layer.work.ends() <= reached
-    :inspection =>
-      not layer.has_passed and layer.inspection is some(visit) and visit.ends() <= reached
-  }
+  last = layer.last_round()
+  booking = booking_of(layer, part, last) else return false
+  is_due(booking, record_of(layer, part, last), reached)
 }
 
 pub fn has_due_job(layer: Layer, reached: Hour) -> Bool {
-  is_due(layer, :work, reached) or is_due(layer, :inspection, reached)
+  is_part_due(layer, :work, reached) or is_part_due(layer, :inspection, reached)
 }
 
 spec fn is_doomed(plan: Plan, at: Int) -> Bool {
@@ -47,7 +45,7 @@ spec fn waits_for(plan: Plan, job: Reviewed, lower: Size, part: Part, reached: H
   inspects_it = lower == job.at and part == :work and job.job.part == :inspection
   lower < plan.layers.size
     and (lies_beneath(plan, lower, job.at) or inspects_it)
-    and is_due(plan.layers[lower], part, reached)
+    and is_part_due(plan.layers[lower], part, reached)
 }
 
 spec fn start_of(plan: Plan, at: Size, part: Part) -> Int {
@@ -91,7 +89,7 @@ pub fn standing_of(plan: Plan, job: Reviewed, reached: Hour) -> Standing {
   if job.record() is some(record) { return :recorded(record) }
   if job.has_clash() { return :clashing }
   if spoiling_burial(plan, job.at) is some((cover, buried)) { return :at_risk(cover, buried) }
-  if job.booking.ends() <= reached { return :unconfirmed }
+  if is_due(job.booking, job.record(), reached) { return :unconfirmed }
   (at, part) = oldest_due_under(plan, job, reached) else return :clear
   :on_hold(at, part)
 }
@@ -152,11 +150,11 @@ fn oldest_due_under(plan: Plan, job: Reviewed, reached: Hour) -> (Size, Part)? {
 
     layer = plan.layers[at]
     if not layer.shares_lane(plan.layers[job.at]) { continue }
-    if (at < job.at or job.job.part == :inspection) and is_due(layer, :work, reached) {
+    if (at < job.at or job.job.part == :inspection) and is_part_due(layer, :work, reached) {
       due.push((at, :work, layer.work.start))
     }
 
-    if at < job.at and layer.inspection is some(visit) and is_due(layer, :inspection, reached) {
+    if at < job.at and layer.inspection is some(visit) and is_part_due(layer, :inspection, reached) {
       due.push((at, :inspection, visit.start))
     }
   }

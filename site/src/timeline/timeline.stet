@@ -1,10 +1,10 @@
 // The two weeks, with a lane for each attic, wall and crawl space.
 import ../calendar
 import ../desk
-import ../rules/confirming { is_put_away }
 import ../rules/hours { Span, day_starts, is_working_hour, slots_per_day }
 import ../rules/materials { Zone }
 import ../rules/plan { House }
+import ../rules/review { Reviewed }
 import ../wall_clock
 import ./alongside { Residents, Shared }
 import ./lane { Lane }
@@ -24,6 +24,14 @@ pub view Timeline() {
       <Cursor/>
     </div>
   </section>
+}
+
+// Whether a house has jobs, and they're all recorded and outside these hours. It then has no
+// lanes.
+fn is_put_away(jobs: [Reviewed], house: Int, shown: Span) -> Bool {
+  own = jobs.filter(it => it.layer.house == house)
+  not own.is_empty()
+    and own.all(it => it.record() is not none and not it.booking.span().overlaps(shown))
 }
 
 view Cursor() {
