@@ -1,29 +1,20 @@
-import test_tabs { BrowserTab, css, open_tab, role }
-import ./helpers { this_week }
+import test_tabs { BrowserTab, css, open_tab }
+import ./helpers { open_copy, saved_in, set_wait, this_week }
 import ./rules/materials { Wait }
 import ./sample
 
 with test_tabs
-
-fn choose(tab: BrowserTab, contents: [u8]) {
-  tab.add_file("copy.json", "application/json", contents)
-  tab.type(css("input[type=file]"), "copy.json")
-}
 
 fn saved_copy(tab: BrowserTab) -> Text {
   tab.click("Save a copy")
   tab.downloads().last()?.text() else panic("nothing was downloaded")
 }
 
-fn saved_in(tab: BrowserTab) -> Plan? { plan_file.parse(try tab.stored(:local, "plan")) }
-
 test "a copy brings back a removed house and an edited wait, as one step of Undo" {
   var expected = sample.plan(this_week + 1)
   expected.set_wait(:paint, Wait { drying: 30 })
   tab = open_tab("/")
-  tab.click("Waiting times")
-  tab.type("Paint drying", "30")
-  tab.click(role(:button, "Done"))
+  set_wait(tab, "Paint drying", 30)
   file = saved_copy(tab)
   expect tab.downloads().map(it => it.name) == ["plan-2027-03-01.json"]
 
@@ -40,7 +31,7 @@ test "a copy brings back a removed house and an edited wait, as one step of Undo
   tab.reload()
   without_birch = tab.stored(:local, "plan")
 
-  choose(tab, file)
+  open_copy(tab, file)
   tab.click("Replace")
   expect saved_in(tab) == expected
   expect tab.count(css("[aria-label='8 Birch Lane'] .bar")) == 14
@@ -53,13 +44,13 @@ test "a copy brings back a removed house and an edited wait, as one step of Undo
 
 test "a copy isn't opened if she says no, and can then be chosen again" {
   tab = open_tab("/")
-  choose(tab, plan_file.write(Plan(5)))
+  open_copy(tab, plan_file.write(Plan(5)))
   expect tab.is_visible("Replace your plan with copy.json?")
   expect tab.has_text(css("dialog"), "That copy has 0 houses.")
   tab.click("Cancel")
   expect tab.stored(:local, "plan") is none and tab.is_disabled("Undo")
 
-  choose(tab, plan_file.write(Plan(5)))
+  open_copy(tab, plan_file.write(Plan(5)))
   tab.click("Replace")
   expect saved_in(tab) == Plan(5)
 }
@@ -76,7 +67,7 @@ test "a file that isn't a plan is refused, and changes neither the plan nor Undo
     concat([file.first_bytes(file.size / 2)]),
     [255, 254],
   ]
-  choose(tab, not_plans[each(0..4)])
+  open_copy(tab, not_plans[each(0..4)])
   expect tab.is_visible("copy.json isn't a readable plan, so nothing has changed.")
   expect tab.count(css("dialog")) == 0 and tab.stored(:local, "plan") == file
 
@@ -90,19 +81,19 @@ test "a copy has the changes that the browser wouldn't save" {
   tab.set_storage_full(true)
   tab.click("Move to Mon Mar 15, 2 pm")
   elsewhere = open_tab("/", browser: "phone")
-  choose(elsewhere, saved_copy(tab))
+  open_copy(elsewhere, saved_copy(tab))
   elsewhere.click("Replace")
   expect elsewhere.texts(css("h2")) == ["3 jobs clash"]
 }
 
 test "what another tab did while the question was open stays, and Undo brings it back after a new yes" {
   (tab, other) = (open_tab("/"), open_tab("/"))
-  choose(tab, plan_file.write(Plan(5)))
+  open_copy(tab, plan_file.write(Plan(5)))
   other.click("Move to Mon Mar 15, 2 pm")
   tab.click("Replace")
   expect tab.is_visible(helpers.plan_changed) and other.texts(css("h2")) == ["3 jobs clash"]
 
-  choose(tab, plan_file.write(Plan(5)))
+  open_copy(tab, plan_file.write(Plan(5)))
   tab.click("Replace")
   expect other.is_visible("No houses yet")
   tab.click("Undo")

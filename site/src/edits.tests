@@ -1,9 +1,8 @@
 // The proofs say what each change does to a plan. These tests check that each control asks for the
 // right change and no other, by comparing the whole of the saved plan.
-import json
-import test_tabs { BrowserTab, css }
+import test_tabs { css }
 import ./calendar
-import ./helpers { bar, booked, open_with }
+import ./helpers { bar, booked, label_of, open_with, saved_in, type_and_enter }
 import ./rules/hours { Span }
 import ./rules/materials { Wait }
 import ./rules/offers { offer_for }
@@ -23,8 +22,6 @@ fn starting_plan() -> Plan {
   start
 }
 
-fn saved_in(tab: BrowserTab) -> Plan? { json.try_decode<Plan>(try tab.stored(:local, "plan")) }
-
 type Move = hour_later | day_earlier | three_hours_long
 
 test "as each job is moved and takes its offer, the rest of the saved plan stays as it was" {
@@ -33,7 +30,7 @@ test "as each job is moved and takes its offer, the rest of the saved plan stays
   tab = open_with(expected)
   for number in 0..40 {
     job = review.review(expected)[number]
-    label = "{words.title(job)}, {words.place(expected, job.layer)}"
+    label = label_of(expected, job)
     var booking = copy job.booking
     tab.press_in(bar(label), "enter")
     match Move.all[number % 3] {
@@ -93,8 +90,7 @@ test "each control of the second house changes just its own part of the saved pl
   expected.remove_absence(birch, Span { from: first_hour + 176, to: first_hour + 228 })
   expect saved_in(tab) == expected
 
-  tab.type("Address", "9 Birch Lane")
-  tab.press("enter")
+  type_and_enter(tab, "Address", "9 Birch Lane")
   expected.rename_house(birch, "9 Birch Lane")
   expect saved_in(tab) == expected
 
@@ -124,13 +120,11 @@ test "a wait's two fields keep each other, and the other waits, through a change
   tab.click("A week later")
   expected.show_from(week + 1)
   tab.click("Waiting times")
-  tab.type("Spray foam drying", "7")
-  tab.press("enter")
+  type_and_enter(tab, "Spray foam drying", "7")
   expected.set_wait(:foam, Wait { drying: 7, reentry: 24 })
   expect saved_in(tab) == expected
 
-  tab.type("Spray foam re-entry", "9")
-  tab.press("enter")
+  type_and_enter(tab, "Spray foam re-entry", "9")
   expected.set_wait(:foam, Wait { drying: 7, reentry: 9 })
   expect saved_in(tab) == expected
 }

@@ -4,6 +4,8 @@ import test_tabs { BrowserTab, css, open_blank_tab, role, wait }
 import ./rules/hours { Booking, Hour, Span }
 import ./rules/job { Job }
 import ./rules/plan { Plan }
+import ./rules/review { Reviewed }
+import ./words
 
 pub const this_week = 2983
 pub const alder_board = "Wallboard, 14 Alder Street wall"
@@ -11,11 +13,43 @@ pub const alder_board = "Wallboard, 14 Alder Street wall"
 pub const plan_changed =
   "The plan changed while you were being asked, so your yes has changed nothing."
 
-pub fn open_with(start: Plan) -> BrowserTab {
-  tab = open_blank_tab()
-  tab.store(:local, "plan", json.encode(start))
+// Opens the page in a browser that has this text as its save.
+pub fn open_with_text(saved: Str, browser: Str = "tab") -> BrowserTab {
+  tab = open_blank_tab(browser: browser)
+  tab.store(:local, "plan", saved)
   tab.visit("/")
   tab
+}
+
+pub fn open_with(start: Plan, browser: Str = "tab") -> BrowserTab {
+  open_with_text(json.encode(start), browser: browser)
+}
+
+pub fn saved_in(tab: BrowserTab) -> Plan {
+  json.decode_strict<Plan>(tab.stored(:local, "plan") else panic("nothing is saved"))
+}
+
+// Chooses a file for "Open a copy", and leaves the question unanswered.
+pub fn open_copy(tab: BrowserTab, contents: [u8]) {
+  tab.add_file("copy.json", "application/json", contents)
+  tab.type(css("input[type=file]"), "copy.json")
+}
+
+pub fn type_and_enter(tab: BrowserTab, field: Str, text: Str) {
+  tab.type(field, text)
+  tab.press("enter")
+}
+
+// `field` is a label in Waiting times, such as "Paint drying" or "Spray foam re-entry".
+pub fn set_wait(tab: BrowserTab, field: Str, hours: Int) {
+  tab.click("Waiting times")
+  tab.type(field, "{hours}")
+  tab.click(role(:button, "Done"))
+}
+
+// What a job's bar is called, for `bar`, `booked`, `card` and `mark`.
+pub fn label_of(shown: Plan, job: Reviewed) -> Text {
+  "{words.title(job)}, {words.place(shown, job.layer)}"
 }
 
 pub fn bar(label: Str) -> Text { css(`.bar[aria-label="` + label + `"]`) }
@@ -48,7 +82,9 @@ pub fn add_empty_house(edit start: Plan, name: Str) -> Int {
 // An hour of the clock, on a day of March 2027.
 pub fn march_at(day: Int, hour: Int) -> Hour { this_week * 168 + (day - 1) * 24 + hour }
 
-// The attic of the ticket's cases, in a house called A. Its layers' ids are 2, 3 and 4.
+// A house called A, whose attic has no clash. It has air sealing on Mon Mar 8, an inspection of
+// that and then vent baffles on Tuesday, and loose fill on Wednesday. Its layers' ids are 2, 3
+// and 4.
 pub fn the_attic() -> Plan {
   var attic = Plan(this_week + 1)
   house = attic.add_house("A")
@@ -72,10 +108,6 @@ pub fn recorded_attic(count: Int) -> Plan {
   }
 
   attic
-}
-
-pub fn saved_in(tab: BrowserTab) -> Plan {
-  json.decode<Plan>(tab.stored(:local, "plan") else panic("nothing is saved"))
 }
 
 // Selects a job, and reads all that its card says of whether it can go ahead.

@@ -2,7 +2,8 @@
 import json
 import test_tabs { BrowserTab, css, open_tab, role, wait }
 import ./helpers {
-  listed_states, march, march_at, open_at, plan_changed, saved_in, the_attic, this_week,
+  listed_states, march, march_at, open_at, open_copy, plan_changed, saved_in, set_wait, the_attic,
+  this_week,
 }
 import ./rules/job { Job }
 import ./rules/plan { Plan }
@@ -60,10 +61,7 @@ fn bring_up(tab: BrowserTab, question: Question) {
     }
     :remove_house => for step in ["Edit house", "Remove this house"] { tab.click(step) }
     :sample => for step in ["Help", "Replace my plan with the sample"] { tab.click(step) }
-    :open_copy => {
-      tab.add_file("copy.json", "application/json", json.encode(Plan(5)))
-      tab.type(css("input[type=file]"), "copy.json")
-    }
+    :open_copy => open_copy(tab, json.encode(Plan(5)))
   }
 }
 
@@ -94,9 +92,7 @@ test "a yes to any question does just what was asked, and nothing if the plan ha
   match meanwhile {
     :longer_wait => {
       other = open_tab("/")
-      other.click("Waiting times")
-      other.type("Paint drying", "9")
-      other.press("enter")
+      set_wait(other, "Paint drying", 9)
       changed = saved_in(other)
     }
     :unheard_copy => {

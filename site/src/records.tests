@@ -1,5 +1,7 @@
 import test_tabs { BrowserTab, css, open_tab, role, wait }
-import ./helpers { bar, card, listed_states, march, open_at, recorded_attic, the_attic, this_week }
+import ./helpers {
+  bar, card, listed_states, march, open_at, open_copy, recorded_attic, the_attic, this_week,
+}
 import ./rules/plan { Plan }
 
 with test_tabs
@@ -27,8 +29,7 @@ test "work can be marked Finished once it has ended, and that lasts through a re
 
   tab.click("Save a copy")
   elsewhere = open_tab("/", browser: "phone")
-  elsewhere.add_file("copy.json", "application/json", tab.downloads()[0].text())
-  elsewhere.type(css("input[type=file]"), "copy.json")
+  open_copy(elsewhere, tab.downloads()[0].text())
   elsewhere.click("Replace")
   expect listed_states(elsewhere) == ["Finished", "Clear", "Clear", "Clear"]
 }

@@ -1,8 +1,7 @@
 // What the page does when the clock jumps with no time passing for it, as when a laptop wakes.
-import json
-import test_tabs { css, open_blank_tab, wait }
+import test_tabs { css, wait }
 import ./helpers {
-  booked, card, march, mark, open_at, recorded_attic, saved_in, the_attic, this_week,
+  booked, card, march, mark, open_at, open_with, recorded_attic, saved_in, the_attic, this_week,
 }
 import ./rules/plan { Plan }
 
@@ -97,9 +96,7 @@ table steps(act: Act) -> List<Text> {
 }
 
 fn carry_out(act: Act, jump: Duration, browser: Str) -> Plan {
-  tab = open_blank_tab(browser: browser)
-  tab.store(:local, "plan", json.encode(start_for(act)))
-  tab.visit("/")
+  tab = open_with(start_for(act), browser: browser)
   for i, step in steps(act) {
     if i == steps(act).size - 1 { WallClock.ahead += jump }
     tab.click(if step == "1 to confirm" { css(".to-confirm") } else { step })

@@ -1,5 +1,5 @@
 import test_tabs { browser_only, css, open_tab, role }
-import ../helpers { alder_board, booked, open_with, reasons, this_week }
+import ../helpers { alder_board, booked, open_with, reasons, set_wait, this_week, type_and_enter }
 import ../rules/plan { Plan }
 
 with test_tabs
@@ -8,8 +8,7 @@ test "a new house gets its layers and a name, but never a blank one" {
   tab = open_tab("/")
   tab.click("Add a house")
   expect tab.value("Address") == "House 4"
-  tab.type("Address", " 5 Dogwood Way ")
-  tab.press("enter")
+  type_and_enter(tab, "Address", " 5 Dogwood Way ")
   tab.type("Address", "  ")
   tab.click(role(:button, "Done"))
   expect tab.texts(css("[role=tab][aria-selected=true]")) == ["5 Dogwood Way"]
@@ -94,9 +93,7 @@ test "a double click doesn't also remove the layer that slides under the pointer
 
 test "bringing back the sample houses keeps the waiting times" {
   tab = open_tab("/")
-  tab.click("Waiting times")
-  tab.type("Spray foam re-entry", "72")
-  tab.click(role(:button, "Done"))
+  set_wait(tab, "Spray foam re-entry", 72)
   for _ in 0..3 {
     tab.click("Edit house")
     tab.click("Remove this house")

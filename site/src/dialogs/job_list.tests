@@ -1,13 +1,12 @@
 import test_tabs { BrowserTab, css, open_tab, role }
-import ../helpers { mark, open_at, open_with, recorded_attic, the_attic }
+import ../helpers { mark, open_at, open_with, recorded_attic, the_attic, type_and_enter }
 
 with test_tabs
 
 test "the list finds a crew's jobs in a house, in order of time" {
   tab = open_tab("/")
   tab.click("Job list")
-  tab.type(css("dialog input[type=search]"), "insulation birch")
-  tab.press("enter")
+  type_and_enter(tab, css("dialog input[type=search]"), "insulation birch")
   expect tab.texts(css(".job-table td:nth-child(4)")) == [
     "Mineral wool, wall",
     "Vapor retarder, wall",
@@ -28,8 +27,7 @@ test "the list leaves out the jobs of other weeks" {
 test "a search for a day finds just that day's jobs" {
   tab = open_tab("/")
   tab.click("Job list")
-  tab.type(css("dialog input[type=search]"), "Fri Mar 19")
-  tab.press("enter")
+  type_and_enter(tab, css("dialog input[type=search]"), "Fri Mar 19")
   expect tab.texts(css(".job-table td:nth-child(1)")) == [
     "Fri Mar 19, 8 am to noon",
     "Fri Mar 19, 8 am to 10 am",
@@ -47,8 +45,7 @@ test "a search for any digit finds exactly the rows that show it" {
   all_rows = tab.texts(rows)
   expect all_rows.size == 40
   for digit in 0..10 {
-    tab.type(css("dialog input[type=search]"), "{digit}")
-    tab.press("enter")
+    type_and_enter(tab, css("dialog input[type=search]"), "{digit}")
     expect tab.texts(rows) == all_rows.filter(row => row.contains("{digit}"))
   }
 }

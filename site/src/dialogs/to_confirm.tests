@@ -1,14 +1,13 @@
 import json
-import test_tabs { BrowserTab, css, open_blank_tab, open_tab, role, wait }
+import test_tabs { BrowserTab, css, open_tab, role, wait }
 import ../helpers {
-  booked, card, confirm_all, listed_states, march, open_at, recorded_attic, skip_to, the_attic,
-  this_week,
+  booked, card, confirm_all, label_of, listed_states, march, open_at, open_with_text, set_wait,
+  skip_to, the_attic, this_week,
 }
 import ../rules/plan { Plan }
 import ../rules/plan_file
 import ../rules/review { review }
 import ../sample
-import ../words
 import ../calendar
 
 with test_tabs
@@ -56,12 +55,6 @@ test "nothing is recorded if she says no, nor a job that ends while she's being 
   expect cells(tab, 3) == ["Vent baffles, attic"]
 }
 
-fn set_drying(tab: BrowserTab, material: Str, hours: Int) {
-  tab.click("Waiting times")
-  tab.type("{material} drying", "{hours}")
-  tab.click(role(:button, "Done"))
-}
-
 test "a longer wait doesn't tear out a wall that's recorded, and still holds up what's to come" {
   var wall = Plan(this_week + 1)
   house = wall.add_house("A")
@@ -75,12 +68,12 @@ test "a longer wait doesn't tear out a wall that's recorded, and still holds up 
   expect listed_states(tab) == ["Finished", "Passed", "Finished", "Finished", "Clear"]
 
   for (material, hours) in [("Damp cellulose", 96), ("Joint compound", 68)] {
-    set_drying(tab, material, hours)
+    set_wait(tab, "{material} drying", hours)
     expect tab.texts(css("h2")) == ["No clashes"] and tab.count(css(".fate, .tag, .damage")) == 0
     expect card(tab, "Paint, A wall") == ["Clear: Mon Mar 15, 8 am to noon."]
   }
 
-  set_drying(tab, "Joint compound", 69)
+  set_wait(tab, "Joint compound drying", 69)
   expect tab.texts(css("h2")) == ["1 job clashes"]
   expect card(tab, "Paint, A wall") == [
     "Buries the joint compound, which won't be dry until Mon Mar 15, 9 am.",
@@ -99,13 +92,10 @@ test "a copy from before there were records still opens" {
 test "an older plan opens with no records, and all but its mistakes can be confirmed in one step" {
   set_time_limit(120s)
   skip_to(22, 9)
-  tab = open_blank_tab()
-  tab.store(:local, "plan", save_before_records)
-  tab.visit("/")
+  tab = open_with_text(save_before_records)
   saved = json.decode<Plan>(save_before_records)
   for job in review(saved) {
-    expect booked(tab, "{words.title(job)}, {words.place(saved, job.layer)}")
-      == calendar.span(job.booking.span())
+    expect booked(tab, label_of(saved, job)) == calendar.span(job.booking.span())
   }
 
   reasons = tab.texts(css(".reason"))

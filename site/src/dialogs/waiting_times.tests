@@ -1,21 +1,16 @@
-import test_tabs { BrowserTab, css, open_tab, role }
-import ../helpers { booked }
+import test_tabs { css, open_tab, role }
+import ../helpers { booked, type_and_enter }
 
 with test_tabs
-
-fn enter(tab: BrowserTab, field: Str, text: Str) {
-  tab.type(field, text)
-  tab.press("enter")
-}
 
 test "one more hour of drying makes the paint clash, and doesn't move it" {
   tab = open_tab("/")
   tab.click("Waiting times")
 
   // The compound is finished on Wednesday at noon, 44 hours before the paint goes on.
-  enter(tab, "Joint compound drying", "44")
+  type_and_enter(tab, "Joint compound drying", "44")
   expect tab.count(css(".clashing.material-paint")) == 0
-  enter(tab, "Joint compound drying", "45")
+  type_and_enter(tab, "Joint compound drying", "45")
   expect tab.count(css(".clashing.material-paint")) == 1
   expect tab.is_visible("That made a clash for the paint in the 14 Alder Street wall.")
   expect booked(tab, "Paint, 14 Alder Street wall") == "Fri Mar 19, 8 am to noon"
@@ -28,18 +23,18 @@ test "a wait that upsets the selected job says so too, since its card is behind 
   tab = open_tab("/")
   tab.click(css(".layer.material-paint"))
   tab.click("Waiting times")
-  enter(tab, "Paint re-entry", "0")
+  type_and_enter(tab, "Paint re-entry", "0")
   expect tab.is_visible(
     "That made a clash for the paint in the 14 Alder Street wall, and 2 other jobs."
   )
-  enter(tab, "Paint re-entry", "")
+  type_and_enter(tab, "Paint re-entry", "")
   expect tab.count(css(".clashing.material-paint")) == 0
 }
 
 test "what isn't a number of hours isn't saved" {
   tab = open_tab("/")
   tab.click("Waiting times")
-  enter(tab, "Damp cellulose drying", each("", "-1", "337", "two", "1.5"))
+  type_and_enter(tab, "Damp cellulose drying", each("", "-1", "337", "two", "1.5"))
   tab.click(role(:button, "Done"))
   tab.click("Waiting times")
   expect tab.value("Damp cellulose drying") == "48" and tab.is_disabled("Restore the examples")
@@ -84,16 +79,16 @@ test "each field has one notice, which goes once its own wait is put right" {
   errors = css(".toast[data-kind=error]")
   tab.click("Waiting times")
   for _ in 0..2 {
-    enter(tab, "Damp cellulose drying", "337")
+    type_and_enter(tab, "Damp cellulose drying", "337")
     expect tab.value("Damp cellulose drying") == "48"
   }
 
-  enter(tab, "Paint drying", "five")
+  type_and_enter(tab, "Paint drying", "five")
   expect tab.count(errors) == 2
 
-  enter(tab, "Paint drying", "5")
+  type_and_enter(tab, "Paint drying", "5")
   expect tab.count(errors) == 1 and tab.has_text(errors, "still 48 hours")
-  enter(tab, "Damp cellulose drying", "336")
+  type_and_enter(tab, "Damp cellulose drying", "336")
   expect tab.count(errors) == 0
 
   tab.reload()
@@ -105,7 +100,7 @@ test "a notice can be dismissed, and comes back if the mistake is made again" {
   tab = open_tab("/")
   tab.click("Waiting times")
   for _ in 0..2 {
-    enter(tab, "Damp cellulose drying", "337")
+    type_and_enter(tab, "Damp cellulose drying", "337")
     tab.click("OK")
     expect tab.count(css(".toast")) == 0 and tab.count(css("dialog")) == 1
   }

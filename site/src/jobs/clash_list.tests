@@ -1,5 +1,5 @@
 import test_tabs { browser_only, css, open_blank_tab, open_tab, wait }
-import ../helpers { alder_board, bar, booked, open_with, reasons, this_week }
+import ../helpers { alder_board, bar, booked, label_of, open_with, reasons, this_week }
 import ../rules/hours { Booking }
 import ../rules/materials { Material }
 import ../rules/plan { Plan }
@@ -138,7 +138,7 @@ test "the cards give just the waits that the timeline's tips do" {
   shown = sample.plan(0)
   var waits_read = 0
   for job in review(shown) {
-    tab.press_in(bar("{words.title(job)}, {words.place(shown, job.layer)}"), "enter")
+    tab.press_in(bar(label_of(shown, job)), "enter")
     house = "[aria-label='{words.house_name(shown, job.layer)}']"
     for sentence in tab.texts(css(".selected .wait")) {
       expect tab.count(css("{house} [data-tip='{sentence.replace(".", "")}']")) == 1

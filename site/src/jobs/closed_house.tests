@@ -1,12 +1,14 @@
 // What the page says of a job that would go into a house while another job has it closed.
 import json
-import test_tabs { css, open_blank_tab }
+import test_tabs { css }
 import ../calendar
-import ../helpers { add_empty_house, alder_board, bar, booked, card, march, open_with, this_week }
+import ../helpers {
+  add_empty_house, alder_board, bar, booked, card, label_of, march, open_with, open_with_text,
+  this_week,
+}
 import ../rules/materials { Wait }
 import ../rules/plan { Plan }
 import ../rules/review { review }
-import ../words
 
 with test_tabs
 
@@ -87,17 +89,15 @@ test "foam's offer warns of the job that it would shut out, and doesn't move it"
 }
 
 // The sample, as the page saved it when a re-entry time only kept the residents out.
-const earlier_save: Str = embed "earlier_save.json"
+const save_before_closed_houses: Str = embed "save_before_closed_houses.json"
 
 test "a plan that was saved with jobs in a closed house has them flagged, and not moved" {
-  saved = json.decode<Plan>(earlier_save)
-  tab = open_blank_tab()
-  tab.store(:local, "plan", earlier_save)
-  tab.visit("/")
+  saved = json.decode<Plan>(save_before_closed_houses)
+  tab = open_with_text(save_before_closed_houses)
 
   var clashing = List<Text>()
   for job in review(saved) {
-    label = "{words.title(job)}, {words.place(saved, job.layer)}"
+    label = label_of(saved, job)
     expect booked(tab, label) == calendar.span(job.booking.span())
     if tab.has_text(bar(label), "!") { clashing.push(label) }
   }
@@ -113,5 +113,5 @@ test "a plan that was saved with jobs in a closed house has them flagged, and no
     "Loose fill, 230 Cedar Court attic",
   ]
   expect card(tab, alder_board).has("Move to Mon Mar 22, 8 am")
-  expect tab.stored(:local, "plan") == earlier_save
+  expect tab.stored(:local, "plan") == save_before_closed_houses
 }

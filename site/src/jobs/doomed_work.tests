@@ -1,12 +1,13 @@
 // What the page says of work that would be buried or torn out.
 import random
 import test_tabs { css }
-import ../helpers { add_empty_house, bar, card, listed_states, march, open_with, this_week }
+import ../helpers {
+  add_empty_house, bar, card, label_of, listed_states, march, open_with, this_week,
+}
 import ../rules/hours { Booking }
 import ../rules/materials { Crew, Material, Wait, Zone }
 import ../rules/plan { Plan }
 import ../rules/review { review }
-import ../words
 
 with test_tabs
 
@@ -85,7 +86,7 @@ test "a job with no clash reads At risk exactly when the layer list marks its la
     tab = open_with(drawn)
     var states = List<Text>()
     for job in review(drawn).sorted_by(it => it.booking.start) {
-      label = "{words.title(job)}, {words.place(drawn, job.layer)}"
+      label = label_of(drawn, job)
       is_marked = tab.count(css(".layer.material-{job.layer.material.name} .fate")) > 0
       tab.press_in(bar(label), "enter")
       verdicts = tab.texts(css(".selected .verdict")).map(it => Text(it.cut(':').0))

@@ -1,6 +1,6 @@
 // What the page says when work that's recorded keeps out residents who haven't agreed to that.
 import test_tabs { BrowserTab, css, role, wait }
-import ../helpers { card, march, march_at, mark, open_at, take_back, this_week }
+import ../helpers { booked, card, march, march_at, mark, open_at, set_wait, take_back, this_week }
 import ../rules/hours { Span }
 import ../rules/job { Job }
 import ../rules/plan { Plan }
@@ -18,12 +18,6 @@ fn finished_foam(leaving_at: Int) -> Plan {
   layer = crawl.add_layer(house, :crawl, :foam, march(12, 8, 4))
   crawl.confirm(Job { layer, part: :work }, march_at(12, 12))
   crawl
-}
-
-fn set_reentry(tab: BrowserTab, hours: Int) {
-  tab.click("Waiting times")
-  tab.type("Spray foam re-entry", "{hours}")
-  tab.click(role(:button, "Done"))
 }
 
 // This also waits for them to go.
@@ -52,7 +46,7 @@ test "a longer re-entry time for finished foam brings a warning, and a notice th
   tab = open_at(start, 12, 13)
   expect_no_clashes(tab)
   for (hours, time) in [(25, "Sat Mar 13, 1 pm"), (96, "Tue Mar 16, noon")] {
-    set_reentry(tab, hours)
+    set_wait(tab, "Spray foam re-entry", hours)
     expect_notice(tab, time)
     expect warnings(tab) == 1
   }
@@ -68,7 +62,7 @@ test "a longer re-entry time for finished foam brings a warning, and a notice th
 
 test "the notice goes once they've agreed to the rest, or else when the house opens" {
   tab = open_at(finished_foam(8), 12, 13)
-  set_reentry(tab, 96)
+  set_wait(tab, "Spray foam re-entry", 96)
   if each(true, false) {
     tab.click("Edit house")
     tab.type("Leave on", "Sat Mar 13")
@@ -122,7 +116,7 @@ test "one warning names both houses, and each has its own notice" {
 
   tab = open_at(both, 12, 17)
   expect_no_clashes(tab)
-  set_reentry(tab, 48)
+  set_wait(tab, "Spray foam re-entry", 48)
   expect tab.count(css(".toast")) == 1
   expect tab.is_visible("That leaves the residents of A and B at home in a closed house.")
   expect tab.texts(css("h2")) == ["Residents must be away"]
@@ -130,7 +124,7 @@ test "one warning names both houses, and each has its own notice" {
     == [notice("A", "Sun Mar 14, noon"), notice("B", "Sun Mar 14, 4 pm")]
 
   wait(6s)
-  set_reentry(tab, 28)
+  set_wait(tab, "Spray foam re-entry", 28)
   expect tab.count(css(".toast")) == 0
   expect tab.texts(css(".still-home")) == [notice("B", "Sat Mar 13, 8 pm")]
 }
@@ -146,7 +140,7 @@ test "a repair of foam is a clash until it's recorded, and then brings a notice"
   repair = "Spray foam repair, A crawl space"
   tab = open_at(crawl, 9, 14, past: 30m)
   mark(tab, "Spray foam inspection, A crawl space", "Failed")
-  expect helpers.booked(tab, repair) == "Tue Mar 9, 3 pm to Wed Mar 10, 9 am"
+  expect booked(tab, repair) == "Tue Mar 9, 3 pm to Wed Mar 10, 9 am"
   expect tab.texts(css("h2")) == ["1 job clashes"] and tab.texts(css(".still-home")) == []
 
   wait(19h)

@@ -154,7 +154,9 @@ fn oldest_due_under(plan: Plan, job: Reviewed, reached: Hour) -> (Size, Part)? {
       due.push((at, :work, layer.work.start))
     }
 
-    if at < job.at and layer.inspection is some(visit) and is_part_due(layer, :inspection, reached) {
+    if at < job.at
+        and layer.inspection is some(visit)
+        and is_part_due(layer, :inspection, reached) {
       due.push((at, :inspection, visit.start))
     }
   }

@@ -1,8 +1,7 @@
 import test_tabs { BrowserTab, css, open_tab, role, wait }
-import ../helpers { alder_board, bar, booked, confirm_all, open_at, recorded_attic }
+import ../helpers { alder_board, bar, booked, confirm_all, label_of, open_at, recorded_attic }
 import ../rules/review { review }
 import ../sample
-import ../words
 
 with test_tabs
 
@@ -68,9 +67,7 @@ test "every job can be clicked after the pointer has rested on another" {
   set_time_limit(120s)
   tab = open_tab("/")
   shown = sample.plan(0)
-  labels = review(shown)
-    .sorted_by(job => job.booking.start)
-    .map(job => "{words.title(job)}, {words.place(shown, job.layer)}")
+  labels = review(shown).sorted_by(job => job.booking.start).map(job => label_of(shown, job))
   for i, label in labels {
     tab.hover(bar(labels[(i + 1) % labels.size]))
     wait(400ms)
