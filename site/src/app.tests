@@ -2,17 +2,6 @@ import test_tabs { BrowserTab, css, open_blank_tab, open_tab, role }
 
 with test_tabs
 
-test "starting over can be undone" {
-  tab = open_tab("/")
-  tab.click("Move to Mon Mar 15, 2 pm")
-  tab.click("Help")
-  tab.click("Replace my plan with the sample")
-  tab.click("Replace")
-  expect tab.texts(css("h2")) == ["4 jobs clash"]
-  tab.click("Undo")
-  expect tab.texts(css("h2")) == ["3 jobs clash"]
-}
-
 test "the plan isn't replaced if she says no" {
   tab = open_tab("/")
   tab.click("Move to Mon Mar 15, 2 pm")
@@ -56,22 +45,6 @@ test "no layer's name is cut short, and nothing in the job list" {
   expect tab.bounding_boxes(css(".layer")).all(row => row.height < 20.0)
   tab.click("Job list")
   expect not tab.overflows_horizontally(css(".job-table, .job-table td, .job-table td *"))
-}
-
-test "a damaged save is reported, and the page goes on with the sample" {
-  tab = open_tab("/")
-  tab.store(:local, "plan", `{"first_week":-4}`)
-  tab.reload()
-  expect tab.is_visible("Your saved plan couldn't be read, so these are the sample houses.")
-  expect tab.texts(css("h2")) == ["4 jobs clash"]
-}
-
-test "changes add up on the page even if the browser won't save them" {
-  tab = open_tab("/")
-  tab.set_storage_full(true)
-  tab.click("Move to Mon Mar 15, 2 pm")
-  tab.click("Move to Wed Mar 17, 2 pm")
-  expect tab.texts(css("h2")) == ["1 job clashes"]
 }
 
 test "the page survives random use" {

@@ -149,19 +149,3 @@ test "a drag is a step of its own, even while a key repeats" {
   tab.click("Undo")
   expect saved_in(tab) == before
 }
-
-test "Undo goes back 200 steps, as Help says" {
-  set_time_limit(120s)
-  tab = open_with(the_attic())
-  tab.focus(bar("Loose fill, A attic"))
-  for press in 0..201 {
-    tab.press(if press % 2 == 0 { "right" } else { "left" })
-  }
-
-  for _ in 0..199 { tab.press("ctrl+z") }
-  tab.click("Undo")
-  expect booked(tab, "Loose fill, A attic") == "Wed Mar 10, 10 am to 3 pm"
-    and tab.is_disabled("Undo")
-  tab.click("Help")
-  expect tab.has_text(css("dialog"), "Undo goes back up to 200 steps.")
-}

@@ -3,6 +3,7 @@ import json
 import test_tabs { BrowserTab, css, open_blank_tab, role, wait }
 import ./rules/hours { Booking, Hour, Span }
 import ./rules/job { Job }
+import ./rules/materials { Material, Zone }
 import ./rules/plan { Plan }
 import ./rules/review { Reviewed }
 import ./words
@@ -81,6 +82,17 @@ pub fn add_empty_house(edit start: Plan, name: Str) -> Int {
 
 // An hour of the clock, on a day of March 2027.
 pub fn march_at(day: Int, hour: Int) -> Hour { this_week * 168 + (day - 1) * 24 + hour }
+
+// A house with one lane, in week 0. Each job is a material, its first slot and its hours of work.
+pub fn one_lane(zone: Zone, jobs: [(Material, Int, Int)]) -> Plan {
+  var plan = Plan(0)
+  house = plan.add_house("A")
+  for (material, start, labor) in jobs {
+    _ = plan.add_layer(house, zone, material, Booking { start, labor })
+  }
+
+  plan
+}
 
 // A house called A, whose attic has no clash. It has air sealing on Mon Mar 8, an inspection of
 // that and then vent baffles on Tuesday, and loose fill on Wednesday. Its layers' ids are 2, 3

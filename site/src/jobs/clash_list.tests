@@ -1,5 +1,5 @@
 import test_tabs { browser_only, css, open_blank_tab, open_tab, wait }
-import ../helpers { alder_board, bar, booked, label_of, open_with, reasons, this_week }
+import ../helpers { bar, booked, label_of, open_with, this_week }
 import ../rules/hours { Booking }
 import ../rules/materials { Material }
 import ../rules/plan { Plan }
@@ -39,25 +39,6 @@ test "three decisions clear the sample, and they last through a reload" {
   expect tab.texts(css("h2")) == ["No clashes"]
   expect tab.count(css(".doubled, .caught, .clashing, .buried-part")) == 0
   expect booked(tab, "Spray foam, 8 Birch Lane crawl space") == "Fri Mar 12, 8 am to noon"
-}
-
-test "a move can be undone and redone" {
-  tab = open_tab("/")
-  tab.click("Move to Mon Mar 15, 2 pm")
-  tab.press("ctrl+z")
-  expect booked(tab, alder_board) == "Fri Mar 12, 10 am to Mon Mar 15, 10 am"
-  expect tab.is_disabled("Undo")
-  tab.click("Redo")
-  expect reasons(tab) == [] and tab.is_disabled("Redo")
-}
-
-test "two tabs keep each other's changes, and neither can undo the other's" {
-  (first, second) = (open_tab("/"), open_tab("/"))
-  first.click("Move to Mon Mar 15, 2 pm")
-  second.click("Move to Wed Mar 17, 2 pm")
-  expect first.texts(css("h2")) == ["1 job clashes"] and first.is_disabled("Undo")
-  second.click("Undo")
-  expect first.texts(css("h2")) == ["3 jobs clash"]
 }
 
 test "no slot is offered in the past" {

@@ -1,15 +1,6 @@
-import ./materials { Material, Zone }
-import ./review { damage, review_job }
-
-fn one_lane(zone: Zone, jobs: [(Material, Int, Int)]) -> Plan {
-  var plan = Plan(0)
-  house = plan.add_house("A")
-  for (material, start, labor) in jobs {
-    _ = plan.add_layer(house, zone, material, Booking { start, labor })
-  }
-
-  plan
-}
+import ../helpers { one_lane }
+import ./materials { Material }
+import ./review { review_job }
 
 test "cellulose that dries on Sunday can be covered first thing on Monday" {
   plan = one_lane(:wall, [(:cellulose, 34, 6), (:wallboard, 36, 8)])
@@ -35,29 +26,9 @@ test "an offer names the later job that it would upset" {
   expect offer.upsets.map(it => it.layer.material) == [:compound]
 }
 
-test "a job that already clashes is still named when it gains another clash" {
-  before = one_lane(:wall, [(:membrane, 0, 4), (:batts, 4, 8), (:wallboard, 8, 8)])
-  after = one_lane(:wall, [(:membrane, 20, 4), (:batts, 4, 8), (:wallboard, 8, 8)])
-  expect newly_clashing(before, after).map(it => it.layer.material) == [:batts, :wallboard]
-}
-
 test "foam has no clear slot while the residents never leave" {
   plan = one_lane(:crawl, [(:foam, 0, 4)])
   expect offer_for(plan, review.review(plan)[0], 0) is none
-}
-
-test "what goes on too soon is torn out with all that lies over it, from the outside in" {
-  plan = one_lane(:wall, [
-    (:borate, 16, 4), (:batts, 32, 4), (:wallboard, 0, 8), (:compound, 8, 4), (:paint, 40, 4),
-  ])
-  expect damage(plan, review.review(plan)[2]).map(it => it.material)
-    == [:paint, :compound, :wallboard]
-}
-
-test "a layer that went over two unfinished ones is only torn out once" {
-  plan = one_lane(:wall, [(:membrane, 16, 4), (:batts, 32, 4), (:wallboard, 0, 8), (:paint, 24, 4)])
-  expect damage(plan, review.review(plan)[2]).map(it => it.material) == [:paint, :wallboard]
-  expect damage(plan, review.review(plan)[1]) == []
 }
 
 type Start = Int where 0 <= it < 80

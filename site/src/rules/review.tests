@@ -1,3 +1,4 @@
+import ../helpers { one_lane }
 import ./materials { Wait }
 
 // A borate wash on Monday morning, a vapor retarder that afternoon, and wool on Tuesday morning.
@@ -39,4 +40,23 @@ test "a job that has just been added isn't among those that were upset" {
   var after = copy before
   _ = after.add_layer(before.houses[0].id, :attic, :loose_fill, Booking { start: 8, labor: 4 })
   expect newly_clashing(before, after).map(it => it.layer.material) == [:batts]
+}
+
+test "a job that already clashes is still named when it gains another clash" {
+  before = one_lane(:wall, [(:membrane, 0, 4), (:batts, 4, 8), (:wallboard, 8, 8)])
+  after = one_lane(:wall, [(:membrane, 20, 4), (:batts, 4, 8), (:wallboard, 8, 8)])
+  expect newly_clashing(before, after).map(it => it.layer.material) == [:batts, :wallboard]
+}
+
+test "what goes on too soon is torn out with all that lies over it, from the outside in" {
+  plan = one_lane(:wall, [
+    (:borate, 16, 4), (:batts, 32, 4), (:wallboard, 0, 8), (:compound, 8, 4), (:paint, 40, 4),
+  ])
+  expect damage(plan, review(plan)[2]).map(it => it.material) == [:paint, :compound, :wallboard]
+}
+
+test "a layer that went over two unfinished ones is only torn out once" {
+  plan = one_lane(:wall, [(:membrane, 16, 4), (:batts, 32, 4), (:wallboard, 0, 8), (:paint, 24, 4)])
+  expect damage(plan, review(plan)[2]).map(it => it.material) == [:paint, :wallboard]
+  expect damage(plan, review(plan)[1]) == []
 }
