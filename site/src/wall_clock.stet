@@ -21,13 +21,15 @@ pub data Reading { reached: Hour, next_hour: Hour }
 
 pub fn Reading.next_week(self) -> Week { calendar.week_of(@next_hour) + 1 }
 
-var reading = take_reading()
-pub live last_read: Reading = @reading
+pub var last_read = take_reading()
 
 // This also brings the screen up to date.
 pub fn read_afresh() -> ignorable Reading {
-  @reading = take_reading()
-  @reading
+  reading = take_reading()
+
+  // Writing the same reading again would have every view that shows it worked out again.
+  if reading != @last_read { @last_read = reading }
+  reading
 }
 
 fn take_reading() -> Reading {
