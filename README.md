@@ -108,8 +108,8 @@ holidays. Time is in whole hours of the local clock.
   "Unconfirmed" if it's due, or else "On hold" if it rests on a due job, and then names the oldest.
   Neither is a clash.
 - "All went as planned" only adds records, to jobs that read "Unconfirmed" when you say yes. *It
-  records all that it then may, except one that hadn't ended both when it asked and when you
-  answered.*
+  records all that it then may, except a job that ends while the question is open, or that hasn't
+  ended after all because the clock has gone back.*
 - A recorded job has no clash and buries nothing. It still takes up its crew, machine or inspector,
   and dries and closes the house by today's waits.
 - An edit is refused exactly when a record is in its way, and then changes nothing, *and the page
@@ -156,9 +156,9 @@ or on a weekend the Friday before.*
   it's held.*
 - *Every tab shows the same weeks. Showing others isn't a step, and Undo returns to the weeks of its
   change, except as under "Limits". Any other change in another tab ends this tab's Undo and Redo.*
-- The file from **Save a copy** reads back as exactly the plan that was saved. *Open a copy refuses
-  a file that isn't a readable plan, and then changes nothing. A plan from before there were records
-  opens with none.*
+- The file from **Save a copy** reads back as exactly the plan that was saved. *"Open a copy"
+  refuses a file that isn't a readable plan, and then changes nothing. A plan from before there were
+  records opens with none.*
 - *A plan is checked as it's read, for numbers out of range, repeated ids and records that rest on a
   job with none. A layer whose house is missing is let through. It has no lane, still takes up its
   crew, and is put off along with all houses.*
@@ -229,9 +229,9 @@ The page is built around them:
 - **held_keys** is how any control makes a held key one step of Undo.
 - The views are in **timeline/, house/, jobs/** and **dialogs/**, and **words** has their sentences.
 - **app** has the claims that limit every handler, which the compiler checks. An edit has to go
-  through `edits.make`, which gives the warnings, a move through `edits.rebook`, a failure through
-  `new_work.record_failure`, and a question through `questions.ask`. Only Help can start over, and
-  `Plan.set_inspection` can't be used to move a visit.
+  through `edits.make`, which gives the warnings, one job's move through `edits.rebook`, a failure
+  through `new_work.record_failure`, and a question through `questions.ask`. Only Help can start
+  over, and `Plan.set_inspection` can't be used to move a visit.
 
 Each test file is named for its module or subject. The shared helpers are in helpers.tests, the
 plain model is in rules/model.tests, and readme.tests follows "Try it" on five dates.
